@@ -49,7 +49,7 @@ test "a store with a guest in two beds is refused" {
     holders: Map.of_pairs([(0, holder(0)), (1, holder(0))]),
   }
 
-  expect sample.plan() fails InTwoBeds { guest: 0 }
+  expect sample.plan() fails InTwoPlaces { guest: 0 }
 }
 
 // Tries every way to give the guests from `first` on a bed that isn't taken.
