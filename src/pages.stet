@@ -1,0 +1,108 @@
+// A file of fixed-size pages, each of which ends with a checksum. Pages are read when they're first
+// needed, and changes stay in memory until `write_in_place`.
+import bytes { Bytes }
+import crc
+import io
+
+pub const page_size = 4096
+pub const body_size = page_size - 4
+
+// The part of a page that's left for records.
+pub type Body = List<u8> where it.size == body_size
+pub type WordIndex = Int where 0 <= it < body_size / 4
+
+// The files don't hold what this program wrote.
+pub data Damaged { what: Text }
+
+// The new contents of every page that an edit has changed. Those from `old_count` on are new.
+pub data Changes { old_count: u32, bodies: Map<u32, Body> }
+pub Changes is Bytes
+
+pub type Pages {
+  file: io.File,
+  old_count: u32,
+  pub readonly count: u32,
+  cache: Map<u32, Body> = Map(),
+  changed: Set<u32> = Set(),
+}
+
+pub fn Pages.open(take file: io.File) -> Pages {
+  count = u32.of(file.size().ceil_div(page_size)) else fail Damaged { what: "the file is too long" }
+  Pages { file, old_count: count, count }
+}
+
+// Reads the file as it will be once these changes are written, however many of them already are.
+pub fn Pages.open_with(take file: io.File, take changes: Changes) -> Pages {
+  var count = changes.old_count
+  while changes.bodies.has(count) { count += 1 }
+  Pages { file, old_count: count, count, cache: changes.bodies }
+}
+
+// Returns the 32-bit word at this position in a page.
+pub fn Pages.word(edit self, number: u32, at: WordIndex) -> u32 {
+  @cache.get_or_insert_by(number, () => read_page(@file, number)).load_le32(4 * at)
+}
+
+pub fn Pages.set_word(edit self, number: u32, at: WordIndex, word: u32) {
+  if @word(number, at) == word { return }
+  @cache[number].store_le32(4 * at, word)
+  @changed.add(number)
+}
+
+// Adds a page of zeros at the end, and returns its number.
+pub fn Pages.add(edit self) -> u32 {
+  number = @count
+  @cache[number] = List.filled(body_size, u8(0))
+  @changed.add(number)
+  @count += 1
+  number
+}
+
+pub fn Pages.changes(self) -> Changes {
+  numbers = @changed.keys().sorted()
+  Changes {
+    old_count: @old_count,
+    bodies: Map.of(numbers, number => (number, copy @cache[number])),
+  }
+}
+
+// A crash may leave any part of this done, and it's then safe to call it again.
+pub fn write_in_place(file: io.File, changes: Changes) {
+  // Pages that an earlier try added are cut off first. If their sync failed, the file system may
+  // never save them, even when they're written again.
+  old_size = offset_of(changes.old_count)
+  if file.size() < old_size {
+    fail Damaged { what: "the file is shorter than the log says" }
+  }
+
+  if file.size() > old_size { file.resize(old_size) }
+
+  for number, body in changes.bodies { file.write_at(offset_of(number), seal(number, body)) }
+  file.sync()
+}
+
+pub fn seal(number: u32, body: Body) -> List<u8> {
+  // What's sealed reads back.
+  claim unseal(number, result) == body
+
+  var page: List<u8> = copy body
+  page.put_le32(checksum(number, body))
+  page
+}
+
+fn unseal(number: u32, page: [u8]) -> Body? {
+  if page.size != page_size { return none }
+  body = page[..body_size]
+  if page.load_le32(body_size) == checksum(number, body) { copy body } else { none }
+}
+
+// It covers the page's number, so that a page in the wrong place counts as damaged.
+fn checksum(number: u32, body: [u8]) -> u32 { crc.crc32c(crc.crc32c(0, number.le_bytes()), body) }
+
+fn offset_of(number: u32) -> Int { Int(number) * page_size }
+
+fn read_page(file: io.File, number: u32) -> Body {
+  page = file.read_exact(offset_of(number), page_size)
+    else fail Damaged { what: "page {number} is missing" }
+  unseal(number, page) else fail Damaged { what: "page {number} has the wrong checksum" }
+}
