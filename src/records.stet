@@ -1,0 +1,128 @@
+// Records of eight words, packed into pages. The first word is the record's kind, and the table
+// `Field` says what the others hold. Most are links, which are the numbers of other records.
+import ./pages { Body, Changes, Damaged, Pages }
+
+const words_per_record = 8
+const records_per_page = pages.body_size / (4 * words_per_record)
+const format_mark: u32 = 0x3143_4c50  // "PLC1"
+
+// A record's number. Nothing links to the root, so in a link 0 means none.
+pub type Id = u32
+pub const root: Id = 0
+
+// The order of these cases is part of the file's format.
+pub type Kind = free | root | name | text | guest | bed | pairing
+
+type Position = Int where 1 <= it < words_per_record
+
+pub table Field | kind: Kind | position: Position {
+  next_free     | :free      | 1
+  format        | :root      | 1
+  record_count  | :root      | 2
+  first_free    | :root      | 3
+}
+
+// No two fields of a record overlap.
+claim every a: Field {
+  every b: Field { a == b or a.kind != b.kind or a.position != b.position }
+}
+
+pub type Problem = other_format | no_numbers_left
+
+pub type Records { pages: Pages }
+
+// The first page of a store that has only its root.
+pub fn first_page() -> Body {
+  var body = List.filled(pages.body_size, u8(0))
+  body.store_le32(0, u32(Int(Kind.root)))
+  body.store_le32(4 * Field.format.position, format_mark)
+  body.store_le32(4 * Field.record_count.position, 1)
+  body
+}
+
+pub fn Records.open(take opened: Pages) -> Records {
+  var records = Records { pages: opened }
+  if records.get(root, :format) != format_mark { fail Problem.other_format }
+  needed = Int(records.get(root, :record_count)).ceil_div(records_per_page)
+  if records.pages.count != needed {
+    fail Damaged { what: "the file has {records.pages.count} pages and should have {needed}" }
+  }
+
+  records
+}
+
+pub fn Records.changes(self) -> Changes { @pages.changes() }
+
+pub fn Records.kind(edit self, id: Id) -> Kind {
+  Kind.all.get(@word(id, 0)) else fail Damaged { what: "record {id} is of no known kind" }
+}
+
+pub fn Records.get(edit self, id: Id, field: Field) -> u32 {
+  @check_kind(id, field.kind)
+  @word(id, field.position)
+}
+
+pub fn Records.set(edit self, id: Id, field: Field, value: u32) {
+  @check_kind(id, field.kind)
+  @set_word(id, field.position, value)
+}
+
+pub fn Records.link(edit self, id: Id, field: Field) -> Id? {
+  target = @get(id, field)
+  if target == root { none } else { target }
+}
+
+pub fn Records.set_link(edit self, id: Id, field: Field, target: Id?) {
+  @set(id, field, target else root)
+}
+
+// Returns a new record whose fields are all 0. Freed records are used before the file grows.
+pub fn Records.add(edit self, kind: Kind) -> Id {
+  id = @take_free() else @take_unused()
+  @clear(id, kind)
+  id
+}
+
+// The record is wiped, so that a removed name doesn't stay in the file.
+pub fn Records.free(edit self, id: Id, kind: Kind) {
+  @check_kind(id, kind)
+  @clear(id, :free)
+  @set_link(id, :next_free, @link(root, :first_free))
+  @set_link(root, :first_free, id)
+}
+
+fn Records.take_free(edit self) -> Id? {
+  id = try @link(root, :first_free)
+  @set_link(root, :first_free, @link(id, :next_free))
+  id
+}
+
+fn Records.take_unused(edit self) -> Id {
+  id = @get(root, :record_count)
+  @set(root, :record_count, id.checked_add(1) else fail Problem.no_numbers_left)
+  if page_of(id) == @pages.count { _ = @pages.add() }
+  id
+}
+
+fn Records.clear(edit self, id: Id, kind: Kind) {
+  @set_word(id, 0, u32(Int(kind)))
+  for position in 1..words_per_record { @set_word(id, position, 0) }
+}
+
+// Every access checks the kind, so a stray link is reported and not followed.
+fn Records.check_kind(edit self, id: Id, kind: Kind) {
+  if @word(id, 0) != Int(kind) {
+    fail Damaged { what: "record {id} isn't a {kind.name} record" }
+  }
+}
+
+fn page_of(id: Id) -> u32 { id / records_per_page }
+fn start_of(id: Id) -> Int { Int(id) % records_per_page * words_per_record }
+
+fn Records.word(edit self, id: Id, position: Int) -> u32 {
+  @pages.word(page_of(id), start_of(id) + position)
+}
+
+fn Records.set_word(edit self, id: Id, position: Int, value: u32) {
+  @pages.set_word(page_of(id), start_of(id) + position, value)
+}
