@@ -20,6 +20,15 @@ pub table Field | kind: Kind | position: Position {
   format        | :root      | 1
   record_count  | :root      | 2
   first_free    | :root      | 3
+  first_waiting | :root | 4
+  guest_pairings | :guest | 1
+  next_waiting | :guest | 2
+  previous_waiting | :guest | 3
+  bed_pairings | :bed | 1
+  next_of_guest | :pairing | 1
+  previous_of_guest | :pairing | 2
+  next_of_bed | :pairing | 3
+  previous_of_bed | :pairing | 4
 }
 
 // No two fields of a record overlap.

@@ -1,0 +1,61 @@
+// Circular, doubly linked lists of records. A ring's owner links to its first member, so either end
+// can be added to, and any member removed, by changing a few links.
+import ./pages { Damaged }
+import ./records { Field, Id, Records }
+
+pub table Ring | first: Field    | next: Field    | previous: Field {
+  waiting_list | :first_waiting  | :next_waiting  | :previous_waiting
+  of_guest     | :guest_pairings | :next_of_guest | :previous_of_guest
+  of_bed       | :bed_pairings   | :next_of_bed   | :previous_of_bed
+}
+
+pub fn Ring.push_back(self, edit records: Records, owner: Id, member: Id) {
+  if records.link(owner, @first) is some(first) {
+    @join(edit records, records.get(first, @previous), member)
+    @join(edit records, member, first)
+  } else {
+    @join(edit records, member, member)
+    records.set_link(owner, @first, member)
+  }
+}
+
+pub fn Ring.push_front(self, edit records: Records, owner: Id, member: Id) {
+  @push_back(edit records, owner, member)
+  records.set_link(owner, @first, member)
+}
+
+pub fn Ring.remove(self, edit records: Records, owner: Id, member: Id) {
+  next = @after(edit records, member)
+  @join(edit records, records.get(member, @previous), next)
+  if records.link(owner, @first) == member {
+    records.set_link(owner, @first, if next == member { none } else { next })
+  }
+
+  records.set_link(member, @next, none)
+  records.set_link(member, @previous, none)
+}
+
+pub fn Ring.members(self, edit records: Records, owner: Id) -> List<Id> {
+  first = records.link(owner, @first) else return []
+  var members = List<Id>(), member = first
+  loop {
+    members.push(member)
+    member = @after(edit records, member)
+    if member == first { return members }
+  }
+}
+
+// Checking the link back also means that a walk always returns to where it began.
+fn Ring.after(self, edit records: Records, member: Id) -> Id {
+  next = records.get(member, @next)
+  if records.link(next, @previous) != member {
+    fail Damaged { what: "record {next} doesn't link back to record {member}" }
+  }
+
+  next
+}
+
+fn Ring.join(self, edit records: Records, left: Id, right: Id) {
+  records.set_link(left, @next, right)
+  records.set_link(right, @previous, left)
+}
