@@ -4,6 +4,8 @@ import ./pages { Body, Changes, Damaged, Pages }
 
 const words_per_record = 8
 const records_per_page = pages.body_size / (4 * words_per_record)
+const first_text_word = 2
+pub const text_size = 4 * (words_per_record - first_text_word)
 const format_mark: u32 = 0x3143_4c50  // "PLC1"
 
 // A record's number. Nothing links to the root, so in a link 0 means none.
@@ -21,6 +23,14 @@ pub table Field | kind: Kind | position: Position {
   record_count  | :root      | 2
   first_free    | :root      | 3
   first_waiting | :root | 4
+  guest_index | :root | 5
+  bed_index | :root | 6
+  name_hash | :name | 1
+  name_owner | :name | 2
+  name_text | :name | 3
+  zero_branch | :name | 4
+  one_branch | :name | 5
+  more_text | :text | 1
   guest_pairings | :guest | 1
   next_waiting | :guest | 2
   previous_waiting | :guest | 3
@@ -83,6 +93,30 @@ pub fn Records.link(edit self, id: Id, field: Field) -> Id? {
 
 pub fn Records.set_link(edit self, id: Id, field: Field, target: Id?) {
   @set(id, field, target else root)
+}
+
+// Returns the bytes that fill a text record after its link.
+pub fn Records.text(edit self, id: Id) -> List<u8> {
+  @check_kind(id, :text)
+  var bytes = List<u8>()
+  for position in first_text_word..words_per_record { bytes.put_le32(@word(id, position)) }
+  bytes
+}
+
+// Returns a new text record that holds these bytes, padded with zeros.
+pub fn Records.add_text(edit self, bytes: [u8]) -> Id {
+  require bytes.size <= text_size
+
+  id = @add(:text)
+  var padded = [u8(0); text_size]
+  padded[..bytes.size].copy_from(bytes)
+  for at in 0..text_size by 4 { @set_word(id, first_text_word + at / 4, padded.load_le32(at)) }
+  id
+}
+
+// Fails if a walk has taken so many steps that it must be going round in circles.
+pub fn Records.check_steps(edit self, steps: Int) {
+  if steps > @get(root, :record_count) { fail Damaged { what: "some links form a loop" } }
 }
 
 // Returns a new record whose fields are all 0. Freed records are used before the file grows.
