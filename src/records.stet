@@ -17,28 +17,32 @@ pub type Kind = free | root | name | text | guest | bed | pairing
 
 type Position = Int where 1 <= it < words_per_record
 
-pub table Field | kind: Kind | position: Position {
-  next_free     | :free      | 1
-  format        | :root      | 1
-  record_count  | :root      | 2
-  first_free    | :root      | 3
-  first_waiting | :root | 4
-  guest_index | :root | 5
-  bed_index | :root | 6
-  name_hash | :name | 1
-  name_owner | :name | 2
-  name_text | :name | 3
-  zero_branch | :name | 4
-  one_branch | :name | 5
-  more_text | :text | 1
-  guest_pairings | :guest | 1
-  next_waiting | :guest | 2
-  previous_waiting | :guest | 3
-  bed_pairings | :bed | 1
-  next_of_guest | :pairing | 1
-  previous_of_guest | :pairing | 2
-  next_of_bed | :pairing | 3
-  previous_of_bed | :pairing | 4
+pub table Field     | kind: Kind | position: Position {
+  next_free         | :free      | 1
+  format            | :root      | 1
+  record_count      | :root      | 2
+  first_free        | :root      | 3
+  first_waiting     | :root      | 4
+  guest_index       | :root      | 5
+  bed_index         | :root      | 6
+  name_hash         | :name      | 1
+  name_owner        | :name      | 2
+  name_text         | :name      | 3
+  zero_branch       | :name      | 4
+  one_branch        | :name      | 5
+  more_text         | :text      | 1
+  guest_pairings    | :guest     | 1
+  next_waiting      | :guest     | 2
+  previous_waiting  | :guest     | 3
+  guest_name        | :guest     | 4
+  bed_pairings      | :bed       | 1
+  bed_name          | :bed       | 2
+  next_of_guest     | :pairing   | 1
+  previous_of_guest | :pairing   | 2
+  next_of_bed       | :pairing   | 3
+  previous_of_bed   | :pairing   | 4
+  pairing_guest     | :pairing   | 5
+  pairing_bed       | :pairing   | 6
 }
 
 // No two fields of a record overlap.
@@ -110,7 +114,10 @@ pub fn Records.add_text(edit self, bytes: [u8]) -> Id {
   id = @add(:text)
   var padded = [u8(0); text_size]
   padded[..bytes.size].copy_from(bytes)
-  for at in 0..text_size by 4 { @set_word(id, first_text_word + at / 4, padded.load_le32(at)) }
+  for at in 0..text_size by 4 {
+    @set_word(id, first_text_word + at / 4, padded.load_le32(at))
+  }
+
   id
 }
 

@@ -1,0 +1,88 @@
+// Guests, beds and acceptable pairings, as linked records. Each pairing is in two rings, its
+// guest's and its bed's, and each guest who has no bed is in the waiting list.
+import ./names { Index, Name }
+import ./pages { Changes, Pages }
+import ./plan { Bed, Guest }
+import ./records { Id, Records, root }
+import ./rings { Ring }
+
+// Why an edit can't be made.
+pub type Refusal = unknown(Index, Name) | name_is_taken(Index, Name)
+
+pub type Camp { records: Records }
+
+pub fn Camp.open(take opened: Pages) -> Camp { Camp { records: Records.open(opened) } }
+pub fn Camp.changes(self) -> Changes { @records.changes() }
+
+pub fn Camp.find_guest(edit self, name: Name) -> Guest {
+  Guest(Index.guests.find(edit @records, name) else fail Refusal.unknown(:guests, name))
+}
+
+pub fn Camp.find_bed(edit self, name: Name) -> Bed {
+  Bed(Index.beds.find(edit @records, name) else fail Refusal.unknown(:beds, name))
+}
+
+pub fn Camp.guest_name(edit self, guest: Guest) -> Name {
+  names.read(edit @records, @records.get(Id(guest), :guest_name))
+}
+
+pub fn Camp.bed_name(edit self, bed: Bed) -> Name {
+  names.read(edit @records, @records.get(Id(bed), :bed_name))
+}
+
+pub fn Camp.guests(edit self) -> List<Guest> {
+  Index.guests.nodes(edit @records).map(node => Guest(@records.get(node, :name_owner)))
+}
+
+pub fn Camp.beds(edit self) -> List<Bed> {
+  Index.beds.nodes(edit @records).map(node => Bed(@records.get(node, :name_owner)))
+}
+
+// The beds that are acceptable for this guest, in the order they were allowed.
+pub fn Camp.beds_for(edit self, guest: Guest) -> List<Bed> {
+  Ring.of_guest.members(edit @records, Id(guest)).map(pairing => @paired_bed(pairing))
+}
+
+pub fn Camp.guests_for(edit self, bed: Bed) -> List<Guest> {
+  Ring.of_bed.members(edit @records, Id(bed)).map(pairing => @paired_guest(pairing))
+}
+
+// A new guest joins the end of the waiting list.
+pub fn Camp.add_guest(edit self, name: Name, beds: [Bed]) {
+  id = @records.add(:guest)
+  @records.set_link(id, :guest_name, @add_name(:guests, name, id))
+  Ring.waiting_list.push_back(edit @records, root, id)
+  @allow(Guest(id), beds)
+}
+
+pub fn Camp.add_bed(edit self, name: Name, guests: [Guest]) {
+  id = @records.add(:bed)
+  @records.set_link(id, :bed_name, @add_name(:beds, name, id))
+  for guest in Set.of(guests) { @add_pairing(guest, Bed(id)) }
+}
+
+// Adds the pairings that aren't there yet.
+pub fn Camp.allow(edit self, guest: Guest, beds: [Bed]) {
+  var paired = Set.of(@beds_for(guest))
+  for bed in beds {
+    if paired.add(bed) { @add_pairing(guest, bed) }
+  }
+}
+
+fn Camp.add_name(edit self, index: Index, name: Name, owner: Id) -> Id {
+  index.add(edit @records, name, owner) else fail Refusal.name_is_taken(index, name)
+}
+
+fn Camp.add_pairing(edit self, guest: Guest, bed: Bed) {
+  pairing = @records.add(:pairing)
+  @records.set_link(pairing, :pairing_guest, Id(guest))
+  @records.set_link(pairing, :pairing_bed, Id(bed))
+  Ring.of_guest.push_back(edit @records, Id(guest), pairing)
+  Ring.of_bed.push_back(edit @records, Id(bed), pairing)
+}
+
+fn Camp.paired_guest(edit self, pairing: Id) -> Guest {
+  Guest(@records.get(pairing, :pairing_guest))
+}
+
+fn Camp.paired_bed(edit self, pairing: Id) -> Bed { Bed(@records.get(pairing, :pairing_bed)) }
