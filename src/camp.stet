@@ -1,8 +1,10 @@
 // Guests, beds and acceptable pairings, as linked records. Each pairing is in two rings, its
 // guest's and its bed's, and each guest who has no bed is in the waiting list.
+part placing
+
 import ./names { Index, Name }
-import ./pages { Changes, Pages }
-import ./plan { Bed, Guest }
+import ./pages { Changes, Damaged, Pages }
+import ./plan { Bed, Choice, Guest, Holder, Plan }
 import ./records { Id, Records, root }
 import ./rings { Ring }
 

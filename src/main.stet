@@ -51,7 +51,8 @@ fn edit_camp(folder: Path, command: Command) {
   store.change(folder, print_report, (take opened) => {
     var camp = Camp.open(opened)
     apply(edit camp, command)
-    store.Entry { changes: camp.changes(), report: "" }
+    moves = camp.carry_out(camp.search())
+    store.Entry { changes: camp.changes(), report: report.moves_text(moves) }
   })
 }
 

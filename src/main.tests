@@ -30,8 +30,12 @@ test "guests, beds and pairings are listed by name" with scenarios {
   with_camp(["add-bed barn", "add-guest bo barn barn", "add-guest Ada"], () => {
     _ = output("add-bed 'Storgatan 4, attic' ada Bo ADA")
     _ = output("allow Ada barn 'storgatan 4, attic'")
-    expect output("guests") == "Ada\t'Storgatan 4, attic', barn\nbo\tbarn, 'Storgatan 4, attic'\n"
-    expect output("beds") == "barn\tbo, Ada\nStorgatan 4, attic\tAda, bo\n"
+    expect output("guests").lines() == [
+      "Ada\tplaced\tStorgatan 4, attic\t'Storgatan 4, attic', barn",
+      "bo\tplaced\tbarn\tbarn, 'Storgatan 4, attic'",
+    ]
+    expect output("beds").lines()
+      == ["barn\tplaced\tbo\tbo, Ada", "Storgatan 4, attic\tplaced\tAda\tAda, bo"]
   })
 }
 
@@ -67,4 +71,35 @@ test "a damaged page exits with 4" with scenarios {
       stderr: "placements: camp is damaged: page 0 has the wrong checksum\n",
     }
   })
+}
+
+// Ada is in the attic and Bo in the barn, and each could move one bed along.
+const two_housed: List<Str> = [
+  "add-bed attic",
+  "add-bed barn",
+  "add-bed cabin",
+  "add-guest Ada attic barn",
+  "add-guest Bo barn cabin",
+]
+
+const chain_for_cleo =
+  "Bo moves from barn to cabin.\nAda moves from attic to barn.\nCleo gets attic.\n"
+
+test "a new guest is housed by a chain of moves" with scenarios {
+  with_camp(two_housed, () => {
+    expect output("add-guest Cleo attic") == chain_for_cleo
+    expect output("beds")
+      == "attic\tplaced\tCleo\tAda, Cleo\nbarn\tplaced\tAda\tAda, Bo\ncabin\tplaced\tBo\tBo\n"
+  })
+}
+
+test "a new bed or pairing houses the guest who has waited longest" with scenarios {
+  with_camp(
+    ["add-bed attic", "add-guest Ada attic", "add-guest Bo attic", "add-guest Cleo attic"],
+    () => {
+      expect output("add-bed barn Cleo Ada") == "Ada moves from attic to barn.\nBo gets attic.\n"
+      expect output("add-bed cabin") == ""
+      expect output("allow Bo cabin") == "Bo moves from attic to cabin.\nCleo gets attic.\n"
+    },
+  )
 }

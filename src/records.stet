@@ -35,8 +35,10 @@ pub table Field     | kind: Kind | position: Position {
   next_waiting      | :guest     | 2
   previous_waiting  | :guest     | 3
   guest_name        | :guest     | 4
+  guest_bed         | :guest     | 5
   bed_pairings      | :bed       | 1
   bed_name          | :bed       | 2
+  bed_guest         | :bed       | 3
   next_of_guest     | :pairing   | 1
   previous_of_guest | :pairing   | 2
   next_of_bed       | :pairing   | 3

@@ -1,23 +1,46 @@
 // The text that the commands print.
 import shlex
 import unicode
-import ./camp { Camp, Refusal }
+import ./camp { Camp, Move, Refusal }
 import ./names { Name }
 
-// A line for each guest, with tabs between the name and the acceptable beds.
+// A line for each guest, with tabs between the name, the state, the bed and the acceptable beds.
 pub fn guest_table(edit camp: Camp) -> Text {
   table_of(camp.guests().map(guest => {
+    placement = if camp.bed_of(guest) is some(bed) {
+      "placed\t{camp.bed_name(bed)}"
+    } else {
+      "waiting\t"
+    }
+
     acceptable = camp.beds_for(guest).map(bed => camp.bed_name(bed))
-    (camp.guest_name(guest), listed(acceptable))
+    (camp.guest_name(guest), "{placement}\t{listed(acceptable)}")
   }))
 }
 
-// A line for each bed, with tabs between the name and the acceptable guests.
+// A line for each bed, with tabs between the name, the state, the guest and the acceptable guests.
 pub fn bed_table(edit camp: Camp) -> Text {
   table_of(camp.beds().map(bed => {
+    placement = if camp.holder_of(bed) is some(holder) {
+      "placed\t{camp.guest_name(holder.guest)}"
+    } else {
+      "free\t"
+    }
+
     acceptable = camp.guests_for(bed).map(guest => camp.guest_name(guest))
-    (camp.bed_name(bed), listed(acceptable))
+    (camp.bed_name(bed), "{placement}\t{listed(acceptable)}")
   }))
+}
+
+pub fn moves_text(moves: [Move]) -> Text { moves.map(move => "{move_text(move)}\n").join("") }
+
+fn move_text(move: Move) -> Text {
+  match (move.from, move.to) {
+    (some(from), some(to)) => "{move.guest} moves from {from} to {to}."
+    (none, some(to)) => "{move.guest} gets {to}."
+    (some(from), none) => "{move.guest} leaves {from}."
+    (none, none) => panic("a move changes a guest's bed")
+  }
 }
 
 pub fn refusal_text(refusal: Refusal) -> Text {

@@ -6,4 +6,4 @@ set -eu
 "$PROGRAM" camp add-bed attic
 "$PROGRAM" camp add-guest Åsa attic
 "$PROGRAM" camp guests > out
-printf 'Åsa\tattic\n' | diff - out
+printf 'Åsa\tplaced\tattic\tattic\n' | diff - out
