@@ -9,6 +9,7 @@ import ./names { Name }
 import ./pages { Damaged }
 import ./records
 import ./report
+import ./shortage
 import ./store
 
 // Places a camp's guests in spare beds, and houses as many as the acceptable pairings allow.
@@ -20,12 +21,13 @@ data Options {
 Options is cli.Cli { folder as "FOLDER", command as "COMMAND" }
 
 type Command =
-  | init                                      // start an empty camp
+  | init  // start an empty camp
   | add_guest(guest: Name, beds: List<Name>)  // add a guest, and the beds that are acceptable
-  | add_bed(bed: Name, guests: List<Name>)    // add a bed, and the guests that are acceptable
-  | allow(guest: Name, beds: SomeNames)       // make these beds acceptable for a guest
-  | guests                                    // list the guests
-  | beds                                      // list the beds
+  | add_bed(bed: Name, guests: List<Name>)  // add a bed, and the guests that are acceptable
+  | allow(guest: Name, beds: SomeNames)  // make these beds acceptable for a guest
+  | guests  // list the guests
+  | beds  // list the beds
+  | waiting  // list the groups of guests who compete for too few beds
 
 type SomeNames = List<Name> where it.size > 0
 
@@ -36,6 +38,8 @@ fn run(folder: Path, command: Command) {
     :init => store.create(folder, records.first_page())
     :guests => show(folder, report.guest_table)
     :beds => show(folder, report.bed_table)
+    :waiting =>
+      show(folder, (edit camp) => report.shortage_text(edit camp, shortage.groups(camp.search())))
     else => edit_camp(folder, command)
   }
 }
@@ -48,12 +52,18 @@ fn show<E>(folder: Path, describe: fn(edit Camp) -> Text fails E) {
 }
 
 fn edit_camp(folder: Path, command: Command) {
+  var shortage_text = ""
   store.change(folder, print_report, (take opened) => {
     var camp = Camp.open(opened)
     apply(edit camp, command)
-    moves = camp.carry_out(camp.search())
+    chains = camp.search()
+    moves = camp.carry_out(chains)
+    shortage_text = report.shortage_text(edit camp, shortage.groups(chains))
     store.Entry { changes: camp.changes(), report: report.moves_text(moves) }
   })
+
+  // This can be long, so it's printed once the lock is released.
+  print(shortage_text)
 }
 
 fn apply(edit camp: Camp, command: Command) {
@@ -61,7 +71,7 @@ fn apply(edit camp: Camp, command: Command) {
     :add_guest(guest, beds) => camp.add_guest(guest, beds.map(bed => camp.find_bed(bed)))
     :add_bed(bed, guests) => camp.add_bed(bed, guests.map(guest => camp.find_guest(guest)))
     :allow(guest, beds) => camp.allow(camp.find_guest(guest), beds.map(bed => camp.find_bed(bed)))
-    :init | :guests | :beds => panic("only edits are applied")
+    :init | :guests | :beds | :waiting => panic("only edits are applied")
   }
 }
 

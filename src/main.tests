@@ -87,7 +87,7 @@ const chain_for_cleo =
 
 test "a new guest is housed by a chain of moves" with scenarios {
   with_camp(two_housed, () => {
-    expect output("add-guest Cleo attic") == chain_for_cleo
+    expect output("add-guest Cleo attic") == "{chain_for_cleo}Nobody is waiting.\n"
     expect output("beds")
       == "attic\tplaced\tCleo\tAda, Cleo\nbarn\tplaced\tAda\tAda, Bo\ncabin\tplaced\tBo\tBo\n"
   })
@@ -97,9 +97,32 @@ test "a new bed or pairing houses the guest who has waited longest" with scenari
   with_camp(
     ["add-bed attic", "add-guest Ada attic", "add-guest Bo attic", "add-guest Cleo attic"],
     () => {
-      expect output("add-bed barn Cleo Ada") == "Ada moves from attic to barn.\nBo gets attic.\n"
-      expect output("add-bed cabin") == ""
-      expect output("allow Bo cabin") == "Bo moves from attic to cabin.\nCleo gets attic.\n"
+      expect output("add-bed barn Cleo Ada").lines() == [
+        "Ada moves from attic to barn.",
+        "Bo gets attic.",
+        "3 guests compete for 2 beds.",
+        "  Waiting: Cleo",
+        "  Housed: Bo, Ada",
+        "  Beds: attic, barn",
+      ]
+      expect output("add-bed cabin") == output("waiting")
+      expect output("allow Bo cabin")
+        == "Bo moves from attic to cabin.\nCleo gets attic.\nNobody is waiting.\n"
+    },
+  )
+}
+
+test "with no chain, each group that has too few beds is printed" with scenarios {
+  with_camp(
+    ["add-bed attic", "add-bed barn", "add-guest Ada attic", "add-guest Bo barn", "add-guest Cleo"],
+    () => {
+      expect output("add-guest Dag attic").lines() == [
+        "Cleo is waiting, and has no bed to compete for.",
+        "2 guests compete for 1 bed.",
+        "  Waiting: Dag",
+        "  Housed: Ada",
+        "  Beds: attic",
+      ]
     },
   )
 }

@@ -3,6 +3,7 @@ import shlex
 import unicode
 import ./camp { Camp, Move, Refusal }
 import ./names { Name }
+import ./shortage { Group }
 
 // A line for each guest, with tabs between the name, the state, the bed and the acceptable beds.
 pub fn guest_table(edit camp: Camp) -> Text {
@@ -41,6 +42,26 @@ fn move_text(move: Move) -> Text {
     (some(from), none) => "{move.guest} leaves {from}."
     (none, none) => panic("a move changes a guest's bed")
   }
+}
+
+pub fn shortage_text(edit camp: Camp, groups: [Group]) -> Text {
+  if groups.is_empty() { return "Nobody is waiting.\n" }
+  groups.map(group => group_text(edit camp, group)).join("")
+}
+
+fn group_text(edit camp: Camp, group: Group) -> Text {
+  waiting = listed(group.waiting.map(guest => camp.guest_name(guest)))
+  if group.beds.is_empty() {
+    return "{waiting} is waiting, and has no bed to compete for.\n"
+  }
+
+  """
+    {group.waiting.size + group.housed.size} guests compete for {group.beds.size.with_noun("bed", "beds")}.
+      Waiting: {waiting}
+      Housed: {listed(group.housed.map(guest => camp.guest_name(guest)))}
+      Beds: {listed(group.beds.map(bed => camp.bed_name(bed)))}
+
+    """
 }
 
 pub fn refusal_text(refusal: Refusal) -> Text {
