@@ -11,7 +11,14 @@ import ./rings { Ring }
 // Why an edit can't be made.
 pub type Refusal = unknown(Index, Name) | name_is_taken(Index, Name)
 
-pub type Camp { records: Records }
+pub type Camp {
+  records: Records,
+  // The bed that each guest had, if this edit has taken it away. It's kept by name, since its
+  // record may be gone.
+  origins: Map<Guest, Name?> = Map(),
+  // The removed guests who had a bed.
+  departures: List<Move> = [],
+}
 
 pub fn Camp.open(take opened: Pages) -> Camp { Camp { records: Records.open(opened) } }
 pub fn Camp.changes(self) -> Changes { @records.changes() }
@@ -71,6 +78,33 @@ pub fn Camp.allow(edit self, guest: Guest, beds: [Bed]) {
   }
 }
 
+// Removes those of the pairings that are there.
+pub fn Camp.forbid(edit self, guest: Guest, beds: [Bed]) {
+  unwanted = Set.of(beds)
+  for pairing in Ring.of_guest.members(edit @records, Id(guest)) {
+    if unwanted.has(@paired_bed(pairing)) { @remove_pairing(pairing) }
+  }
+}
+
+pub fn Camp.remove_guest(edit self, guest: Guest) {
+  id = Id(guest)
+  for pairing in Ring.of_guest.members(edit @records, id) { @remove_pairing(pairing) }
+  if @origins.swap_remove(guest) is some(some(from)) {
+    @departures.push(Move { guest: @guest_name(guest), from, to: :gone })
+  }
+
+  Ring.waiting_list.remove(edit @records, root, id)
+  Index.guests.remove(edit @records, @records.get(id, :guest_name))
+  @records.free(id, :guest)
+}
+
+pub fn Camp.remove_bed(edit self, bed: Bed) {
+  id = Id(bed)
+  for pairing in Ring.of_bed.members(edit @records, id) { @remove_pairing(pairing) }
+  Index.beds.remove(edit @records, @records.get(id, :bed_name))
+  @records.free(id, :bed)
+}
+
 fn Camp.add_name(edit self, index: Index, name: Name, owner: Id) -> Id {
   index.add(edit @records, name, owner) else fail Refusal.name_is_taken(index, name)
 }
@@ -81,6 +115,17 @@ fn Camp.add_pairing(edit self, guest: Guest, bed: Bed) {
   @records.set_link(pairing, :pairing_bed, Id(bed))
   Ring.of_guest.push_back(edit @records, Id(guest), pairing)
   Ring.of_bed.push_back(edit @records, Id(bed), pairing)
+}
+
+// Every placement rests on a pairing, so this is where any removal ends one.
+fn Camp.remove_pairing(edit self, pairing: Id) {
+  guest = @paired_guest(pairing)
+  bed = @paired_bed(pairing)
+  if @bed_of(guest) == bed { @displace(guest) }
+
+  Ring.of_guest.remove(edit @records, Id(guest), pairing)
+  Ring.of_bed.remove(edit @records, Id(bed), pairing)
+  @records.free(pairing, :pairing)
 }
 
 fn Camp.paired_guest(edit self, pairing: Id) -> Guest {

@@ -25,6 +25,9 @@ type Command =
   | add_guest(guest: Name, beds: List<Name>)  // add a guest, and the beds that are acceptable
   | add_bed(bed: Name, guests: List<Name>)  // add a bed, and the guests that are acceptable
   | allow(guest: Name, beds: SomeNames)  // make these beds acceptable for a guest
+  | forbid(guest: Name, beds: SomeNames)  // make these beds unacceptable for a guest
+  | remove_guest(guest: Name)  // remove a guest
+  | remove_bed(bed: Name)  // remove a bed
   | guests  // list the guests
   | beds  // list the beds
   | waiting  // list the groups of guests who compete for too few beds
@@ -71,6 +74,9 @@ fn apply(edit camp: Camp, command: Command) {
     :add_guest(guest, beds) => camp.add_guest(guest, beds.map(bed => camp.find_bed(bed)))
     :add_bed(bed, guests) => camp.add_bed(bed, guests.map(guest => camp.find_guest(guest)))
     :allow(guest, beds) => camp.allow(camp.find_guest(guest), beds.map(bed => camp.find_bed(bed)))
+    :forbid(guest, beds) => camp.forbid(camp.find_guest(guest), beds.map(bed => camp.find_bed(bed)))
+    :remove_guest(guest) => camp.remove_guest(camp.find_guest(guest))
+    :remove_bed(bed) => camp.remove_bed(camp.find_bed(bed))
     :init | :guests | :beds | :waiting => panic("only edits are applied")
   }
 }

@@ -126,3 +126,37 @@ test "with no chain, each group that has too few beds is printed" with scenarios
     },
   )
 }
+
+test "a guest whose bed or pairing is removed is housed by a chain" with scenarios {
+  with_camp(two_housed, () => {
+    expect output(each("remove-bed attic", "forbid Ada attic cabin"))
+      == "Bo moves from barn to cabin.\nAda moves from attic to barn.\nNobody is waiting.\n"
+  })
+}
+
+test "a guest who leaves frees a bed for a chain" with scenarios {
+  with_camp(two_housed + ["remove-bed cabin", "add-guest Cleo attic"], () => {
+    expect output("remove-guest Bo")
+      == "Bo leaves barn.\nAda moves from attic to barn.\nCleo gets attic.\nNobody is waiting.\n"
+  })
+}
+
+test "a guest who loses a bed is first in line for the next" with scenarios {
+  with_camp(["add-bed attic", "add-guest Cleo", "add-guest Ada attic"], () => {
+    expect output("remove-bed attic").starts_with("Ada loses attic, and has no bed.\n")
+    expect output("add-bed barn Cleo Ada").starts_with("Ada gets barn.\n2 guests")
+  })
+}
+
+test "a removed guest's name is wiped, and their records are used again" with scenarios {
+  with_camp(two_housed, () => {
+    long_name = "Cleo".repeat(600)
+    for _ in 0..3 {
+      _ = output("add-guest {long_name} attic barn cabin")
+      _ = output("remove-guest {long_name}")
+    }
+
+    file = read_file_bytes("camp/pages") else panic("init made it")
+    expect file.size == pages.page_size and not file.contains("Cleo")
+  })
+}

@@ -3,7 +3,8 @@
 part of camp
 
 // A guest whose bed isn't the one that they had before the edit.
-pub data Move { guest: Name, from: Name?, to: Name? }
+pub data Move { guest: Name, from: Name?, to: Destination }
+pub type Destination = bed(Name) | waiting_list | gone
 
 pub fn Camp.bed_of(edit self, guest: Guest) -> Bed? {
   Bed(try @records.link(Id(guest), :guest_bed))
@@ -24,21 +25,45 @@ pub fn Camp.search(edit self) -> Plan {
   }
 }
 
-// Flips the links of the chains that `search` found, and returns who moved.
+// Flips the links of the chains that `search` found. Returns everyone whom the edit or its chains
+// have moved, from the bed that they had at first to the one that they have now.
 pub fn Camp.carry_out(edit self, chains: Plan) -> List<Move> {
-  var moves = List<Move>()
-  for guest in chains.moved {
-    from = @bed_of(guest).map(bed => @bed_name(bed))
-    moves.push(Move { guest: @guest_name(guest), from, to: @bed_name(chains.bed_of[guest]) })
-    if @bed_of(guest) is none {
-      Ring.waiting_list.remove(edit @records, root, Id(guest))
-    } else {
-      @unlink(guest)
-    }
-  }
-
+  displaced = @origins.keys().filter(guest => not chains.moved.has(guest))
+  for guest in chains.moved { @pick_up(guest) }
   for guest in chains.moved { @link(guest, chains.bed_of[guest]) }
-  moves
+
+  moves = (displaced + chains.moved.keys()).filter_map(guest => @move_of(guest))
+  @origins.clear()
+  replace(edit @departures, []) + moves
+}
+
+// Returns none if the guest has ended up where they began.
+fn Camp.move_of(edit self, guest: Guest) -> Move? {
+  from = copy @origins[guest]
+  now = @bed_of(guest).map(bed => @bed_name(bed))
+  if now == from { return none }
+  Move {
+    guest: @guest_name(guest),
+    from,
+    to: if now is some(bed) { :bed(bed) } else { :waiting_list },
+  }
+}
+
+// A guest who loses a bed goes to the front of the waiting list.
+fn Camp.displace(edit self, guest: Guest) {
+  @pick_up(guest)
+  Ring.waiting_list.push_front(edit @records, root, Id(guest))
+}
+
+// Takes a guest out of their bed, or off the waiting list, and notes where they were.
+fn Camp.pick_up(edit self, guest: Guest) {
+  bed = @bed_of(guest)
+  if not @origins.has(guest) { @origins[guest] = bed.map(had => @bed_name(had)) }
+  if bed is some(had) {
+    @unlink(guest, had)
+  } else {
+    Ring.waiting_list.remove(edit @records, root, Id(guest))
+  }
 }
 
 fn Camp.choices_for(edit self, guest: Guest) -> List<Choice> {
@@ -54,8 +79,7 @@ fn Camp.link(edit self, guest: Guest, bed: Bed) {
   @records.set_link(Id(bed), :bed_guest, Id(guest))
 }
 
-fn Camp.unlink(edit self, guest: Guest) {
-  bed = @bed_of(guest) else panic("only a housed guest is unlinked")
+fn Camp.unlink(edit self, guest: Guest, bed: Bed) {
   if @holder_of(bed)?.guest != guest {
     fail Damaged { what: "record {bed} doesn't link back to record {guest}" }
   }

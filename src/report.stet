@@ -37,10 +37,11 @@ pub fn moves_text(moves: [Move]) -> Text { moves.map(move => "{move_text(move)}\
 
 fn move_text(move: Move) -> Text {
   match (move.from, move.to) {
-    (some(from), some(to)) => "{move.guest} moves from {from} to {to}."
-    (none, some(to)) => "{move.guest} gets {to}."
-    (some(from), none) => "{move.guest} leaves {from}."
-    (none, none) => panic("a move changes a guest's bed")
+    (some(from), :bed(to)) => "{move.guest} moves from {from} to {to}."
+    (none, :bed(to)) => "{move.guest} gets {to}."
+    (some(from), :waiting_list) => "{move.guest} loses {from}, and has no bed."
+    (some(from), :gone) => "{move.guest} leaves {from}."
+    (none, :waiting_list | :gone) => panic("a move changes a guest's bed")
   }
 }
 
