@@ -9,7 +9,11 @@ import ./records { Id, Records, root }
 import ./rings { Ring }
 
 // Why an edit can't be made.
-pub type Refusal = unknown(Index, Name) | name_is_taken(Index, Name)
+pub type Refusal =
+  | unknown(Index, Name)
+  | name_is_taken(Index, Name)
+  | not_acceptable(guest: Name, bed: Name)
+  | confirmed(guest: Name, bed: Name)
 
 pub type Camp {
   records: Records,

@@ -28,6 +28,8 @@ type Command =
   | forbid(guest: Name, beds: SomeNames)  // make these beds unacceptable for a guest
   | remove_guest(guest: Name)  // remove a guest
   | remove_bed(bed: Name)  // remove a bed
+  | confirm(guest: Name, bed: Name)  // fix a guest in a bed, so that no chain moves them
+  | release(guest: Name)  // let chains move a confirmed guest again
   | guests  // list the guests
   | beds  // list the beds
   | waiting  // list the groups of guests who compete for too few beds
@@ -77,6 +79,8 @@ fn apply(edit camp: Camp, command: Command) {
     :forbid(guest, beds) => camp.forbid(camp.find_guest(guest), beds.map(bed => camp.find_bed(bed)))
     :remove_guest(guest) => camp.remove_guest(camp.find_guest(guest))
     :remove_bed(bed) => camp.remove_bed(camp.find_bed(bed))
+    :confirm(guest, bed) => camp.confirm(camp.find_guest(guest), camp.find_bed(bed))
+    :release(guest) => camp.release(camp.find_guest(guest))
     :init | :guests | :beds | :waiting => panic("only edits are applied")
   }
 }

@@ -160,3 +160,43 @@ test "a removed guest's name is wiped, and their records are used again" with sc
     expect file.size == pages.page_size and not file.contains("Cleo")
   })
 }
+
+test "a confirmed placement blocks a chain until it's released" with scenarios {
+  with_camp(two_housed + ["confirm Bo barn"], () => {
+    expect output("add-guest Cleo attic").lines() == [
+      "2 guests compete for 1 bed.",
+      "  Waiting: Cleo",
+      "  Housed: Ada",
+      "  Beds: attic",
+      "  Confirmed for others: barn",
+    ]
+    expect output("guests").lines() == [
+      "Ada\tplaced\tattic\tattic, barn",
+      "Bo\tconfirmed\tbarn\tbarn, cabin",
+      "Cleo\twaiting\t\tattic",
+    ]
+    expect output("release Bo") == "{chain_for_cleo}Nobody is waiting.\n"
+  })
+}
+
+test "no edit ends a confirmed placement" with scenarios {
+  with_camp(two_housed + ["confirm Bo barn"], () => {
+    for command in [
+      "remove-guest Bo", "remove-bed barn", "forbid Bo barn", "confirm Bo cabin",
+      "confirm Ada barn",
+    ] {
+      expect refusal(command) == "Bo is confirmed in barn: release them first"
+    }
+
+    expect output("confirm Bo barn") == "Nobody is waiting.\n"
+  })
+}
+
+test "a guest can be confirmed in any acceptable bed, and whoever had it is rehoused"
+    with scenarios {
+  with_camp(two_housed, () => {
+    expect refusal("confirm Ada cabin") == "cabin isn't acceptable for Ada: allow it first"
+    expect output("confirm Ada barn")
+      == "Ada moves from attic to barn.\nBo moves from barn to cabin.\nNobody is waiting.\n"
+  })
+}

@@ -11,11 +11,35 @@ pub fn Camp.bed_of(edit self, guest: Guest) -> Bed? {
 }
 
 pub fn Camp.holder_of(edit self, bed: Bed) -> Holder? {
-  Holder { guest: Guest(try @records.link(Id(bed), :bed_guest)), is_confirmed: false }
+  Holder { guest: Guest(try @records.link(Id(bed), :bed_guest)), is_confirmed: @is_confirmed(bed) }
+}
+
+pub fn Camp.is_confirmed(edit self, bed: Bed) -> Bool {
+  @records.get(Id(bed), :bed_is_confirmed) != 0
 }
 
 pub fn Camp.waiting(edit self) -> List<Guest> {
   Ring.waiting_list.members(edit @records, root).map(id => Guest(id))
+}
+
+// Fixes a guest in a bed. If someone else has it, they're displaced.
+pub fn Camp.confirm(edit self, guest: Guest, bed: Bed) {
+  if not @beds_for(guest).has(bed) {
+    fail Refusal.not_acceptable(@guest_name(guest), @bed_name(bed))
+  }
+
+  if @bed_of(guest) != bed {
+    @pick_up(guest)
+    if @holder_of(bed) is some(holder) { @displace(holder.guest) }
+    @link(guest, bed)
+  }
+
+  @records.set(Id(bed), :bed_is_confirmed, 1)
+}
+
+// The guest keeps their bed, but chains may move them again.
+pub fn Camp.release(edit self, guest: Guest) {
+  if @bed_of(guest) is some(bed) { @records.set(Id(bed), :bed_is_confirmed, 0) }
 }
 
 // Searches for chains, and changes nothing.
@@ -79,11 +103,13 @@ fn Camp.link(edit self, guest: Guest, bed: Bed) {
   @records.set_link(Id(bed), :bed_guest, Id(guest))
 }
 
+// No placement ends in any other way, so this protects the confirmed ones from every edit.
 fn Camp.unlink(edit self, guest: Guest, bed: Bed) {
   if @holder_of(bed)?.guest != guest {
     fail Damaged { what: "record {bed} doesn't link back to record {guest}" }
   }
 
+  if @is_confirmed(bed) { fail Refusal.confirmed(@guest_name(guest), @bed_name(bed)) }
   @records.set_link(Id(guest), :guest_bed, none)
   @records.set_link(Id(bed), :bed_guest, none)
 }

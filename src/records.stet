@@ -39,6 +39,7 @@ pub table Field     | kind: Kind | position: Position {
   bed_pairings      | :bed       | 1
   bed_name          | :bed       | 2
   bed_guest         | :bed       | 3
+  bed_is_confirmed  | :bed       | 4
   next_of_guest     | :pairing   | 1
   previous_of_guest | :pairing   | 2
   next_of_bed       | :pairing   | 3

@@ -3,13 +3,14 @@ import shlex
 import unicode
 import ./camp { Camp, Move, Refusal }
 import ./names { Name }
+import ./plan { Bed }
 import ./shortage { Group }
 
 // A line for each guest, with tabs between the name, the state, the bed and the acceptable beds.
 pub fn guest_table(edit camp: Camp) -> Text {
   table_of(camp.guests().map(guest => {
     placement = if camp.bed_of(guest) is some(bed) {
-      "placed\t{camp.bed_name(bed)}"
+      "{state_of(edit camp, bed)}\t{camp.bed_name(bed)}"
     } else {
       "waiting\t"
     }
@@ -23,7 +24,7 @@ pub fn guest_table(edit camp: Camp) -> Text {
 pub fn bed_table(edit camp: Camp) -> Text {
   table_of(camp.beds().map(bed => {
     placement = if camp.holder_of(bed) is some(holder) {
-      "placed\t{camp.guest_name(holder.guest)}"
+      "{state_of(edit camp, bed)}\t{camp.guest_name(holder.guest)}"
     } else {
       "free\t"
     }
@@ -31,6 +32,10 @@ pub fn bed_table(edit camp: Camp) -> Text {
     acceptable = camp.guests_for(bed).map(guest => camp.guest_name(guest))
     (camp.bed_name(bed), "{placement}\t{listed(acceptable)}")
   }))
+}
+
+fn state_of(edit camp: Camp, taken: Bed) -> Text {
+  if camp.is_confirmed(taken) { "confirmed" } else { "placed" }
 }
 
 pub fn moves_text(moves: [Move]) -> Text { moves.map(move => "{move_text(move)}\n").join("") }
@@ -47,7 +52,17 @@ fn move_text(move: Move) -> Text {
 
 pub fn shortage_text(edit camp: Camp, groups: [Group]) -> Text {
   if groups.is_empty() { return "Nobody is waiting.\n" }
-  groups.map(group => group_text(edit camp, group)).join("")
+  var text = ""
+  for group in groups {
+    text.add(group_text(edit camp, group))
+    if not group.confirmed_beds.is_empty() {
+      text.add(
+        "  Confirmed for others: {listed(group.confirmed_beds.map(bed => camp.bed_name(bed)))}\n"
+      )
+    }
+  }
+
+  text
 }
 
 fn group_text(edit camp: Camp, group: Group) -> Text {
@@ -69,6 +84,8 @@ pub fn refusal_text(refusal: Refusal) -> Text {
   match refusal {
     :unknown(index, name) => "there's no {index.noun} named {name}"
     :name_is_taken(index, name) => "there's already a {index.noun} named {name}"
+    :not_acceptable(guest, bed) => "{bed} isn't acceptable for {guest}: allow it first"
+    :confirmed(guest, bed) => "{guest} is confirmed in {bed}: release them first"
   }
 }
 
