@@ -14,6 +14,7 @@ pub type Refusal =
   | name_is_taken(Index, Name)
   | not_acceptable(guest: Name, bed: Name)
   | confirmed(guest: Name, bed: Name)
+  | not_an_edit
 
 pub type Camp {
   records: Records,

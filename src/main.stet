@@ -5,7 +5,7 @@ import cli
 import io
 import system
 import ./camp { Camp, Refusal }
-import ./names { Name }
+import ./commands { Command }
 import ./pages { Damaged }
 import ./records
 import ./report
@@ -20,22 +20,6 @@ data Options {
 
 Options is cli.Cli { folder as "FOLDER", command as "COMMAND" }
 
-type Command =
-  | init  // start an empty camp
-  | add_guest(guest: Name, beds: List<Name>)  // add a guest, and the beds that are acceptable
-  | add_bed(bed: Name, guests: List<Name>)  // add a bed, and the guests that are acceptable
-  | allow(guest: Name, beds: SomeNames)  // make these beds acceptable for a guest
-  | forbid(guest: Name, beds: SomeNames)  // make these beds unacceptable for a guest
-  | remove_guest(guest: Name)  // remove a guest
-  | remove_bed(bed: Name)  // remove a bed
-  | confirm(guest: Name, bed: Name)  // fix a guest in a bed, so that no chain moves them
-  | release(guest: Name)  // let chains move a confirmed guest again
-  | guests  // list the guests
-  | beds  // list the beds
-  | waiting  // list the groups of guests who compete for too few beds
-
-type SomeNames = List<Name> where it.size > 0
-
 data OutputLost { cause: io.Error }
 
 fn run(folder: Path, command: Command) {
@@ -45,7 +29,12 @@ fn run(folder: Path, command: Command) {
     :beds => show(folder, report.bed_table)
     :waiting =>
       show(folder, (edit camp) => report.shortage_text(edit camp, shortage.groups(camp.search())))
-    else => edit_camp(folder, command)
+    :batch => {
+      // The input is read first, so that a slow writer doesn't keep the camp locked.
+      lines = commands.parse_batch(io.read_stdin())
+      edit_camp(folder, (edit camp) => commands.apply_batch(edit camp, lines))
+    }
+    else => edit_camp(folder, (edit camp) => commands.apply(edit camp, command))
   }
 }
 
@@ -56,11 +45,12 @@ fn show<E>(folder: Path, describe: fn(edit Camp) -> Text fails E) {
   }))
 }
 
-fn edit_camp(folder: Path, command: Command) {
+// Makes an edit and the chains that follow from it as one change.
+fn edit_camp<E>(folder: Path, make_edit: fn(edit Camp) fails E) {
   var shortage_text = ""
   store.change(folder, print_report, (take opened) => {
     var camp = Camp.open(opened)
-    apply(edit camp, command)
+    make_edit(edit camp)
     chains = camp.search()
     moves = camp.carry_out(chains)
     shortage_text = report.shortage_text(edit camp, shortage.groups(chains))
@@ -69,20 +59,6 @@ fn edit_camp(folder: Path, command: Command) {
 
   // This can be long, so it's printed once the lock is released.
   print(shortage_text)
-}
-
-fn apply(edit camp: Camp, command: Command) {
-  match command {
-    :add_guest(guest, beds) => camp.add_guest(guest, beds.map(bed => camp.find_bed(bed)))
-    :add_bed(bed, guests) => camp.add_bed(bed, guests.map(guest => camp.find_guest(guest)))
-    :allow(guest, beds) => camp.allow(camp.find_guest(guest), beds.map(bed => camp.find_bed(bed)))
-    :forbid(guest, beds) => camp.forbid(camp.find_guest(guest), beds.map(bed => camp.find_bed(bed)))
-    :remove_guest(guest) => camp.remove_guest(camp.find_guest(guest))
-    :remove_bed(bed) => camp.remove_bed(camp.find_bed(bed))
-    :confirm(guest, bed) => camp.confirm(camp.find_guest(guest), camp.find_bed(bed))
-    :release(guest) => camp.release(camp.find_guest(guest))
-    :init | :guests | :beds | :waiting => panic("only edits are applied")
-  }
 }
 
 fn print_report(origin: store.Origin, text: Str) {
@@ -113,6 +89,9 @@ fn main() -> u8 {
   run(options.folder.path(), options.command) catch failure {
     return match failure {
       Refusal(refusal) => complain(:refused, report.refusal_text(refusal))
+      commands.RefusedLine(line) =>
+        complain(:refused, "line {line.number}: {report.refusal_text(line.refusal)}")
+      commands.InvalidLine(line) => complain(:misused, "line {line.number}: {line.reason}")
       store.FolderProblem(:already_has_camp) => complain(:refused, "{folder} already has a camp")
       store.FolderProblem(:has_no_camp) =>
         complain(:misused, "{folder} has no camp: run init first")

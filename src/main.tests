@@ -200,3 +200,38 @@ test "a guest can be confirmed in any acceptable bed, and whoever had it is reho
       == "Ada moves from attic to barn.\nBo moves from barn to cabin.\nNobody is waiting.\n"
   })
 }
+
+test "a batch reports each guest once, from their first bed to their last" with scenarios {
+  with_camp(two_housed, () => {
+    batch = """
+      \u{feff}# Monday's changes
+      add-bed "Åke's sofa" Bo\r
+
+      remove-bed barn
+      add-guest Cleo cabin
+      add-guest Dag attic
+      confirm Dag attic
+      release Dag
+      remove-guest Dag
+      """
+    expect output("batch", batch)
+      == "Bo moves from barn to Åke's sofa.\nCleo gets cabin.\nNobody is waiting.\n"
+  })
+}
+
+test "a batch with a bad line changes nothing" with scenarios {
+  with_camp(two_housed, () => {
+    expect refusal("batch", "remove-bed attic\nallow Bo attic")
+      == "line 2: there's no bed named attic"
+    expect refusal("batch", "remove-bed attic\ninit") == "line 2: a batch can only hold edits"
+
+    before = output("guests")
+    for line in ["dance", "allow Bo", "add-guest O'Brien", "add-bed --help", "add-bed ''"] {
+      outcome = run_command("camp batch", input: "remove-bed attic\n{line}")
+      expect outcome.exit_code == 2 and outcome.stderr.starts_with("placements: line 2: ")
+    }
+
+    expect run_command("camp batch", input: [0xff]).stderr == "placements: line 1: it isn't UTF-8\n"
+    expect output("guests") == before
+  })
+}

@@ -86,6 +86,7 @@ pub fn refusal_text(refusal: Refusal) -> Text {
     :name_is_taken(index, name) => "there's already a {index.noun} named {name}"
     :not_acceptable(guest, bed) => "{bed} isn't acceptable for {guest}: allow it first"
     :confirmed(guest, bed) => "{guest} is confirmed in {bed}: release them first"
+    :not_an_edit => "a batch can only hold edits"
   }
 }
 

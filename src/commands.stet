@@ -1,0 +1,70 @@
+// The commands, as they're typed on the command line or in a batch, and what each edit does.
+import cli
+import shlex
+import ./camp { Camp, Refusal }
+import ./names { Name }
+
+pub type Command =
+  | init  // start an empty camp
+  | add_guest(guest: Name, beds: List<Name>)  // add a guest, and the beds that are acceptable
+  | add_bed(bed: Name, guests: List<Name>)  // add a bed, and the guests that are acceptable
+  | allow(guest: Name, beds: SomeNames)  // make these beds acceptable for a guest
+  | forbid(guest: Name, beds: SomeNames)  // make these beds unacceptable for a guest
+  | remove_guest(guest: Name)  // remove a guest
+  | remove_bed(bed: Name)  // remove a bed
+  | confirm(guest: Name, bed: Name)  // fix a guest in a bed, so that no chain moves them
+  | release(guest: Name)  // let chains move a confirmed guest again
+  | batch  // make the edits on standard input, one to a line, all or nothing
+  | guests  // list the guests
+  | beds  // list the beds
+  | waiting  // list the groups of guests who compete for too few beds
+
+pub Command is cli.Cli
+
+type SomeNames = List<Name> where it.size > 0
+
+pub data Line { number: Int, command: Command }
+
+// A line of a batch that can't be read, and one whose edit can't be made.
+pub data InvalidLine { number: Int, reason: Text }
+pub data RefusedLine { number: Int, refusal: Refusal }
+
+pub fn apply(edit camp: Camp, command: Command) {
+  match command {
+    :add_guest(guest, beds) => camp.add_guest(guest, beds.map(bed => camp.find_bed(bed)))
+    :add_bed(bed, guests) => camp.add_bed(bed, guests.map(guest => camp.find_guest(guest)))
+    :allow(guest, beds) => camp.allow(camp.find_guest(guest), beds.map(bed => camp.find_bed(bed)))
+    :forbid(guest, beds) => camp.forbid(camp.find_guest(guest), beds.map(bed => camp.find_bed(bed)))
+    :remove_guest(guest) => camp.remove_guest(camp.find_guest(guest))
+    :remove_bed(bed) => camp.remove_bed(camp.find_bed(bed))
+    :confirm(guest, bed) => camp.confirm(camp.find_guest(guest), camp.find_bed(bed))
+    :release(guest) => camp.release(camp.find_guest(guest))
+    :init | :batch | :guests | :beds | :waiting => fail Refusal.not_an_edit
+  }
+}
+
+// Words are quoted as in a shell. Blank lines are skipped, and so are those that begin with #.
+pub fn parse_batch(input: [u8]) -> List<Line> {
+  var lines = List<Line>()
+  for index, bytes in (input.strip_prefix("\u{feff}") else input).lines() {
+    number = index + 1
+    text = bytes.utf8() else fail InvalidLine { number, reason: "it isn't UTF-8" }
+    if text.is_blank() or text.trim_start().starts_with("#") { continue }
+    words = shlex.split(text) else fail InvalidLine { number, reason: "a quote isn't closed" }
+    command = cli.parse<Command>("batch", words.map(word => word[..])) catch e {
+      fail InvalidLine { number, reason: "{e}" }
+    }
+
+    lines.push(Line { number, command })
+  }
+
+  lines
+}
+
+pub fn apply_batch(edit camp: Camp, lines: [Line]) {
+  for line in lines {
+    apply(edit camp, line.command) catch Refusal(refusal) {
+      fail RefusedLine { number: line.number, refusal }
+    }
+  }
+}
