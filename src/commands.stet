@@ -18,6 +18,7 @@ pub type Command =
   | guests  // list the guests
   | beds  // list the beds
   | waiting  // list the groups of guests who compete for too few beds
+  | check  // read every page, and check the records and the placements
 
 pub Command is cli.Cli
 
@@ -39,7 +40,7 @@ pub fn apply(edit camp: Camp, command: Command) {
     :remove_bed(bed) => camp.remove_bed(camp.find_bed(bed))
     :confirm(guest, bed) => camp.confirm(camp.find_guest(guest), camp.find_bed(bed))
     :release(guest) => camp.release(camp.find_guest(guest))
-    :init | :batch | :guests | :beds | :waiting => fail Refusal.not_an_edit
+    :init | :batch | :guests | :beds | :waiting | :check => fail Refusal.not_an_edit
   }
 }
 

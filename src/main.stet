@@ -29,6 +29,7 @@ fn run(folder: Path, command: Command) {
     :beds => show(folder, report.bed_table)
     :waiting =>
       show(folder, (edit camp) => report.shortage_text(edit camp, shortage.groups(camp.search())))
+    :check => show(folder, (edit camp) => report.census_text(camp.audit()))
     :batch => {
       // The input is read first, so that a slow writer doesn't keep the camp locked.
       lines = commands.parse_batch(io.read_stdin())

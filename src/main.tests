@@ -66,7 +66,7 @@ test "a damaged page exits with 4" with scenarios {
     var file = read_file_bytes("camp/pages") else panic("init made it")
     file[100] ^= 1
     write_file("camp/pages", file)
-    expect run_command(each("camp guests", "camp add-bed attic")) == CommandResult {
+    expect run_command(each("camp guests", "camp check", "camp add-bed attic")) == CommandResult {
       exit_code: 4,
       stderr: "placements: camp is damaged: page 0 has the wrong checksum\n",
     }
@@ -233,5 +233,16 @@ test "a batch with a bad line changes nothing" with scenarios {
 
     expect run_command("camp batch", input: [0xff]).stderr == "placements: line 1: it isn't UTF-8\n"
     expect output("guests") == before
+  })
+}
+
+test "check counts what a sound camp holds" with scenarios {
+  with_camp(two_housed + ["confirm Ada attic", "add-guest Cleo"], () => {
+    expect output("check").lines() == [
+      "The camp is sound.",
+      "  Guests: 3, with 2 housed and 1 confirmed",
+      "  Beds: 3",
+      "  Pairings: 4",
+    ]
   })
 }

@@ -144,6 +144,21 @@ pub fn Records.free(edit self, id: Id, kind: Kind) {
   @set_link(root, :first_free, id)
 }
 
+// Checks that every record is either free or in `used`, and just once.
+pub fn Records.audit(edit self, take used: List<Id>) {
+  var all = used, next = @link(root, :first_free)
+  while next is some(id) {
+    @check_steps(all.size)
+    all.push(id)
+    next = @link(id, :next_free)
+  }
+
+  all.sort()
+  if all.size != @get(root, :record_count) or any at, id in all { id != at } {
+    fail Damaged { what: "some records are lost, or are used twice" }
+  }
+}
+
 fn Records.take_free(edit self) -> Id? {
   id = try @link(root, :first_free)
   @set_link(root, :first_free, @link(id, :next_free))

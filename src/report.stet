@@ -1,7 +1,7 @@
 // The text that the commands print.
 import shlex
 import unicode
-import ./camp { Camp, Move, Refusal }
+import ./camp { Camp, Census, Move, Refusal }
 import ./names { Name }
 import ./plan { Bed }
 import ./shortage { Group }
@@ -76,6 +76,16 @@ fn group_text(edit camp: Camp, group: Group) -> Text {
       Waiting: {waiting}
       Housed: {listed(group.housed.map(guest => camp.guest_name(guest)))}
       Beds: {listed(group.beds.map(bed => camp.bed_name(bed)))}
+
+    """
+}
+
+pub fn census_text(census: Census) -> Text {
+  """
+    The camp is sound.
+      Guests: {census.guests}, with {census.housed} housed and {census.confirmed} confirmed
+      Beds: {census.beds}
+      Pairings: {census.pairings}
 
     """
 }

@@ -1,0 +1,84 @@
+// Reads every page, and checks all that the other modules take for granted about the records.
+part of camp
+
+pub data Census { guests: Int, housed: Int, confirmed: Int, beds: Int, pairings: Int }
+
+// Fails with `Damaged` at the first thing that's wrong.
+pub fn Camp.audit(edit self) -> Census {
+  guests = @guests()
+  beds = @beds()
+  var used: List<Id> = [root] + guests.map(guest => Id(guest)) + beds.map(bed => Id(bed))
+  used.append(@audit_names(:guests, :guest_name))
+  used.append(@audit_names(:beds, :bed_name))
+  pairings = @audit_pairings(guests, beds)
+  @records.audit(used + pairings)
+
+  @audit_placements(guests, beds)
+  insist(@search().moved.is_empty(), "a chain of moves would house another guest")
+  Census {
+    guests: guests.size,
+    housed: guests.count(guest => @bed_of(guest) is not none),
+    confirmed: beds.count(bed => @is_confirmed(bed)),
+    beds: beds.size,
+    pairings: pairings.size,
+  }
+}
+
+fn insist(is_true: Bool, otherwise: Str) {
+  if not is_true { fail Damaged { what: otherwise } }
+}
+
+// Returns the records that the index and its names take up.
+fn Camp.audit_names(edit self, index: Index, name_field: records.Field) -> List<Id> {
+  var used = List<Id>()
+  for node in index.nodes(edit @records) {
+    owner = @records.get(node, :name_owner)
+    name = names.read(edit @records, node)
+    insist(@records.link(owner, name_field) == node, "{name} isn't its record's name")
+    insist(index.find(edit @records, name) == owner, "{name} can't be found by name")
+    used.push(node)
+    used.append(names.pieces(edit @records, node))
+  }
+
+  used
+}
+
+// Returns the pairings' records.
+fn Camp.audit_pairings(edit self, guests: [Guest], beds: [Bed]) -> List<Id> {
+  var of_guests = List<Id>(), of_beds = List<Id>()
+  for guest in guests {
+    ring = Ring.of_guest.members(edit @records, Id(guest))
+    insist(ring.all(id => @paired_guest(id) == guest), "a guest has another's pairing")
+    insist(Set.of(@beds_for(guest)).size == ring.size, "a pairing is there twice")
+    of_guests.append(ring)
+  }
+
+  for bed in beds {
+    ring = Ring.of_bed.members(edit @records, Id(bed))
+    insist(ring.all(id => @paired_bed(id) == bed), "a bed has another's pairing")
+    of_beds.append(ring)
+  }
+
+  insist(of_guests.sorted() == of_beds.sorted(), "the guests and the beds have different pairings")
+  of_guests
+}
+
+fn Camp.audit_placements(edit self, guests: [Guest], beds: [Bed]) {
+  for guest in guests {
+    bed = @bed_of(guest) else continue
+    name = @guest_name(guest)
+    insist(@holder_of(bed)?.guest == guest, "{name} is in a bed that isn't theirs")
+    insist(@beds_for(guest).has(bed), "{name} is in a bed that isn't acceptable")
+  }
+
+  for bed in beds {
+    if @holder_of(bed) is some(holder) {
+      insist(@bed_of(holder.guest) == bed, "{@bed_name(bed)} has a guest who isn't in it")
+    } else {
+      insist(not @is_confirmed(bed), "{@bed_name(bed)} is confirmed for nobody")
+    }
+  }
+
+  unhoused = guests.filter(guest => @bed_of(guest) is none)
+  insist(Set.of(@waiting()) == Set.of(unhoused), "the waiting list isn't the guests with no bed")
+}

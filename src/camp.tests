@@ -1,0 +1,73 @@
+import system { FakeDisk }
+import ./fixtures { new_records }
+
+with Fs, Disk, FileInfo, FileControl = FakeDisk.new()
+
+// Ada is confirmed in the attic, Bo is in the barn, Cleo waits for the attic, and the cabin is
+// free.
+fn sample() -> Camp {
+  var camp = Camp { records: new_records() }
+  for name in ["attic", "barn", "cabin", "gone"] { camp.add_bed(name, []) }
+  (attic, barn) = (camp.find_bed("attic"), camp.find_bed("barn"))
+  camp.add_guest("Ada", [attic, barn])
+  camp.add_guest("Bo", [barn])
+  camp.add_guest("Cleo", [attic])
+  camp.remove_bed(camp.find_bed("gone"))
+  camp.confirm(camp.find_guest("Ada"), attic)
+  _ = camp.carry_out(camp.search())
+  camp
+}
+
+test "a sound camp passes its audit" {
+  var camp = sample()
+  expect camp.audit() == Census { guests: 3, housed: 2, confirmed: 1, beds: 3, pairings: 4 }
+}
+
+table Sabotage           | finding: Str {
+  share_a_bed            | "Cleo is in a bed that isn't theirs"
+  unacceptable_bed       | "Cleo is in a bed that isn't acceptable"
+  half_a_move            | "cabin has a guest who isn't in it"
+  drop_from_waiting_list | "the waiting list isn't the guests with no bed"
+  skip_a_chain           | "a chain of moves would house another guest"
+  repeat_a_pairing       | "a pairing is there twice"
+  leak_a_record          | "some records are lost, or are used twice"
+}
+
+test "the audit finds each broken rule" {
+  var camp = sample()
+  cleo = camp.find_guest("Cleo")
+  cabin = camp.find_bed("cabin")
+  sabotage = each(Sabotage.all)
+  match sabotage {
+    :share_a_bed => camp.records.set_link(Id(cleo), :guest_bed, Id(camp.find_bed("attic")))
+    :unacceptable_bed => camp.link(cleo, cabin)
+    :half_a_move => camp.records.set_link(Id(cabin), :bed_guest, Id(camp.find_guest("Bo")))
+    :drop_from_waiting_list => camp.pick_up(cleo)
+    :skip_a_chain => camp.allow(cleo, [cabin])
+    :repeat_a_pairing => camp.add_pairing(cleo, camp.find_bed("attic"))
+    :leak_a_record => _ = camp.records.add(:pairing)
+  }
+
+  expect camp.audit() fails Damaged { what: sabotage.finding }
+}
+
+// Checksums can't catch this, since it's what a bug would write.
+test "a stray link is reported by the audit, or else does no harm" (
+  id: u8,
+  field: records.Field,
+  target: u8,
+) {
+  var camp = sample()
+  count = camp.records.get(root, :record_count)
+  candidates = List.filled_by(count, n => u32(n)).filter(n => camp.records.kind(n) == field.kind)
+  camp.records.set(candidates[Int(id) % candidates.size], field, u32(target) % (count + 1))
+  census = camp.audit() catch Damaged(_) { return }
+
+  expect census.guests == 3 and census.beds == 3 and census.pairings == 4
+  for guest in camp.guests() {
+    camp.release(guest)
+    camp.remove_guest(guest)
+  }
+
+  expect camp.audit() == Census { guests: 0, housed: 0, confirmed: 0, beds: 3, pairings: 0 }
+}
