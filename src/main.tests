@@ -1,5 +1,7 @@
 // These tests run the real main on a simulated machine.
+import random
 import server/scenarios { CommandResult, read_file_bytes, run_command, write_file }
+import ./model { Model }
 
 // Runs a scene on a machine where these commands have been run on a new camp.
 fn with_camp(commands: [Str], scene: fn()) {
@@ -244,5 +246,48 @@ test "check counts what a sound camp holds" with scenarios {
       "  Beds: 3",
       "  Pairings: 4",
     ]
+  })
+}
+
+test "every edit keeps the rules, and reports what it did" (seed: Int) with scenarios {
+  set_time_limit(120s)
+  with_camp([], () => {
+    var rng = random.new(seed), camp = Model {}
+    for _ in 0..30 {
+      change = camp.random_edit(edit rng)
+      var next = copy camp
+      if next.apply(change) {
+        next.follow(output(change.line()))
+        camp = next
+      } else {
+        _ = refusal(change.line())
+      }
+
+      expect output("guests") == camp.guest_table()
+    }
+
+    _ = output("check")
+  })
+}
+
+test "every batch keeps the rules, and reports what it did" (seed: Int) with scenarios {
+  set_time_limit(120s)
+  with_camp([], () => {
+    var rng = random.new(seed), camp = Model {}
+    for _ in 0..8 {
+      var batch = ""
+      for _ in 0..rng.below(25) {
+        change = camp.random_edit(edit rng)
+        var next = copy camp
+        if next.apply(change) {
+          batch.add("{change.line()}\n")
+          camp = next
+        }
+      }
+
+      camp.follow(output("batch", batch))
+      expect output("guests") == camp.guest_table()
+      _ = output("check")
+    }
   })
 }

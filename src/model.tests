@@ -1,0 +1,187 @@
+// A slow, plain model of a camp, which uses none of the program's code. It learns where guests
+// sleep only from the moves that the program prints, so a move that isn't reported fails a test.
+import random
+
+pub type Edit =
+  | add_guest(Text, List<Text>)
+  | add_bed(Text, List<Text>)
+  | allow(Text, Text)
+  | forbid(Text, Text)
+  | remove_guest(Text)
+  | remove_bed(Text)
+  | confirm(Text, Text)
+  | release(Text)
+
+pub fn Edit.line(self) -> Text {
+  match self {
+    :add_guest(guest, beds) => "add-guest {guest} {beds.join(" ")}"
+    :add_bed(bed, guests) => "add-bed {bed} {guests.join(" ")}"
+    :allow(guest, bed) => "allow {guest} {bed}"
+    :forbid(guest, bed) => "forbid {guest} {bed}"
+    :remove_guest(guest) => "remove-guest {guest}"
+    :remove_bed(bed) => "remove-bed {bed}"
+    :confirm(guest, bed) => "confirm {guest} {bed}"
+    :release(guest) => "release {guest}"
+  }
+}
+
+pub data Model {
+  guests: Set<Text> = Set(),
+  beds: Set<Text> = Set(),
+  pairings: List<(Text, Text)> = [],
+  confirmed: Map<Text, Text> = Map(),
+  placed: Map<Text, Text> = Map(),
+  // The guests whose own bed an edit has taken since the last report.
+  displaced: Set<Text> = Set(),
+}
+
+// Chooses among seven guests and five beds, so that edits often meet.
+pub fn Model.random_edit(self, edit rng: random.Rng) -> Edit {
+  guest = "g{rng.below(7)}"
+  bed = "b{rng.below(5)}"
+  if not @beds.has(bed) {
+    return :add_bed(bed, @guests.keys().filter(_ => rng.below(3) == 0))
+  }
+
+  if not @guests.has(guest) {
+    return :add_guest(guest, @beds.keys().filter(_ => rng.below(2) == 0))
+  }
+
+  match rng.below(10) {
+    0 => :remove_guest(guest)
+    1 => :remove_bed(bed)
+    2 | 3 => :confirm(guest, bed)
+    4 => :release(guest)
+    5 | 6 =>
+      :forbid(guest, if @placed.get(guest) is some(own) and @beds.has(own) { own } else { bed })
+    else => :allow(guest, bed)
+  }
+}
+
+// Returns false if the edit has to be refused.
+pub fn Model.apply(edit self, change: Edit) -> Bool {
+  match change {
+    :add_guest(guest, beds) => {
+      @guests.add(guest)
+      for bed in beds { @pairings.push((guest, bed)) }
+    }
+    :add_bed(bed, guests) => {
+      @beds.add(bed)
+      for guest in guests { @pairings.push((guest, bed)) }
+    }
+    :allow(guest, bed) => _ = @pairings.push_unique((guest, bed))
+    :forbid(guest, bed) => @pairings.retain(((g, b)) => g != guest or b != bed)
+    :remove_guest(guest) => {
+      @guests.retain(g => g != guest)
+      @pairings.retain(((g, _)) => g != guest)
+    }
+    :remove_bed(bed) => {
+      @beds.retain(b => b != bed)
+      @pairings.retain(((_, b)) => b != bed)
+    }
+    :confirm(guest, bed) => {
+      if @confirmed.any((g, b) => (g == guest) != (b == bed)) { return false }
+      @confirmed[guest] = bed
+      @displaced.extend(@placed.filter((g, b) => g == guest or b == bed).keys())
+    }
+    :release(guest) => @confirmed.retain((g, _) => g != guest)
+  }
+
+  @displaced.extend(@placed.filter((g, b) => not @pairings.has((g, b))).keys())
+  @confirmed.all((g, b) => @pairings.has((g, b)))
+}
+
+// Follows the moves in an edit's output, and checks every rule on the result.
+pub fn Model.follow(edit self, output: Str) {
+  before = copy @placed
+  lines = output.lines()
+  for line in lines {
+    match line.trim_suffix(".").words().list() {
+      [guest, "gets", to] => expect @placed.put(guest, to) is none
+      [guest, "moves", "from", from, "to", to] =>
+        expect @placed.put(guest, to) == from and from != to
+      [guest, "leaves", from] => expect @placed.swap_remove(guest) == from
+      [guest, "loses", from, ..] => expect @placed.swap_remove(guest) == from.trim_suffix(",")
+      else => {}
+    }
+  }
+
+  expect Set.of(@placed.values()).size == @placed.size
+  expect @placed.all((guest, bed) => @pairings.has((guest, bed)))
+  expect @confirmed.all((guest, bed) => @placed.get(guest) == bed)
+  expect before.all((guest, _) => @placed.has(guest) or @displaced.has(guest))
+  free_to_move = @guests.keys().filter(guest => not @confirmed.has(guest))
+  expect @placed.size == @confirmed.size + @most_housed(free_to_move, @confirmed.values())
+
+  // Nobody is moved for nothing.
+  if @displaced.is_empty() and @placed.size == before.size { expect @placed == before }
+  @displaced.clear()
+  @check_groups(lines)
+}
+
+// Tries every way to give these guests beds that aren't taken.
+fn Model.most_housed(self, guests: [Text], taken: [Text]) -> Int {
+  first = guests.first() else return 0
+  var most = @most_housed(guests[1..], taken)
+  for (guest, bed) in @pairings {
+    if guest == first and not taken.has(bed) {
+      most = max(most, 1 + @most_housed(guests[1..], taken + [bed]))
+    }
+  }
+
+  most
+}
+
+fn names_after(label: Str, line: Str) -> List<Text> {
+  rest = line.strip_prefix("  {label}: ") else panic("expected {label} in {line}")
+  rest.split_text(", ").map(name => copy name)
+}
+
+// Each waiting guest is in one group, which has more guests than the beds that are open to them.
+fn Model.check_groups(self, lines: [Str]) {
+  var explained = List<Text>()
+  for at, line in lines {
+    match line.words().list() {
+      [guest, "is", "waiting,", ..] if guest != "Nobody" => {
+        expect @open_beds([copy guest]).is_empty()
+        explained.push(guest)
+      }
+      [guest_count, "guests", "compete", "for", bed_count, _] => {
+        waiting = names_after("Waiting", lines[at + 1])
+        group = waiting + names_after("Housed", lines[at + 2])
+        beds = names_after("Beds", lines[at + 3])
+        expect guest_count == "{Set.of(group).size}" and bed_count == "{beds.size}"
+        expect Set.of(beds) == @open_beds(group) and group.size == beds.size + waiting.size
+        explained.append(waiting)
+      }
+      else => {}
+    }
+  }
+
+  expect explained.sorted() == @guests.keys().filter(guest => not @placed.has(guest)).sorted()
+  expect lines.has("Nobody is waiting.") == explained.is_empty()
+}
+
+fn Model.open_beds(self, group: [Text]) -> Set<Text> {
+  accepted = @pairings.filter(((guest, _)) => group.has(guest)).map(((_, bed)) => copy bed)
+  Set.of(accepted).difference(Set.of(@confirmed.values()))
+}
+
+// What the `guests` command has to print.
+pub fn Model.guest_table(self) -> Text {
+  var text = ""
+  for guest in @guests.keys().sorted() {
+    state = if @confirmed.has(guest) {
+      "confirmed"
+    } else if @placed.has(guest) {
+      "placed"
+    } else {
+      "waiting"
+    }
+
+    beds = @pairings.filter(((g, _)) => g == guest).map(((_, bed)) => copy bed)
+    text.add("{guest}\t{state}\t{@placed.get(guest) else ""}\t{beds.join(", ")}\n")
+  }
+
+  text
+}
