@@ -1,6 +1,10 @@
 // These tests run the real main on a simulated machine.
 import random
-import server/scenarios { CommandResult, read_file_bytes, run_command, write_file }
+import tasks
+import server/scenarios {
+  CommandResult, check_all_or_nothing, check_concurrent, read_file_bytes, run_command,
+  set_disk_fault, start_command, write_file,
+}
 import ./model { Model }
 
 // Runs a scene on a machine where these commands have been run on a new camp.
@@ -289,5 +293,93 @@ test "every batch keeps the rules, and reports what it did" (seed: Int) with sce
       expect output("guests") == camp.guest_table()
       _ = output("check")
     }
+  })
+}
+
+// Makes a camp where g0 to g23 are in b0 to b23, each could move one bed along, and b24 is free.
+// The names of the extra beds spread those records over three pages.
+fn with_long_row(scene: fn()) {
+  var batch = "add-bed b0\n"
+  for n in 0..24 {
+    batch.add("add-bed b{n + 1}\nadd-guest g{n} b{n} b{n + 1}\nadd-bed {n}{"x".repeat(100)}\n")
+  }
+
+  with_camp([], () => {
+    _ = output("batch", batch)
+    scene()
+  })
+}
+
+const state_reads: List<Text> = ["camp guests", "camp beds", "camp waiting", "camp check"]
+
+test "whatever fails, a chain across several pages happens completely or not at all"
+    with scenarios {
+  set_time_limit(120s)
+  growing = "add-guest {"Cleo".repeat(700)} b0"  // This name needs a new page.
+  command = each(growing, "remove-bed b0", "confirm g0 b1")
+  with_long_row(() => check_all_or_nothing("camp {command}", reads: state_reads))
+}
+
+test "whatever fails, a batch happens completely or not at all" with scenarios {
+  set_time_limit(120s)
+  with_camp(two_housed, () => {
+    check_all_or_nothing(
+      "camp batch",
+      input: "add-guest Cleo attic\nconfirm Bo cabin",
+      reads: state_reads,
+    )
+  })
+}
+
+test "whatever fails, init makes a whole camp or none" with scenarios {
+  scenarios.run(main, autostart: false, () => check_all_or_nothing("camp init", reads: state_reads))
+}
+
+test "a full disk stops edits, and not reads" with scenarios {
+  with_camp(two_housed, () => {
+    before = output("guests")
+    set_disk_fault(:full)
+    expect run_command("camp add-guest Cleo attic").exit_code == 3
+    expect output("guests") == before
+    set_disk_fault(:ok)
+    expect output("add-guest Cleo attic").starts_with(chain_for_cleo)
+  })
+}
+
+test "moves that nobody saw are printed by the next edit" with scenarios {
+  with_camp(two_housed, () => {
+    process = start_command("camp add-guest Cleo attic")
+    process.close_output()
+    expect process.wait_for_exit(1m) == 3
+    expect output("confirm Cleo attic")
+      == "Finished an earlier edit that was interrupted.\n{chain_for_cleo}\nNobody is waiting.\n"
+  })
+}
+
+table Concurrent | arguments: Str {
+  add_cleo       | "camp add-guest Cleo attic"
+  add_dag        | "camp add-guest Dag cabin"
+  confirm        | "camp confirm Bo barn"
+  remove         | "camp remove-bed barn"
+  check          | "camp check"
+}
+
+test "two commands at once act as if one ran after the other" (
+  first: Concurrent,
+  second: Concurrent,
+) with scenarios {
+  set_time_limit(120s)
+  with_camp(
+    two_housed,
+    () => check_concurrent(first.arguments, second.arguments, reads: state_reads),
+  )
+}
+
+test "of three guests who arrive at once, just one gets the last bed" with scenarios {
+  with_camp(two_housed, () => {
+    reports =
+      simulate(only: [], () => tasks.map_index(3, n => output("add-guest g{n} attic cabin")))
+    expect reports.count(text => text.contains(" gets ")) == 1
+    expect output("check").contains("Guests: 5, with 3 housed")
   })
 }
