@@ -1,9 +1,41 @@
 #!/bin/sh
-# Runs the built program, $PROGRAM, on real files. It starts in an empty folder.
+# Runs README.md's examples with the built program, $PROGRAM. It starts in an empty folder.
 set -eu
 
-"$PROGRAM" camp init
-"$PROGRAM" camp add-bed attic
-"$PROGRAM" camp add-guest Åsa attic
-"$PROGRAM" camp guests > out
-printf 'Åsa\tplaced\tattic\tattic\n' | diff - out
+placements() { "$PROGRAM" "$@"; }
+
+placements camp init
+{
+  placements camp batch <<'END'
+add-bed attic
+add-bed barn
+add-bed "Åke's sofa"
+add-guest Ada attic barn
+add-guest Bo barn "Åke's sofa"
+END
+  placements camp add-guest Cleo attic
+  placements camp confirm Ada barn
+  placements camp add-guest Dag attic barn
+} > out
+
+diff - out <<'END'
+Ada gets attic.
+Bo gets barn.
+Nobody is waiting.
+Bo moves from barn to Åke's sofa.
+Ada moves from attic to barn.
+Cleo gets attic.
+Nobody is waiting.
+Nobody is waiting.
+2 guests compete for 1 bed.
+  Waiting: Dag
+  Housed: Cleo
+  Beds: attic
+  Confirmed for others: barn
+END
+
+code=0
+placements camp remove-bed barn 2> err || code=$?
+[ "$code" = 1 ]
+echo "placements: Ada is confirmed in barn: release them first" | diff - err
+placements camp check > /dev/null
