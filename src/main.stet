@@ -12,6 +12,9 @@ import ./report
 import ./shortage
 import ./store
 
+// Once a camp has been made, its files are only changed by a commit, which logs the edit first.
+claim never uses files except [files.read, io.lock, store.create, store.commit]
+
 // Places a camp's guests in spare beds, and houses as many as the acceptable pairings allow.
 data Options {
   folder: cli.File,  // where the camp's files are kept

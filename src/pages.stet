@@ -68,6 +68,10 @@ pub fn Pages.changes(self) -> Changes {
 
 // A crash may leave any part of this done, and it's then safe to call it again.
 pub fn write_in_place(file: io.File, changes: Changes) {
+  // The sync comes last, so it covers every write.
+  claim if succeeds { io.File.sync returned _ }
+  claim before io.File.write_at(_, _, _) { not io.File.sync called }
+
   // Pages that an earlier try added are cut off first. If their sync failed, the file system may
   // never save them, even when they're written again.
   old_size = offset_of(changes.old_count)

@@ -68,8 +68,9 @@ fn commit<E>(folder: Path, entry: Entry, tell: fn(Str) fails E) {
   // No page is written until the log of those very changes has been saved, and the log isn't
   // removed until the pages have been written and synced.
   claim before pages.write_in_place(_, changes) {
-    identical(changes, entry.changes)
-      and any io.save(_, log, is_durable) returned _ { is_durable and log == encode(entry) }
+    identical(changes, entry.changes) and any io.save(path, log, is_durable) returned _ {
+      path == log_path(folder) and is_durable and log == encode(entry)
+    }
   } except [tell]
 
   claim before io.remove(_, _) {
