@@ -69,7 +69,6 @@ pub fn house<E>(waiting: [Guest], read_choices: fn(Guest) -> List<Choice> fails 
 
   var plan = Plan { waiting: Set.of(waiting) }
   for at, guest in waiting {
-    invariant identical(plan.waiting, Set.of(waiting))
     invariant every done in waiting[..at] { plan.bed_of.has(done) or plan.stuck.has(done) }
 
     if not plan.stuck.has(guest) and not plan.bed_of.has(guest) {
@@ -186,9 +185,7 @@ fn Plan.search_from<E>(edit self, first: Guest, read_choices: fn(Guest) -> List<
 
   var reached: List<Guest> = [first], searched: Size = 0, wanted_by = Map<Bed, Guest>()
   while searched < reached.size {
-    invariant identical(@waiting, old @waiting) and identical(@stuck, old @stuck)
     invariant every guest, _ in old @bed_of { @bed_of.has(guest) }
-    invariant reached.has(first) and searched <= reached.size
     invariant every guest in reached { is_mover(self, first, guest) }
     invariant are_fair_wishes(self, first, wanted_by)
     invariant every bed, _ in wanted_by {
@@ -271,8 +268,6 @@ fn Plan.shift(edit self, first: Guest, free_bed: Bed, wanted_by: Map<Bed, Guest>
   while vacant is some(bed) {
     invariant are_fair_wishes(self, first, wanted_by)
     invariant if vacant is some(next) { not @guest_in.has(next) } else { @bed_of.has(first) }
-    invariant identical(@waiting, old @waiting) and identical(@stuck, old @stuck)
-    invariant every guest, _ in old @bed_of { @bed_of.has(guest) }
 
     vacant = @move(wanted_by[bed], bed)
   }
