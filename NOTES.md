@@ -17,3 +17,24 @@
    not at all. One that was reported as done is never lost.
 6. Every move is reported, and a group that's reported really has too few beds.
 7. A damaged page is reported, and never read as placements.
+
+## Other rules
+- A name is one line of text, of any length, with no space at either end. Case doesn't count, nor
+  how an accent was typed, but the accent does. A guest and a bed may have the same name.
+- A new guest joins the end of the waiting list. One who loses a bed through an edit goes to the
+  front, but doesn't take a bed from anyone who would then have none.
+- A guest is housed by the shortest chain. Among those, the pairings that were allowed first win.
+- A chain is printed from the free bed back, so its moves can be made in that order.
+- Every edit prints the groups that are still short of beds, even if someone moved.
+- Guests are in one group if they compete for beds with each other, directly or through others.
+- `allow`, `forbid`, `confirm` and `release` succeed if things already are as they ask. Adding a
+  name that's taken, or naming one that's unknown, is refused.
+- A batch searches once, after its last line, and reports each guest once. It skips blank lines and
+  those that begin with #. One bad line refuses all of it.
+- Commands that only read show an interrupted edit as finished, and write nothing. The next edit
+  finishes it and prints its moves, even if that edit is then refused. So after a crash or a power
+  cut, the same moves may be printed twice.
+- An edit holds the camp's lock until its moves are printed, so a stalled reader of a very long
+  report holds up other commands.
+- Removed records are wiped and used again, and the file never shrinks. It holds up to 2^32 - 1.
+- Damage is reported, and not repaired.
