@@ -24,7 +24,7 @@
 - A new guest joins the end of the waiting list. One who loses a bed through an edit goes to the
   front, but doesn't take a bed from anyone who would then have none.
 - A guest is housed by the shortest chain. Among those, the pairings that were allowed first win.
-- A chain is printed from the free bed back, so its moves can be made in that order.
+- What an edit does directly is printed first, and then its chain, from the free bed back.
 - Every edit prints the groups that are still short of beds, even if someone moved.
 - Guests are in one group if they compete for beds with each other, directly or through others.
 - `allow`, `forbid`, `confirm` and `release` succeed if things already are as they ask. Adding a
