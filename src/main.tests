@@ -207,6 +207,17 @@ test "a guest can be confirmed in any acceptable bed, and whoever had it is reho
   })
 }
 
+test "a guest whom a confirmation displaces is first in line for the next bed" with scenarios {
+  with_camp(
+    ["add-bed attic", "add-guest Cleo", "add-guest Ada attic", "add-guest Bo attic"],
+    () => {
+      expect output("confirm Bo attic")
+        .starts_with("Bo gets attic.\nAda loses attic, and has no bed.\n")
+      expect output("add-bed barn Cleo Ada").starts_with("Ada gets barn.\n2 guests")
+    },
+  )
+}
+
 test "a batch reports each guest once, from their first bed to their last" with scenarios {
   with_camp(two_housed, () => {
     batch = """

@@ -1,5 +1,6 @@
-// A slow, plain model of a camp, which uses none of the program's code. It learns where guests
-// sleep only from the moves that the program prints, so a move that isn't reported fails a test.
+// A slow, plain model of a camp, which uses none of the program's code. It works out where each
+// guest should sleep, and compares that with the moves that the program prints, so a move that's
+// wrong or isn't reported fails a test.
 import random
 
 pub type Edit =
@@ -30,6 +31,9 @@ pub data Model {
   beds: Set<Text> = Set(),
   pairings: List<(Text, Text)> = [],
   confirmed: Map<Text, Text> = Map(),
+  // Where the rules put the guests, and where the program has said that they are.
+  waiting: List<Text> = [],
+  expected: Map<Text, Text> = Map(),
   placed: Map<Text, Text> = Map(),
   // The guests whose own bed an edit has taken since the last report.
   displaced: Set<Text> = Set(),
@@ -63,6 +67,7 @@ pub fn Model.apply(edit self, change: Edit) -> Bool {
   match change {
     :add_guest(guest, beds) => {
       @guests.add(guest)
+      @waiting.push(guest)
       for bed in beds { @pairings.push((guest, bed)) }
     }
     :add_bed(bed, guests) => {
@@ -82,29 +87,80 @@ pub fn Model.apply(edit self, change: Edit) -> Bool {
     :confirm(guest, bed) => {
       if @confirmed.any((g, b) => (g == guest) != (b == bed)) { return false }
       @confirmed[guest] = bed
+      if @sleeper_in(bed) is some(other) and other != guest { @send_to_front(other) }
+      @expected[guest] = bed
       @displaced.extend(@placed.filter((g, b) => g == guest or b == bed).keys())
     }
     :release(guest) => @confirmed.retain((g, _) => g != guest)
   }
 
+  for guest, _ in @expected.filter((g, b) => not @pairings.has((g, b))) { @send_to_front(guest) }
+  @waiting = @waiting.filter(guest => @guests.has(guest) and not @expected.has(guest))
   @displaced.extend(@placed.filter((g, b) => not @pairings.has((g, b))).keys())
   @confirmed.all((g, b) => @pairings.has((g, b)))
+}
+
+fn Model.send_to_front(edit self, guest: Str) {
+  _ = @expected.swap_remove(guest)
+  @waiting.insert(0, guest)
+}
+
+fn Model.sleeper_in(self, bed: Str) -> Text? {
+  for guest, own in @expected {
+    if own == bed { return guest }
+  }
+
+  none
+}
+
+// In the order they were allowed.
+fn Model.beds_for(self, guest: Str) -> List<Text> {
+  @pairings.filter(((g, _)) => g == guest).map(((_, bed)) => copy bed)
+}
+
+// Every way to move this guest without using the beds in `passed`, with those that use earlier
+// pairings first. A chain lists who takes which bed, from the free bed back.
+fn Model.chains_for(self, guest: Text, passed: [Text]) -> List<List<(Text, Text)>> {
+  var chains = List<List<(Text, Text)>>()
+  for bed in @beds_for(guest) {
+    if passed.has(bed) { continue }
+    if @sleeper_in(bed) is some(other) {
+      for chain in @chains_for(other, passed + [bed]) { chains.push(chain + [(guest, bed)]) }
+    } else {
+      chains.push([(guest, bed)])
+    }
+  }
+
+  chains
+}
+
+// Gives each waiting guest in turn the first of their shortest chains. Returns who moved, in order.
+fn Model.house_waiting(edit self) -> List<Text> {
+  var movers = List<Text>()
+  for guest in @waiting {
+    chains = @chains_for(guest, @confirmed.values())
+    shortest = chains.min_by(chain => chain.size) else continue
+    for (mover, bed) in shortest {
+      @expected[mover] = bed
+      _ = movers.push_unique(mover)
+    }
+  }
+
+  @waiting.retain(guest => not movers.has(guest))
+  movers
 }
 
 // Follows the moves in an edit's output, and checks every rule on the result.
 pub fn Model.follow(edit self, output: Str) {
   before = copy @placed
   lines = output.lines()
-  for line in lines {
-    match line.trim_suffix(".").words().list() {
-      [guest, "gets", to] => expect @placed.put(guest, to) is none
-      [guest, "moves", "from", from, "to", to] =>
-        expect @placed.put(guest, to) == from and from != to
-      [guest, "leaves", from] => expect @placed.swap_remove(guest) == from
-      [guest, "loses", from, ..] => expect @placed.swap_remove(guest) == from.trim_suffix(",")
-      else => {}
-    }
-  }
+  reported = @follow_moves(lines)
+  in_chains = @house_waiting()
+  expect @placed == @expected
+
+  // The chains come last. They leave out a guest who has ended up where they began.
+  chain_lines = in_chains.filter(guest => reported.has(guest))
+  expect reported.last_items(chain_lines.size) == chain_lines
 
   expect Set.of(@placed.values()).size == @placed.size
   expect @placed.all((guest, bed) => @pairings.has((guest, bed)))
@@ -117,6 +173,30 @@ pub fn Model.follow(edit self, output: Str) {
   if @displaced.is_empty() and @placed.size == before.size { expect @placed == before }
   @displaced.clear()
   @check_groups(lines)
+}
+
+// Returns the guests who were said to move, in order, apart from those who left the camp.
+fn Model.follow_moves(edit self, lines: [Str]) -> List<Text> {
+  var reported = List<Text>()
+  for line in lines {
+    words = line.trim_suffix(".").words().list()
+    match words {
+      [guest, "gets", to] => expect @placed.put(guest, to) is none
+      [guest, "moves", "from", from, "to", to] =>
+        expect @placed.put(guest, to) == from and from != to
+      [guest, "loses", from, ..] => expect @placed.swap_remove(guest) == from.trim_suffix(",")
+      [guest, "leaves", from] => {
+        expect @placed.swap_remove(guest) == from and reported.is_empty()
+        continue
+      }
+      else => continue
+    }
+
+    expect not reported.has(words[0])
+    reported.push(words[0])
+  }
+
+  reported
 }
 
 // Tries every way to give these guests beds that aren't taken.
@@ -179,7 +259,7 @@ pub fn Model.guest_table(self) -> Text {
       "waiting"
     }
 
-    beds = @pairings.filter(((g, _)) => g == guest).map(((_, bed)) => copy bed)
+    beds = @beds_for(guest)
     text.add("{guest}\t{state}\t{@placed.get(guest) else ""}\t{beds.join(", ")}\n")
   }
 
