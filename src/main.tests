@@ -185,6 +185,22 @@ test "a confirmed placement blocks a chain until it's released" with scenarios {
   })
 }
 
+test "a group names every confirmed bed that its guests accept, each once" with scenarios {
+  with_camp(two_housed + ["confirm Ada attic", "confirm Bo barn"], () => {
+    expect output("add-guest Cleo attic barn").lines()
+      == ["Cleo is waiting, and has no bed to compete for.", "  Confirmed for others: attic, barn"]
+
+    _ = output("allow Cleo cabin")
+    expect output("add-guest Dag barn cabin").lines() == [
+      "2 guests compete for 1 bed.",
+      "  Waiting: Dag",
+      "  Housed: Cleo",
+      "  Beds: cabin",
+      "  Confirmed for others: barn, attic",
+    ]
+  })
+}
+
 test "no edit ends a confirmed placement" with scenarios {
   with_camp(two_housed + ["confirm Bo barn"], () => {
     for command in [

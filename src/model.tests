@@ -219,19 +219,27 @@ fn names_after(label: Str, line: Str) -> List<Text> {
 
 // Each waiting guest is in one group, which has more guests than the beds that are open to them.
 fn Model.check_groups(self, lines: [Str]) {
-  var explained = List<Text>()
+  var explained = List<Text>(), leaders = List<Text>()
   for at, line in lines {
     match line.words().list() {
       [guest, "is", "waiting,", ..] if guest != "Nobody" => {
         expect @open_beds([copy guest]).is_empty()
+        @check_confirmed_beds([copy guest], lines.get(at + 1))
         explained.push(guest)
+        leaders.push(guest)
       }
       [guest_count, "guests", "compete", "for", bed_count, _] => {
         waiting = names_after("Waiting", lines[at + 1])
-        group = waiting + names_after("Housed", lines[at + 2])
+        housed = names_after("Housed", lines[at + 2])
+        group = waiting + housed
         beds = names_after("Beds", lines[at + 3])
         expect guest_count == "{Set.of(group).size}" and bed_count == "{beds.size}"
         expect Set.of(beds) == @open_beds(group) and group.size == beds.size + waiting.size
+        expect Set.of(group) == @rivals_of(waiting[0])
+        expect waiting == @waiting.filter(guest => group.has(guest))
+        expect beds == housed.map(guest => copy @placed[guest])
+        @check_confirmed_beds(group, lines.get(at + 4))
+        leaders.push(waiting[0])
         explained.append(waiting)
       }
       else => {}
@@ -240,11 +248,40 @@ fn Model.check_groups(self, lines: [Str]) {
 
   expect explained.sorted() == @guests.keys().filter(guest => not @placed.has(guest)).sorted()
   expect lines.has("Nobody is waiting.") == explained.is_empty()
+  expect leaders == @waiting.filter(guest => leaders.has(guest))
+}
+
+// The line after a group names each confirmed bed that anyone in it accepts, if there are any.
+fn Model.check_confirmed_beds(self, group: [Text], next_line: Str?) {
+  named = if next_line is some(line) and line.starts_with(" ") {
+    names_after("Confirmed for others", line)
+  } else {
+    []
+  }
+
+  accepted = group.flat_map(guest => @beds_for(guest))
+  expect named.sorted() == @confirmed.values().filter(bed => accepted.has(bed)).sorted()
 }
 
 fn Model.open_beds(self, group: [Text]) -> Set<Text> {
-  accepted = @pairings.filter(((guest, _)) => group.has(guest)).map(((_, bed)) => copy bed)
+  accepted = group.flat_map(guest => @beds_for(guest))
   Set.of(accepted).difference(Set.of(@confirmed.values()))
+}
+
+// Of the waiting guests and all who are in their way, those who compete with this one for beds,
+// directly or through others.
+fn Model.rivals_of(self, first: Text) -> Set<Text> {
+  var involved = copy @waiting, rivals: List<Text> = [first]
+  for _ in @guests {
+    involved = @waiting + @open_beds(involved).filter_map(bed => @sleeper_in(bed))
+  }
+
+  for _ in @guests {
+    wanted = @open_beds(rivals)
+    rivals = involved.filter(guest => @beds_for(guest).any(bed => wanted.has(bed)))
+  }
+
+  Set.of(rivals)
 }
 
 // What the `guests` command has to print.
