@@ -402,6 +402,18 @@ test "two commands at once act as if one ran after the other" (
   )
 }
 
+// The chain spans several pages, so a reader that had no lock could see just some of its moves.
+test "a command that reads never sees half of a chain" with scenarios {
+  set_time_limit(120s)
+  reader = each(state_reads)
+  (first, second) = each((reader, "camp remove-bed b0"), ("camp remove-bed b0", reader))
+  with_long_row(() => check_concurrent(first, second, reads: ["camp guests"]))
+}
+
+test "of two inits at once, just one makes the camp" with scenarios {
+  scenarios.run(main, autostart: false, () => check_concurrent("camp init", "camp init"))
+}
+
 test "of three guests who arrive at once, just one gets the last bed" with scenarios {
   with_camp(two_housed, () => {
     reports =

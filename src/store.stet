@@ -21,10 +21,11 @@ pub type Origin = this_run | interrupted_run
 
 fn pages_path(folder: Path) -> Path { "{folder}/pages" }
 fn log_path(folder: Path) -> Path { "{folder}/log" }
+fn lock_path(folder: Path) -> Path { "{folder}/" }
 
 pub fn create(folder: Path, first_page: Body) {
   io.make_folders(folder)
-  _lock = io.lock("{folder}/")
+  _lock = io.lock(lock_path(folder))
   if io.exists(pages_path(folder)) or io.exists(log_path(folder)) {
     fail FolderProblem.already_has_camp
   }
@@ -35,6 +36,10 @@ pub fn create(folder: Path, first_page: Body) {
 // Lets `look` read the pages while no edit runs. It sees an interrupted edit as finished, but
 // nothing is written, so this works on a full disk too.
 pub fn view<T: Owned, E>(folder: Path, look: fn(take Pages) -> T fails E) -> T {
+  // Nothing is read before the lock is taken. That it's then held to the end is only tested.
+  claim before io.open(_) { has_locked(folder, shared: true) }
+  claim before read_log(_) { has_locked(folder, shared: true) }
+
   _lock = lock(folder, shared: true)
   file = io.open(pages_path(folder))
   if read_log(folder) is some(entry) {
@@ -51,6 +56,11 @@ pub fn change<E>(
   tell: fn(Origin, Str) fails E,
   make: fn(take Pages) -> Entry fails E,
 ) {
+  // Nothing is read or written before the lock is taken, and it's one that keeps everyone out.
+  claim before io.open(_) { has_locked(folder, shared: false) }
+  claim before read_log(_) { has_locked(folder, shared: false) }
+  claim before commit(_, _, _) { has_locked(folder, shared: false) }
+
   _lock = lock(folder, shared: false)
 
   // The log is saved afresh, since the run that wrote it may not have made it durable.
@@ -92,7 +102,11 @@ fn commit<E>(folder: Path, entry: Entry, tell: fn(Str) fails E) {
 
 fn lock(folder: Path, shared: Bool) -> io.Lock {
   if not io.exists(pages_path(folder)) { fail FolderProblem.has_no_camp }
-  io.lock("{folder}/", shared: shared)
+  io.lock(lock_path(folder), shared: shared)
+}
+
+spec fn has_locked(folder: Path, shared: Bool) -> Bool {
+  any io.lock(path, _, is_shared) returned _ { path == lock_path(folder) and is_shared == shared }
 }
 
 fn encode(entry: Entry) -> List<u8> {

@@ -87,6 +87,49 @@ test "after any write or sync fails, the next edit survives a power cut" {
   expect stamped() == 4
 }
 
+type Admitted = anyone | readers | nobody
+
+// Who else could lock the camp right now.
+fn admitted() -> Admitted {
+  if can_lock(shared: false) {
+    :anyone
+  } else if can_lock(shared: true) {
+    :readers
+  } else {
+    :nobody
+  }
+}
+
+fn can_lock(shared: Bool) -> Bool {
+  _ = io.lock("{camp}/", 0s, shared) catch io.Error { reason: :busy, .. } { return false }
+  true
+}
+
+test "a reader keeps edits out for as long as it reads, but not other readers" {
+  start_with_two_pages()
+  if each(false, true) { interrupt_edit() }
+  expect view(camp, (take _opened) => admitted()) == :readers
+  expect admitted() == :anyone
+}
+
+test "an edit keeps everyone out, from finishing the one before it to giving its report" {
+  start_with_two_pages()
+  interrupt_edit()
+  var while_telling = List<Admitted>()
+  change(
+    camp,
+    (_, _) => while_telling.push(admitted()),
+    (take opened) => {
+      expect admitted() == :nobody
+      var file = opened
+      file.set_word(0, 0, 8)
+      Entry { changes: file.changes(), report: "" }
+    },
+  )
+
+  expect while_telling == [:nobody, :nobody] and admitted() == :anyone
+}
+
 data NobodyListens {}
 
 // Leaves the log of an edit that changes the first word to 7, by failing to report it.
