@@ -14,7 +14,7 @@ pub fn Camp.audit(edit self) -> Census {
   @records.audit(used + pairings)
 
   @audit_placements(guests, beds)
-  insist(@search().moved.is_empty(), "a chain of moves would house another guest")
+  @audit_chains(beds)
   Census {
     guests: guests.size,
     housed: guests.count(guest => @bed_of(guest) is not none),
@@ -81,4 +81,17 @@ fn Camp.audit_placements(edit self, guests: [Guest], beds: [Bed]) {
 
   unhoused = guests.filter(guest => @bed_of(guest) is none)
   insist(Set.of(@waiting()) == Set.of(unhoused), "the waiting list isn't the guests with no bed")
+}
+
+// This doesn't ask the search, whose mistakes it has to catch. It goes the other way, from the free
+// beds to every bed that a chain could empty, and it reads the beds' rings and not the guests'.
+fn Camp.audit_chains(edit self, beds: [Bed]) {
+  var unvisited = beds.filter(bed => @holder_of(bed) is none)
+  var can_be_emptied = Set.of(unvisited)
+  while unvisited.pop() is some(bed) {
+    for guest in @guests_for(bed) {
+      own = @bed_of(guest) else fail Damaged { what: "a chain of moves would house another guest" }
+      if not @is_confirmed(own) and can_be_emptied.add(own) { unvisited.push(own) }
+    }
+  }
 }

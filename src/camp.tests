@@ -51,6 +51,15 @@ test "the audit finds each broken rule" {
   expect camp.audit() fails Damaged { what: sabotage.finding }
 }
 
+test "the audit finds a chain of several moves, unless a confirmed placement blocks it" {
+  var camp = sample()
+  camp.allow(camp.find_guest("Bo"), [camp.find_bed("cabin")])
+  expect camp.audit() succeeds
+
+  camp.release(camp.find_guest("Ada"))
+  expect camp.audit() fails Damaged { what: Sabotage.skip_a_chain.finding }
+}
+
 // Checksums can't catch this, since it's what a bug would write.
 test "a stray link is reported by the audit, or else does no harm" (
   id: u8,

@@ -118,6 +118,16 @@ test "a new bed or pairing houses the guest who has waited longest" with scenari
   )
 }
 
+test "a guest who accepts many beds gets the last of them" with scenarios {
+  beds = List.filled_by(100, n => "b{n}")
+  with_camp([], () => {
+    _ = output("batch", beds.map(bed => "add-bed {bed}\nadd-guest in-{bed} {bed}\n").join(""))
+    _ = output("add-bed spare")
+    expect output("add-guest Cleo {beds.join(" ")} spare")
+      == "Cleo gets spare.\nNobody is waiting.\n"
+  })
+}
+
 test "with no chain, each group that has too few beds is printed" with scenarios {
   with_camp(
     ["add-bed attic", "add-bed barn", "add-guest Ada attic", "add-guest Bo barn", "add-guest Cleo"],
