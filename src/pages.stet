@@ -25,6 +25,17 @@ pub type Pages {
   cache: Map<u32, Body> = Map(),
   changed: Set<u32> = Set(),
 }
+  claim every number in @changed { @cache.has(number) }
+  // A page in memory is marked when it changes, and stays marked.
+  claim every method {
+    (every number, body in old @cache { @changed.has(number) or @cache.get(number) == body })
+      and every number in old @changed { @changed.has(number) }
+  }
+
+// The word at this position, or none if its page hasn't been read yet.
+pub spec fn Pages.known(self, number: u32, at: WordIndex) -> u32? {
+  if @cache.get(number) is some(body) { body.load_le32(4 * at) } else { none }
+}
 
 pub fn Pages.open(take file: io.File) -> Pages {
   count = u32.of(file.size().ceil_div(page_size)) else fail Damaged { what: "the file is too long" }
@@ -40,10 +51,26 @@ pub fn Pages.open_with(take file: io.File, take changes: Changes) -> Pages {
 
 // Returns the 32-bit word at this position in a page.
 pub fn Pages.word(edit self, number: u32, at: WordIndex) -> u32 {
+  claim if succeeds { @known(number, at) == result }
+  claim every page: u32 {
+    every other: WordIndex {
+      if (old self).known(page, other) is some(was) { @known(page, other) == was }
+    }
+  }
+
   @cache.get_or_insert_by(number, () => read_page(@file, number)).load_le32(4 * at)
 }
 
 pub fn Pages.set_word(edit self, number: u32, at: WordIndex, word: u32) {
+  claim if succeeds { @known(number, at) == word }
+  claim every page: u32 {
+    every other: WordIndex {
+      if (page != number or other != at) and (old self).known(page, other) is some(was) {
+        @known(page, other) == was
+      }
+    }
+  }
+
   if @word(number, at) == word { return }
   @cache[number].store_le32(4 * at, word)
   @changed.add(number)
@@ -59,6 +86,9 @@ pub fn Pages.add(edit self) -> u32 {
 }
 
 pub fn Pages.changes(self) -> Changes {
+  // Every page that's marked is there, as it is now.
+  claim every number in @changed { result.bodies.get(number) == @cache.get(number) }
+
   numbers = @changed.keys().sorted()
   Changes {
     old_count: @old_count,

@@ -57,6 +57,29 @@ pub type Problem = other_format | no_numbers_left
 
 pub type Records { pages: Pages }
 
+// What a field holds, or none if its record is of another kind or hasn't been read yet. The proofs
+// see the records through this, so they say nothing of a page that no command has needed.
+pub spec fn Records.known(self, id: Id, field: Field) -> u32? {
+  if @known_word(id, 0) == u32(Int(field.kind)) { @known_word(id, field.position) } else { none }
+}
+
+spec fn Records.known_word(self, id: Id, position: Int) -> u32? {
+  require 0 <= position < words_per_record
+
+  @pages.known(page_of(id), start_of(id) + position)
+}
+
+// Whether every field that was known is as it was.
+pub spec fn only_read(before: Records, after: Records) -> Bool {
+  every id: Id {
+    every field: Field { is_kept(before, after, id, field) }
+  }
+}
+
+pub spec fn is_kept(before: Records, after: Records, id: Id, field: Field) -> Bool {
+  if before.known(id, field) is some(was) { after.known(id, field) == was }
+}
+
 // The first page of a store that has only its root.
 pub fn first_page() -> Body {
   var body = List.filled(pages.body_size, u8(0))
@@ -84,11 +107,22 @@ pub fn Records.kind(edit self, id: Id) -> Kind {
 }
 
 pub fn Records.get(edit self, id: Id, field: Field) -> u32 {
+  claim if succeeds { @known(id, field) == result }
+  claim only_read(old self, self)
+
   @check_kind(id, field.kind)
   @word(id, field.position)
 }
 
 pub fn Records.set(edit self, id: Id, field: Field, value: u32) {
+  // What's set reads back, and no other field of any record changes.
+  claim if succeeds { @known(id, field) == value }
+  claim every other: Id {
+    every kept: Field {
+      (other == id and kept == field) or is_kept(old self, self, other, kept)
+    }
+  }
+
   @check_kind(id, field.kind)
   @set_word(id, field.position, value)
 }
