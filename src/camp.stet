@@ -5,7 +5,7 @@ part audit, placing
 import ./names { Index, Name }
 import ./pages { Changes, Damaged, Pages }
 import ./plan { Bed, Choice, Guest, Holder, Plan }
-import ./records { Id, Records, root }
+import ./records { Id, Records, only_read, root }
 import ./rings { Ring }
 
 // Why an edit can't be made.
@@ -54,7 +54,35 @@ pub fn Camp.beds(edit self) -> List<Bed> {
 
 // The beds that are acceptable for this guest, in the order they were allowed.
 pub fn Camp.beds_for(edit self, guest: Guest) -> List<Bed> {
-  Ring.of_guest.members(edit @records, Id(guest)).map(pairing => @paired_bed(pairing))
+  claim if succeeds { has_pairings(@records, guest, result) }
+  claim only_read(old @records, @records)
+
+  pairings = Ring.of_guest.members(edit @records, Id(guest))
+  var beds = List<Bed>()
+  beds.reserve(pairings.size)
+  for at, pairing in pairings {
+    invariant only_read(old @records, @records)
+      and Ring.of_guest.lists(@records, Id(guest), pairings)
+    invariant beds.size == at and every done in 0..at {
+      @records.known(pairings[done], :pairing_bed) == Id(beds[done])
+    }
+
+    beds.push(@paired_bed(pairing))
+  }
+
+  prove are_pairings(@records, guest, pairings, beds)
+  beds
+}
+
+// Whether the records pair this guest with just these beds, in this order.
+spec fn has_pairings(stored: Records, guest: Guest, beds: [Bed]) -> Bool {
+  any pairings: List<Id> { are_pairings(stored, guest, pairings, beds) }
+}
+
+spec fn are_pairings(stored: Records, guest: Guest, pairings: [Id], beds: [Bed]) -> Bool {
+  Ring.of_guest.lists(stored, Id(guest), pairings)
+    and pairings.size == beds.size
+    and every at, pairing in pairings { stored.known(pairing, :pairing_bed) == Id(beds[at]) }
 }
 
 pub fn Camp.guests_for(edit self, bed: Bed) -> List<Guest> {

@@ -60,6 +60,7 @@ pub type Records { pages: Pages }
 // What a field holds, or none if its record is of another kind or hasn't been read yet. The proofs
 // see the records through this, so they say nothing of a page that no command has needed.
 pub spec fn Records.known(self, id: Id, field: Field) -> u32? {
+  opaque
   if @known_word(id, 0) == u32(Int(field.kind)) { @known_word(id, field.position) } else { none }
 }
 
@@ -128,6 +129,9 @@ pub fn Records.set(edit self, id: Id, field: Field, value: u32) {
 }
 
 pub fn Records.link(edit self, id: Id, field: Field) -> Id? {
+  claim if succeeds { result != root and @known(id, field) == (result else root) }
+  claim only_read(old self, self)
+
   target = @get(id, field)
   if target == root { none } else { target }
 }

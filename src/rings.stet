@@ -1,12 +1,30 @@
 // Circular, doubly linked lists of records. A ring's owner links to its first member, so either end
 // can be added to, and any member removed, by changing a few links.
 import ./pages { Damaged }
-import ./records { Field, Id, Records }
+import ./records { Field, Id, Records, only_read, root }
 
 pub table Ring | first: Field    | next: Field    | previous: Field {
   waiting_list | :first_waiting  | :next_waiting  | :previous_waiting
   of_guest     | :guest_pairings | :next_of_guest | :previous_of_guest
   of_bed       | :bed_pairings   | :next_of_bed   | :previous_of_bed
+}
+
+// Whether these are all the members that the links lead through, in order.
+pub spec fn Ring.lists(self, records: Records, owner: Id, members: [Id]) -> Bool {
+  if members.last() is some(last) {
+    @begins_with(records, owner, members) and records.known(last, @next) == members[0]
+  } else {
+    records.known(owner, @first) == root
+  }
+}
+
+spec fn Ring.begins_with(self, records: Records, owner: Id, members: [Id]) -> Bool {
+  members.first() is some(first)
+    and first != root
+    and records.known(owner, @first) == first
+    and every at in 1..members.size {
+      records.known(members[at - 1], @next) == members[at] and members[at] != first
+    }
 }
 
 pub fn Ring.push_back(self, edit records: Records, owner: Id, member: Id) {
@@ -36,9 +54,15 @@ pub fn Ring.remove(self, edit records: Records, owner: Id, member: Id) {
 }
 
 pub fn Ring.members(self, edit records: Records, owner: Id) -> List<Id> {
+  claim if succeeds { @lists(records, owner, result) }
+  claim only_read(old records, records)
+
   first = records.link(owner, @first) else return []
   var members = List<Id>(), member = first
   loop {
+    invariant only_read(old records, records) and @begins_with(records, owner, members + [member])
+    invariant records.known(owner, @first) == first
+
     members.push(member)
     member = @after(edit records, member)
     if member == first { return members }
@@ -47,6 +71,9 @@ pub fn Ring.members(self, edit records: Records, owner: Id) -> List<Id> {
 
 // Checking the link back also means that a walk always returns to where it began.
 fn Ring.after(self, edit records: Records, member: Id) -> Id {
+  claim if succeeds { records.known(member, @next) == result }
+  claim only_read(old records, records)
+
   next = records.get(member, @next)
   if records.link(next, @previous) != member {
     fail Damaged { what: "record {next} doesn't link back to record {member}" }

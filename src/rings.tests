@@ -1,6 +1,5 @@
 import system { FakeDisk }
 import ./fixtures { new_records }
-import ./records { root }
 
 with Fs, Disk, FileInfo, FileControl = FakeDisk.new()
 
