@@ -2,6 +2,7 @@
 // guest's and its bed's, and each guest who has no bed is in the waiting list.
 part audit, placing
 
+import io
 import ./names { Index, Name }
 import ./pages { Changes, Damaged, Pages }
 import ./plan { Bed, Choice, Guest, Holder, Plan }
@@ -76,6 +77,7 @@ pub fn Camp.beds_for(edit self, guest: Guest) -> List<Bed> {
 
 // Whether the records pair this guest with just these beds, in this order.
 spec fn has_pairings(stored: Records, guest: Guest, beds: [Bed]) -> Bool {
+  opaque
   any pairings: List<Id> { are_pairings(stored, guest, pairings, beds) }
 }
 

@@ -11,6 +11,9 @@ pub fn Camp.bed_of(edit self, guest: Guest) -> Bed? {
 }
 
 pub fn Camp.holder_of(edit self, bed: Bed) -> Holder? {
+  claim if succeeds { has_holder(@records, bed, result) }
+  claim only_read(old @records, @records)
+
   Holder { guest: Guest(try @records.link(Id(bed), :bed_guest)), is_confirmed: @is_confirmed(bed) }
 }
 
@@ -44,7 +47,7 @@ pub fn Camp.release(edit self, guest: Guest) {
 
 // Searches for chains, and changes nothing.
 pub fn Camp.search(edit self) -> Plan {
-  plan.house(@waiting(), guest => @choices_for(guest)) catch plan.InTwoPlaces(wrong) {
+  plan.house(@waiting(), edit self) catch plan.InTwoPlaces(wrong) {
     fail Damaged { what: "the guest in record {wrong.guest} is in two places" }
   }
 }
@@ -90,8 +93,52 @@ fn Camp.pick_up(edit self, guest: Guest) {
   }
 }
 
-fn Camp.choices_for(edit self, guest: Guest) -> List<Choice> {
-  @beds_for(guest).map(bed => Choice { bed, holder: @holder_of(bed) })
+Camp is plan.Store {
+  spec fn has_pairings(self, guest: Guest, beds: [Bed]) -> Bool {
+    has_pairings(@records, guest, beds)
+  }
+
+  spec fn has_holder(self, bed: Bed, holder: Holder?) -> Bool { has_holder(@records, bed, holder) }
+  spec fn is_unchanged_since(self, earlier: Camp) -> Bool { only_read(earlier.records, @records) }
+
+  fn choices_for(edit self, guest: Guest) -> List<Choice> fails Damaged | io.Error {
+    beds = @beds_for(guest)
+    var choices = List<Choice>()
+    choices.reserve(beds.size)
+    for at, bed in beds {
+      invariant only_read(old @records, @records) and has_pairings(@records, guest, beds)
+      invariant choices.map(choice => choice.bed) == beds[..at]
+      invariant every choice in choices { has_holder(@records, choice.bed, choice.holder) }
+
+      choices.push(Choice { bed, holder: @holder_of(bed) })
+    }
+
+    choices
+  }
+}
+
+spec fn has_holder(stored: Records, bed: Bed, held: Holder?) -> Bool {
+  if held is some(holder) {
+    Id(holder.guest) != root
+      and stored.known(Id(bed), :bed_guest) == Id(holder.guest)
+      and stored.known(Id(bed), :bed_is_confirmed) is some(mark)
+      and holder.is_confirmed == (mark != 0)
+  } else {
+    stored.known(Id(bed), :bed_guest) == root
+  }
+}
+
+proof fn reads_keep_pairings(before: Records, after: Records, guest: Guest, beds: [Bed]) {
+  about only_read(before, after), has_pairings(before, guest, beds)
+  claim if only_read(before, after) and has_pairings(before, guest, beds) {
+    has_pairings(after, guest, beds)
+  }
+
+  prove every pairings: List<Id> {
+    if only_read(before, after) and are_pairings(before, guest, pairings, beds) {
+      are_pairings(after, guest, pairings, beds)
+    }
+  }
 }
 
 fn Camp.link(edit self, guest: Guest, bed: Bed) {

@@ -14,6 +14,35 @@ pub data Choice { bed: Bed, holder: Holder? }
 // The store has this guest in two beds, or both in a bed and on the waiting list.
 pub data InTwoPlaces { guest: Guest }
 
+// What the search reads. It's edited because a read may bring a page into memory.
+pub trait Store {
+  type Failure
+
+  // Whether these are all of the guest's acceptable beds, in order.
+  spec has_pairings(self, guest: Guest, beds: [Bed]) -> Bool
+
+  // Whether this is who has the bed.
+  spec has_holder(self, bed: Bed, holder: Holder?) -> Bool
+  spec is_unchanged_since(self, earlier: Self) -> Bool
+
+  choices_for(edit self, guest: Guest) -> List<Choice> fails Self.Failure
+    claim if succeeds {
+      @has_pairings(guest, result.map(choice => choice.bed))
+        and every choice in result { @has_holder(choice.bed, choice.holder) }
+    }
+    claim @is_unchanged_since(old self)
+    claim every other: Guest {
+      every beds: List<Bed> {
+        if (old self).has_pairings(other, beds) { @has_pairings(other, beds) }
+      }
+    }
+    claim every bed: Bed {
+      every holder: Holder? {
+        if (old self).has_holder(bed, holder) { @has_holder(bed, holder) }
+      }
+    }
+}
+
 // The part of the camp that has been read, and where its guests should now sleep.
 pub type Plan {
   // What the store said: who was waiting, which beds each guest accepts, and who was in those.
@@ -63,17 +92,19 @@ pub type Plan {
     }
   }
 
-// Houses as many of the waiting guests as possible, and tries them in order. `read_choices` gives a
-// guest's acceptable beds as they were before any chain.
-pub fn house<E>(waiting: [Guest], read_choices: fn(Guest) -> List<Choice> fails E) -> Plan {
+// Houses as many of the waiting guests as possible, and tries them in order.
+pub fn house<S: Store>(waiting: [Guest], edit store: S) -> Plan {
   claim if succeeds { result.waiting == Set.of(waiting) and is_finished(result) }
+  claim if succeeds { is_read_from(result, store) }
+  claim store.is_unchanged_since(old store)
 
   var plan = Plan { waiting: Set.of(waiting) }
   for at, guest in waiting {
     invariant every done in waiting[..at] { plan.bed_of.has(done) or plan.stuck.has(done) }
+    invariant is_read_from(plan, store) and store.is_unchanged_since(old store)
 
     if not plan.stuck.has(guest) and not plan.bed_of.has(guest) {
-      plan.search_from(guest, read_choices)
+      plan.search_from(guest, edit store)
     }
   }
 
@@ -83,6 +114,12 @@ pub fn house<E>(waiting: [Guest], read_choices: fn(Guest) -> List<Choice> fails 
 // `houses_the_most`, in optimality.stet, proves that nothing does better than such a plan.
 pub spec fn is_finished(plan: Plan) -> Bool {
   every guest in plan.waiting { plan.bed_of.has(guest) or plan.stuck.has(guest) }
+}
+
+// Whether the plan has each guest's whole list of beds, and each bed's guest, as the store does.
+pub spec fn is_read_from<S: Store>(plan: Plan, store: S) -> Bool {
+  (every guest, beds in plan.acceptable { store.has_pairings(guest, beds) })
+    and every bed, holder in plan.stored { store.has_holder(bed, holder) }
 }
 
 fn Plan.may_move(self, guest: Guest) -> Bool { not @stuck.has(guest) and not @confirmed.has(guest) }
@@ -110,8 +147,10 @@ spec fn is_searched(plan: Plan, guest: Guest, reached: [Guest]) -> Bool {
 }
 
 // Searches breadth first, so the chain that it finds is the shortest that houses `first`.
-fn Plan.search_from<E>(edit self, first: Guest, read_choices: fn(Guest) -> List<Choice> fails E) {
-  proved require @waiting.has(first) and not @stuck.has(first)
+fn Plan.search_from<S: Store>(edit self, first: Guest, edit store: S) {
+  proved require @waiting.has(first) and not @stuck.has(first) and is_read_from(self, store)
+  claim if succeeds { is_read_from(self, store) }
+  claim store.is_unchanged_since(old store)
   claim if succeeds { @bed_of.has(first) or @stuck.has(first) }
   claim identical(@waiting, old @waiting)
   claim every guest, _ in old @bed_of { @bed_of.has(guest) }
@@ -119,6 +158,7 @@ fn Plan.search_from<E>(edit self, first: Guest, read_choices: fn(Guest) -> List<
 
   var reached: List<Guest> = [first], searched: Size = 0, wanted_by = Map<Bed, Guest>()
   while searched < reached.size {
+    invariant is_read_from(self, store) and store.is_unchanged_since(old store)
     invariant every guest, _ in old @bed_of { @bed_of.has(guest) }
     invariant every guest in reached { is_mover(self, first, guest) }
     invariant are_fair_wishes(self, first, wanted_by)
@@ -129,7 +169,7 @@ fn Plan.search_from<E>(edit self, first: Guest, read_choices: fn(Guest) -> List<
     invariant every at in 0..searched { is_searched(self, reached[at], reached) }
 
     guest = reached[searched]
-    if not @acceptable.has(guest) { @learn(guest, read_choices(guest)) }
+    if not @acceptable.has(guest) { @learn(guest, edit store) }
     if @reach_beds(first, guest, edit wanted_by, edit reached) is some(free_bed) {
       @shift(first, free_bed, wanted_by)
       return
@@ -196,6 +236,7 @@ fn Plan.shift(edit self, first: Guest, free_bed: Bed, wanted_by: Map<Bed, Guest>
   proved require are_fair_wishes(self, first, wanted_by) and not @guest_in.has(free_bed)
   claim @bed_of.has(first)
   claim identical(@waiting, old @waiting) and identical(@stuck, old @stuck)
+  claim identical(@acceptable, old @acceptable) and identical(@stored, old @stored)
   claim every guest, _ in old @bed_of { @bed_of.has(guest) }
 
   var vacant: Bed? = free_bed
@@ -232,13 +273,16 @@ spec fn only_learned(before: Plan, after: Plan) -> Bool {
     })
 }
 
-fn Plan.learn(edit self, guest: Guest, choices: [Choice]) {
-  proved require not @acceptable.has(guest)
+fn Plan.learn<S: Store>(edit self, guest: Guest, edit store: S) {
+  proved require not @acceptable.has(guest) and is_read_from(self, store)
   claim only_learned(old self, self)
   claim every other, beds in old @acceptable { @acceptable.get(other) == beds }
-  claim if succeeds { @acceptable.get(guest) == choices.map(choice => choice.bed) }
+  claim if succeeds { @acceptable.has(guest) and is_read_from(self, store) }
+  claim store.is_unchanged_since(old store)
 
+  choices = store.choices_for(guest)
   for at, choice in choices {
+    invariant is_read_from(self, store)
     invariant only_learned(old self, self) and identical(@acceptable, old @acceptable)
     invariant every done in choices[..at] { @stored.has(done.bed) }
 

@@ -1,16 +1,4 @@
-// A camp in memory. Guest n accepts the beds in `accepts[n]`.
-data Sample { accepts: List<List<Bed>>, holders: Map<Bed, Holder> = Map() }
-
-fn Sample.waiting(self) -> List<Guest> {
-  guests = List.filled_by(@accepts.size, n => Guest(n))
-  guests.filter(guest => not @holders.any((_, holder) => holder.guest == guest))
-}
-
-fn Sample.plan(self) -> Plan {
-  house(@waiting(), guest => {
-    @accepts[Int(guest)].map(bed => Choice { bed, holder: @holders.get(bed) })
-  })
-}
+import ./sample_camp { Sample }
 
 fn holder(guest: Guest, is_confirmed: Bool = false) -> Holder { Holder { guest, is_confirmed } }
 

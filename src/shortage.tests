@@ -1,12 +1,11 @@
-import ./plan { Choice, Holder }
+import ./plan { Holder }
+import ./sample_camp { Sample }
 
 // Guest n accepts the beds in `accepts[n]`. Everyone is waiting, and bed 9 is confirmed for
 // guest 99.
 fn groups_for(accepts: [List<Bed>]) -> List<Group> {
   confirmed = Holder { guest: 99, is_confirmed: true }
-  groups(plan.house(List.filled_by(accepts.size, n => Guest(n)), guest => {
-    accepts[Int(guest)].map(bed => Choice { bed, holder: if bed == 9 { confirmed } else { none } })
-  }))
+  groups(Sample { accepts, holders: Map.of_pairs([(9, confirmed)]) }.plan())
 }
 
 test "guests who share no beds are in different groups" {
