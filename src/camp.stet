@@ -6,7 +6,7 @@ import io
 import ./names { Index, Name }
 import ./pages { Changes, Damaged, Pages }
 import ./plan { Bed, Choice, Guest, Holder, Plan }
-import ./records { Id, Records, only_read, root }
+import ./records { Field, Id, Records, is_kept, only_read, root }
 import ./rings { Ring }
 
 // Why an edit can't be made.
@@ -38,10 +38,14 @@ pub fn Camp.find_bed(edit self, name: Name) -> Bed {
 }
 
 pub fn Camp.guest_name(edit self, guest: Guest) -> Name {
+  claim only_read(old @records, @records)
+
   names.read(edit @records, @records.get(Id(guest), :guest_name))
 }
 
 pub fn Camp.bed_name(edit self, bed: Bed) -> Name {
+  claim only_read(old @records, @records)
+
   names.read(edit @records, @records.get(Id(bed), :bed_name))
 }
 

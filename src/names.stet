@@ -5,7 +5,7 @@
 import unicode
 import xxh
 import ./pages { Damaged }
-import ./records { Field, Id, Records, root, text_size }
+import ./records { Field, Id, Records, only_read, root, text_size }
 
 pub type Name = Text where is_name(it), "has to be one line of text, with no space at either end"
 
@@ -81,6 +81,8 @@ pub fn Index.nodes(self, edit records: Records) -> List<Id> {
 
 // Returns the name as it was typed when it was added.
 pub fn read(edit records: Records, node: Id) -> Name {
+  claim only_read(old records, records)
+
   var bytes = List<u8>()
   for piece in pieces(edit records, node) { bytes.append(records.text(piece)) }
   if bytes[..bytes.find_or_end(0)].utf8() is some(text) and Name.of(text) is some(name) {
@@ -92,6 +94,8 @@ pub fn read(edit records: Records, node: Id) -> Name {
 
 // Returns the text records that hold a name.
 pub fn pieces(edit records: Records, node: Id) -> List<Id> {
+  claim only_read(old records, records)
+
   var found = List<Id>(), next = records.link(node, :name_text)
   while next is some(piece) {
     records.check_steps(found.size)

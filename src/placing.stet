@@ -7,6 +7,12 @@ pub data Move { guest: Name, from: Name?, to: Destination }
 pub type Destination = bed(Name) | waiting_list | gone
 
 pub fn Camp.bed_of(edit self, guest: Guest) -> Bed? {
+  claim if succeeds {
+    @records.known(Id(guest), :guest_bed) == if result is some(bed) { Id(bed) } else { root }
+  }
+
+  claim only_read(old @records, @records)
+
   Bed(try @records.link(Id(guest), :guest_bed))
 }
 
@@ -47,6 +53,12 @@ pub fn Camp.release(edit self, guest: Guest) {
 
 // Searches for chains, and changes nothing.
 pub fn Camp.search(edit self) -> Plan {
+  claim if succeeds {
+    plan.is_read_from(result, self) and plan.empties_no_bed(result)
+  }
+
+  claim only_read(old @records, @records)
+
   plan.house(@waiting(), edit self) catch plan.InTwoPlaces(wrong) {
     fail Damaged { what: "the guest in record {wrong.guest} is in two places" }
   }
@@ -55,17 +67,78 @@ pub fn Camp.search(edit self) -> Plan {
 // Flips the links of the chains that `search` found. Returns everyone whom the edit or its chains
 // have moved, from the bed that they had at first to the one that they have now.
 pub fn Camp.carry_out(edit self, chains: Plan) -> List<Move> {
-  displaced = @origins.keys().filter(guest => not chains.moved.has(guest))
-  for guest in chains.moved { @pick_up(guest) }
-  for guest in chains.moved { @link(guest, chains.bed_of[guest]) }
+  proved require plan.is_read_from(chains, self) and plan.empties_no_bed(chains)
+  claim if succeeds { has_placements_of(@records, chains) }
+  claim only_moved(old @records, @records, chains)
 
-  moves = (displaced + chains.moved.keys()).filter_map(guest => @move_of(guest))
+  displaced = @origins.keys().filter(guest => not chains.moved.has(guest))
+  @flip_links(chains)
+
+  var moves = replace(edit @departures, [])
+  for guest in displaced + chains.moved.keys() {
+    invariant has_placements_of(@records, chains) and only_moved(old @records, @records, chains)
+
+    if @move_of(guest) is some(move) { moves.push(move) }
+  }
+
   @origins.clear()
-  replace(edit @departures, []) + moves
+  moves
+}
+
+fn Camp.flip_links(edit self, chains: Plan) {
+  proved require plan.is_read_from(chains, self) and plan.empties_no_bed(chains)
+  claim if succeeds { has_placements_of(@records, chains) }
+  claim only_moved(old @records, @records, chains)
+
+  for guest in chains.moved {
+    invariant only_moved(old @records, @records, chains)
+
+    @pick_up(guest)
+  }
+
+  for guest in chains.moved {
+    invariant only_moved(old @records, @records, chains)
+    invariant every done in chains.moved {
+      _rest.has(done) or are_linked(@records, done, chains.bed_of[done])
+    }
+
+    @link(guest, chains.bed_of[guest])
+  }
+}
+
+spec fn are_linked(stored: Records, guest: Guest, bed: Bed) -> Bool {
+  stored.known(Id(guest), :guest_bed) == Id(bed) and stored.known(Id(bed), :bed_guest) == Id(guest)
+}
+
+// Whether each guest who moves is linked with their new bed, and each bed that the search read has
+// the plan's guest, or nobody if the plan leaves it free.
+spec fn has_placements_of(stored: Records, chains: Plan) -> Bool {
+  (every guest in chains.moved { are_linked(stored, guest, chains.bed_of[guest]) })
+    and every bed, _ in chains.stored {
+      stored.known(Id(bed), :bed_guest)
+        == if chains.guest_in.get(bed) is some(guest) { Id(guest) } else { root }
+    }
+}
+
+// Whether nothing has changed but the waiting list, and the links between the guests who move and
+// the beds that they leave or take. So each pairing, name and confirmation is as it was.
+spec fn only_moved(before: Records, after: Records, chains: Plan) -> Bool {
+  every id: Id {
+    every field: Field {
+      is_kept(before, after, id, field)
+        or Ring.waiting_list.has_link(field)
+        or (field is :guest_bed and chains.moved.has(Guest(id)))
+        or (field is :bed_guest
+          and before.known(id, field) is some(had)
+          and if had == root { chains.guest_in.has(Bed(id)) } else { chains.moved.has(Guest(had)) })
+    }
+  }
 }
 
 // Returns none if the guest has ended up where they began.
 fn Camp.move_of(edit self, guest: Guest) -> Move? {
+  claim only_read(old @records, @records)
+
   from = copy @origins[guest]
   now = @bed_of(guest).map(bed => @bed_name(bed))
   if now == from { return none }
@@ -84,6 +157,17 @@ fn Camp.displace(edit self, guest: Guest) {
 
 // Takes a guest out of their bed, or off the waiting list, and notes where they were.
 fn Camp.pick_up(edit self, guest: Guest) {
+  claim every id: Id {
+    every field: Field {
+      is_kept(old @records, @records, id, field)
+        or Ring.waiting_list.has_link(field)
+        or (field is :guest_bed and id == Id(guest))
+        or (field is :bed_guest
+          and (old @records).known(id, field) == Id(guest)
+          and Id(guest) != root)
+    }
+  }
+
   bed = @bed_of(guest)
   if not @origins.has(guest) { @origins[guest] = bed.map(had => @bed_name(had)) }
   if bed is some(had) {
@@ -142,6 +226,18 @@ proof fn reads_keep_pairings(before: Records, after: Records, guest: Guest, beds
 }
 
 fn Camp.link(edit self, guest: Guest, bed: Bed) {
+  claim if succeeds { are_linked(@records, guest, bed) }
+
+  // Only those two links change, and only if they were empty.
+  claim every id: Id {
+    every field: Field {
+      is_kept(old @records, @records, id, field)
+        or ((old @records).known(id, field) == root
+          and ((field is :guest_bed and id == Id(guest))
+            or (field is :bed_guest and id == Id(bed))))
+    }
+  }
+
   if @holder_of(bed) is not none or @bed_of(guest) is not none {
     panic("a guest and a bed are only linked while both are free")
   }

@@ -95,12 +95,13 @@ pub type Plan {
 // Houses as many of the waiting guests as possible, and tries them in order.
 pub fn house<S: Store>(waiting: [Guest], edit store: S) -> Plan {
   claim if succeeds { result.waiting == Set.of(waiting) and is_finished(result) }
-  claim if succeeds { is_read_from(result, store) }
+  claim if succeeds { is_read_from(result, store) and empties_no_bed(result) }
   claim store.is_unchanged_since(old store)
 
   var plan = Plan { waiting: Set.of(waiting) }
   for at, guest in waiting {
     invariant every done in waiting[..at] { plan.bed_of.has(done) or plan.stuck.has(done) }
+    invariant empties_no_bed(plan)
     invariant is_read_from(plan, store) and store.is_unchanged_since(old store)
 
     if not plan.stuck.has(guest) and not plan.bed_of.has(guest) {
@@ -120,6 +121,11 @@ pub spec fn is_finished(plan: Plan) -> Bool {
 pub spec fn is_read_from<S: Store>(plan: Plan, store: S) -> Bool {
   (every guest, beds in plan.acceptable { store.has_pairings(guest, beds) })
     and every bed, holder in plan.stored { store.has_holder(bed, holder) }
+}
+
+// Whether each bed that had a guest still has one.
+pub spec fn empties_no_bed(plan: Plan) -> Bool {
+  every bed, holder in plan.stored { holder is none or plan.guest_in.has(bed) }
 }
 
 fn Plan.may_move(self, guest: Guest) -> Bool { not @stuck.has(guest) and not @confirmed.has(guest) }
@@ -149,7 +155,8 @@ spec fn is_searched(plan: Plan, guest: Guest, reached: [Guest]) -> Bool {
 // Searches breadth first, so the chain that it finds is the shortest that houses `first`.
 fn Plan.search_from<S: Store>(edit self, first: Guest, edit store: S) {
   proved require @waiting.has(first) and not @stuck.has(first) and is_read_from(self, store)
-  claim if succeeds { is_read_from(self, store) }
+  proved require empties_no_bed(self)
+  claim if succeeds { is_read_from(self, store) and empties_no_bed(self) }
   claim store.is_unchanged_since(old store)
   claim if succeeds { @bed_of.has(first) or @stuck.has(first) }
   claim identical(@waiting, old @waiting)
@@ -158,6 +165,7 @@ fn Plan.search_from<S: Store>(edit self, first: Guest, edit store: S) {
 
   var reached: List<Guest> = [first], searched: Size = 0, wanted_by = Map<Bed, Guest>()
   while searched < reached.size {
+    invariant empties_no_bed(self)
     invariant is_read_from(self, store) and store.is_unchanged_since(old store)
     invariant every guest, _ in old @bed_of { @bed_of.has(guest) }
     invariant every guest in reached { is_mover(self, first, guest) }
@@ -234,7 +242,8 @@ fn Plan.reach_beds(
 // Makes a chain's moves, from the free bed back to the guest who had none.
 fn Plan.shift(edit self, first: Guest, free_bed: Bed, wanted_by: Map<Bed, Guest>) {
   proved require are_fair_wishes(self, first, wanted_by) and not @guest_in.has(free_bed)
-  claim @bed_of.has(first)
+  proved require empties_no_bed(self)
+  claim @bed_of.has(first) and empties_no_bed(self)
   claim identical(@waiting, old @waiting) and identical(@stuck, old @stuck)
   claim identical(@acceptable, old @acceptable) and identical(@stored, old @stored)
   claim every guest, _ in old @bed_of { @bed_of.has(guest) }
@@ -242,6 +251,10 @@ fn Plan.shift(edit self, first: Guest, free_bed: Bed, wanted_by: Map<Bed, Guest>
   var vacant: Bed? = free_bed
   while vacant is some(bed) {
     invariant are_fair_wishes(self, first, wanted_by)
+    invariant every other, holder in @stored {
+      holder is none or @guest_in.has(other) or vacant == other
+    }
+
     invariant if vacant is some(next) { not @guest_in.has(next) } else { @bed_of.has(first) }
 
     vacant = @move(wanted_by[bed], bed)
@@ -264,6 +277,7 @@ fn Plan.move(edit self, guest: Guest, bed: Bed) -> Bed? {
 spec fn only_learned(before: Plan, after: Plan) -> Bool {
   identical(after.waiting, before.waiting)
     and identical(after.stuck, before.stuck)
+    and (not empties_no_bed(before) or empties_no_bed(after))
     and (every bed, _ in before.stored { after.stored.has(bed) })
     and (every bed, guest in before.guest_in { after.guest_in.get(bed) == guest })
     and (every guest, bed in before.bed_of { after.bed_of.get(guest) == bed })

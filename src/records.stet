@@ -77,6 +77,15 @@ pub spec fn only_read(before: Records, after: Records) -> Bool {
   }
 }
 
+// The same, apart from this one field.
+pub spec fn only_set(before: Records, after: Records, id: Id, field: Field) -> Bool {
+  every other: Id {
+    every kept: Field {
+      (other == id and kept == field) or is_kept(before, after, other, kept)
+    }
+  }
+}
+
 pub spec fn is_kept(before: Records, after: Records, id: Id, field: Field) -> Bool {
   if before.known(id, field) is some(was) { after.known(id, field) == was }
 }
@@ -118,11 +127,7 @@ pub fn Records.get(edit self, id: Id, field: Field) -> u32 {
 pub fn Records.set(edit self, id: Id, field: Field, value: u32) {
   // What's set reads back, and no other field of any record changes.
   claim if succeeds { @known(id, field) == value }
-  claim every other: Id {
-    every kept: Field {
-      (other == id and kept == field) or is_kept(old self, self, other, kept)
-    }
-  }
+  claim only_set(old self, self, id, field)
 
   @check_kind(id, field.kind)
   @set_word(id, field.position, value)
@@ -137,11 +142,16 @@ pub fn Records.link(edit self, id: Id, field: Field) -> Id? {
 }
 
 pub fn Records.set_link(edit self, id: Id, field: Field, target: Id?) {
+  claim if succeeds { @known(id, field) == (target else root) }
+  claim only_set(old self, self, id, field)
+
   @set(id, field, target else root)
 }
 
 // Returns the bytes that fill a text record after its link.
 pub fn Records.text(edit self, id: Id) -> List<u8> {
+  claim only_read(old self, self)
+
   @check_kind(id, :text)
   var bytes = List<u8>()
   for position in first_text_word..words_per_record { bytes.put_le32(@word(id, position)) }
@@ -164,6 +174,8 @@ pub fn Records.add_text(edit self, bytes: [u8]) -> Id {
 
 // Fails if a walk has taken so many steps that it must be going round in circles.
 pub fn Records.check_steps(edit self, steps: Int) {
+  claim only_read(old self, self)
+
   if steps > @get(root, :record_count) { fail Damaged { what: "some links form a loop" } }
 }
 

@@ -1,7 +1,7 @@
 // Circular, doubly linked lists of records. A ring's owner links to its first member, so either end
 // can be added to, and any member removed, by changing a few links.
 import ./pages { Damaged }
-import ./records { Field, Id, Records, only_read, root }
+import ./records { Field, Id, Records, is_kept, only_read, root }
 
 pub table Ring | first: Field    | next: Field    | previous: Field {
   waiting_list | :first_waiting  | :next_waiting  | :previous_waiting
@@ -27,6 +27,10 @@ spec fn Ring.begins_with(self, records: Records, owner: Id, members: [Id]) -> Bo
     }
 }
 
+pub spec fn Ring.has_link(self, field: Field) -> Bool {
+  field == @first or field == @next or field == @previous
+}
+
 pub fn Ring.push_back(self, edit records: Records, owner: Id, member: Id) {
   if records.link(owner, @first) is some(first) {
     @join(edit records, records.get(first, @previous), member)
@@ -43,6 +47,11 @@ pub fn Ring.push_front(self, edit records: Records, owner: Id, member: Id) {
 }
 
 pub fn Ring.remove(self, edit records: Records, owner: Id, member: Id) {
+  // Only this ring's links change.
+  claim every id: Id {
+    every field: Field { @has_link(field) or is_kept(old records, records, id, field) }
+  }
+
   next = @after(edit records, member)
   @join(edit records, records.get(member, @previous), next)
   if records.link(owner, @first) == member {
