@@ -1,6 +1,6 @@
 // Guests, beds and acceptable pairings, as linked records. Each pairing is in two rings, its
 // guest's and its bed's, and each guest who has no bed is in the waiting list.
-part audit, placing
+part audit, chains, placing
 
 import io
 import ./names { Index, Name }

@@ -6,6 +6,21 @@ part of camp
 pub data Move { guest: Name, from: Name?, to: Destination }
 pub type Destination = bed(Name) | waiting_list | gone
 
+spec fn has_holder(stored: Records, bed: Bed, held: Holder?) -> Bool {
+  if held is some(holder) {
+    Id(holder.guest) != root
+      and stored.known(Id(bed), :bed_guest) == Id(holder.guest)
+      and stored.known(Id(bed), :bed_is_confirmed) is some(mark)
+      and holder.is_confirmed == (mark != 0)
+  } else {
+    stored.known(Id(bed), :bed_guest) == root
+  }
+}
+
+spec fn are_linked(stored: Records, guest: Guest, bed: Bed) -> Bool {
+  stored.known(Id(guest), :guest_bed) == Id(bed) and stored.known(Id(bed), :bed_guest) == Id(guest)
+}
+
 pub fn Camp.bed_of(edit self, guest: Guest) -> Bed? {
   claim if succeeds {
     @records.known(Id(guest), :guest_bed) == if result is some(bed) { Id(bed) } else { root }
@@ -51,90 +66,6 @@ pub fn Camp.release(edit self, guest: Guest) {
   if @bed_of(guest) is some(bed) { @records.set(Id(bed), :bed_is_confirmed, 0) }
 }
 
-// Searches for chains, and changes nothing.
-pub fn Camp.search(edit self) -> Plan {
-  claim if succeeds {
-    plan.is_read_from(result, self) and plan.empties_no_bed(result)
-  }
-
-  claim only_read(old @records, @records)
-
-  plan.house(@waiting(), edit self) catch plan.InTwoPlaces(wrong) {
-    fail Damaged { what: "the guest in record {wrong.guest} is in two places" }
-  }
-}
-
-// Flips the links of the chains that `search` found. Returns everyone whom the edit or its chains
-// have moved, from the bed that they had at first to the one that they have now.
-pub fn Camp.carry_out(edit self, chains: Plan) -> List<Move> {
-  proved require plan.is_read_from(chains, self) and plan.empties_no_bed(chains)
-  claim if succeeds { has_placements_of(@records, chains) }
-  claim only_moved(old @records, @records, chains)
-
-  displaced = @origins.keys().filter(guest => not chains.moved.has(guest))
-  @flip_links(chains)
-
-  var moves = replace(edit @departures, [])
-  for guest in displaced + chains.moved.keys() {
-    invariant has_placements_of(@records, chains) and only_moved(old @records, @records, chains)
-
-    if @move_of(guest) is some(move) { moves.push(move) }
-  }
-
-  @origins.clear()
-  moves
-}
-
-fn Camp.flip_links(edit self, chains: Plan) {
-  proved require plan.is_read_from(chains, self) and plan.empties_no_bed(chains)
-  claim if succeeds { has_placements_of(@records, chains) }
-  claim only_moved(old @records, @records, chains)
-
-  for guest in chains.moved {
-    invariant only_moved(old @records, @records, chains)
-
-    @pick_up(guest)
-  }
-
-  for guest in chains.moved {
-    invariant only_moved(old @records, @records, chains)
-    invariant every done in chains.moved {
-      _rest.has(done) or are_linked(@records, done, chains.bed_of[done])
-    }
-
-    @link(guest, chains.bed_of[guest])
-  }
-}
-
-spec fn are_linked(stored: Records, guest: Guest, bed: Bed) -> Bool {
-  stored.known(Id(guest), :guest_bed) == Id(bed) and stored.known(Id(bed), :bed_guest) == Id(guest)
-}
-
-// Whether each guest who moves is linked with their new bed, and each bed that the search read has
-// the plan's guest, or nobody if the plan leaves it free.
-spec fn has_placements_of(stored: Records, chains: Plan) -> Bool {
-  (every guest in chains.moved { are_linked(stored, guest, chains.bed_of[guest]) })
-    and every bed, _ in chains.stored {
-      stored.known(Id(bed), :bed_guest)
-        == if chains.guest_in.get(bed) is some(guest) { Id(guest) } else { root }
-    }
-}
-
-// Whether nothing has changed but the waiting list, and the links between the guests who move and
-// the beds that they leave or take. So each pairing, name and confirmation is as it was.
-spec fn only_moved(before: Records, after: Records, chains: Plan) -> Bool {
-  every id: Id {
-    every field: Field {
-      is_kept(before, after, id, field)
-        or Ring.waiting_list.has_link(field)
-        or (field is :guest_bed and chains.moved.has(Guest(id)))
-        or (field is :bed_guest
-          and before.known(id, field) is some(had)
-          and if had == root { chains.guest_in.has(Bed(id)) } else { chains.moved.has(Guest(had)) })
-    }
-  }
-}
-
 // Returns none if the guest has ended up where they began.
 fn Camp.move_of(edit self, guest: Guest) -> Move? {
   claim only_read(old @records, @records)
@@ -174,54 +105,6 @@ fn Camp.pick_up(edit self, guest: Guest) {
     @unlink(guest, had)
   } else {
     Ring.waiting_list.remove(edit @records, root, Id(guest))
-  }
-}
-
-Camp is plan.Store {
-  spec fn has_pairings(self, guest: Guest, beds: [Bed]) -> Bool {
-    has_pairings(@records, guest, beds)
-  }
-
-  spec fn has_holder(self, bed: Bed, holder: Holder?) -> Bool { has_holder(@records, bed, holder) }
-  spec fn is_unchanged_since(self, earlier: Camp) -> Bool { only_read(earlier.records, @records) }
-
-  fn choices_for(edit self, guest: Guest) -> List<Choice> fails Damaged | io.Error {
-    beds = @beds_for(guest)
-    var choices = List<Choice>()
-    choices.reserve(beds.size)
-    for at, bed in beds {
-      invariant only_read(old @records, @records) and has_pairings(@records, guest, beds)
-      invariant choices.map(choice => choice.bed) == beds[..at]
-      invariant every choice in choices { has_holder(@records, choice.bed, choice.holder) }
-
-      choices.push(Choice { bed, holder: @holder_of(bed) })
-    }
-
-    choices
-  }
-}
-
-spec fn has_holder(stored: Records, bed: Bed, held: Holder?) -> Bool {
-  if held is some(holder) {
-    Id(holder.guest) != root
-      and stored.known(Id(bed), :bed_guest) == Id(holder.guest)
-      and stored.known(Id(bed), :bed_is_confirmed) is some(mark)
-      and holder.is_confirmed == (mark != 0)
-  } else {
-    stored.known(Id(bed), :bed_guest) == root
-  }
-}
-
-proof fn reads_keep_pairings(before: Records, after: Records, guest: Guest, beds: [Bed]) {
-  about only_read(before, after), has_pairings(before, guest, beds)
-  claim if only_read(before, after) and has_pairings(before, guest, beds) {
-    has_pairings(after, guest, beds)
-  }
-
-  prove every pairings: List<Id> {
-    if only_read(before, after) and are_pairings(before, guest, pairings, beds) {
-      are_pairings(after, guest, pairings, beds)
-    }
   }
 }
 
