@@ -3,10 +3,7 @@ part of camp
 
 // Searches for chains, and changes nothing.
 pub fn Camp.search(edit self) -> Plan {
-  claim if succeeds {
-    plan.is_read_from(result, self) and plan.empties_no_bed(result)
-  }
-
+  claim if succeeds { is_plan_for(result, self) }
   claim only_read(old @records, @records)
 
   plan.house(@waiting(), edit self) catch plan.InTwoPlaces(wrong) {
@@ -14,10 +11,20 @@ pub fn Camp.search(edit self) -> Plan {
   }
 }
 
+// Whether this is a finished search of the camp as it is now, from its whole waiting list.
+spec fn is_plan_for(chains: Plan, camp: Camp) -> Bool {
+  plan.is_finished(chains)
+    and plan.is_read_from(chains, camp)
+    and plan.empties_no_bed(chains)
+    and any waiting: List<Guest> {
+      has_waiting_list(camp.records, waiting) and chains.waiting == Set.of(waiting)
+    }
+}
+
 // Flips the links of the chains that `search` found. Returns everyone whom the edit or its chains
 // have moved, from the bed that they had at first to the one that they have now.
 pub fn Camp.carry_out(edit self, chains: Plan) -> List<Move> {
-  proved require plan.is_read_from(chains, self) and plan.empties_no_bed(chains)
+  proved require is_plan_for(chains, self)
   claim if succeeds { has_placements_of(@records, chains) }
   claim only_moved(old @records, @records, chains)
 

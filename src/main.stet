@@ -15,6 +15,15 @@ import ./store
 // Once a camp has been made, its files are only changed by a commit, which logs the edit first.
 claim never uses files except [files.read, io.lock, store.create, store.commit]
 
+// Every edit is followed by a search. A commit either finishes a log that was found, or saves the
+// camp just as `carry_out` left it, with the report of its moves.
+claim before store.commit(_, entry, _) {
+  (any store.read_log(_) returned some(logged) { identical(entry, logged) })
+    or any Camp.carry_out(settled, _) returned moves {
+      identical(entry.changes, settled.changes()) and entry.report == report.moves_text(moves)
+    }
+}
+
 // Places a camp's guests in spare beds, and houses as many as the acceptable pairings allow.
 data Options {
   folder: cli.File,  // where the camp's files are kept
@@ -57,8 +66,9 @@ fn edit_camp<E>(folder: Path, make_edit: fn(edit Camp) fails E) {
     make_edit(edit camp)
     chains = camp.search()
     moves = camp.carry_out(chains)
+    entry = store.Entry { changes: camp.changes(), report: report.moves_text(moves) }
     shortage_text = report.shortage_text(edit camp, shortage.groups(chains))
-    store.Entry { changes: camp.changes(), report: report.moves_text(moves) }
+    entry
   })
 
   // This can be long, so it's printed once the lock is released.

@@ -21,6 +21,10 @@ spec fn are_linked(stored: Records, guest: Guest, bed: Bed) -> Bool {
   stored.known(Id(guest), :guest_bed) == Id(bed) and stored.known(Id(bed), :bed_guest) == Id(guest)
 }
 
+spec fn has_waiting_list(stored: Records, guests: [Guest]) -> Bool {
+  Ring.waiting_list.lists(stored, root, guests.map(guest => Id(guest)))
+}
+
 pub fn Camp.bed_of(edit self, guest: Guest) -> Bed? {
   claim if succeeds {
     @records.known(Id(guest), :guest_bed) == if result is some(bed) { Id(bed) } else { root }
@@ -43,6 +47,9 @@ pub fn Camp.is_confirmed(edit self, bed: Bed) -> Bool {
 }
 
 pub fn Camp.waiting(edit self) -> List<Guest> {
+  claim if succeeds { has_waiting_list(@records, result) }
+  claim only_read(old @records, @records)
+
   Ring.waiting_list.members(edit @records, root).map(id => Guest(id))
 }
 
