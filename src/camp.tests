@@ -30,21 +30,26 @@ table Sabotage           | finding: Str {
   drop_from_waiting_list | "the waiting list isn't the guests with no bed"
   skip_a_chain           | "a chain of moves would house another guest"
   repeat_a_pairing       | "a pairing is there twice"
+  half_a_pairing         | "the guests and the beds have different pairings"
   leak_a_record          | "some records are lost, or are used twice"
 }
 
 test "the audit finds each broken rule" {
   var camp = sample()
   cleo = camp.find_guest("Cleo")
-  cabin = camp.find_bed("cabin")
+  (attic, cabin) = (camp.find_bed("attic"), camp.find_bed("cabin"))
   sabotage = each(Sabotage.all)
   match sabotage {
-    :share_a_bed => camp.records.set_link(Id(cleo), :guest_bed, Id(camp.find_bed("attic")))
+    :share_a_bed => camp.records.set_link(Id(cleo), :guest_bed, Id(attic))
     :unacceptable_bed => camp.link(cleo, cabin)
     :half_a_move => camp.records.set_link(Id(cabin), :bed_guest, Id(camp.find_guest("Bo")))
     :drop_from_waiting_list => camp.pick_up(cleo)
     :skip_a_chain => camp.allow(cleo, [cabin])
-    :repeat_a_pairing => camp.add_pairing(cleo, camp.find_bed("attic"))
+    :repeat_a_pairing => camp.add_pairing(cleo, attic)
+    :half_a_pairing => {
+      pairing = camp.records.get(Id(cleo), :guest_pairings)
+      Ring.of_bed.remove(edit camp.records, Id(attic), pairing)
+    }
     :leak_a_record => _ = camp.records.add(:pairing)
   }
 
@@ -58,6 +63,16 @@ test "the audit finds a chain of several moves, unless a confirmed placement blo
 
   camp.release(camp.find_guest("Ada"))
   expect camp.audit() fails Damaged { what: Sabotage.skip_a_chain.finding }
+}
+
+test "a guest's stray link doesn't let an edit empty someone else's bed" {
+  var camp = sample()
+  (cleo, barn) = (camp.find_guest("Cleo"), camp.find_bed("barn"))
+  camp.allow(cleo, [barn])
+  camp.records.set_link(Id(cleo), :guest_bed, Id(barn))
+  expect camp.forbid(cleo, [barn]) fails Damaged {
+    what: "record {barn} doesn't link back to record {cleo}",
+  }
 }
 
 // Checksums can't catch this, since it's what a bug would write.

@@ -160,3 +160,24 @@ test "a damaged log is refused, and kept" (at: u16) {
   expect stamp(3) fails Damaged { what: "the log can't be read" }
   expect Fs.files.has("camp/log")
 }
+
+test "a log that can't be opened isn't taken for a missing one" {
+  start_with_two_pages()
+  interrupt_edit()
+  Fs.denied = ["camp/log"]
+  expect stamped() fails io.Error { reason: :denied, .. }
+  expect stamp(3) fails io.Error { reason: :denied, .. }
+
+  Fs.denied = []
+  expect stamp(3)[0] == (:interrupted_run, "Ada gets attic.")
+}
+
+test "a log isn't applied to a file that has lost pages, or to a new camp" {
+  start_with_two_pages()
+  interrupt_edit()
+  Fs.files["camp/pages"].truncate(pages.page_size)
+  expect stamp(3) fails Damaged { what: "the file is shorter than the log says" }
+
+  io.remove(pages_path(camp))
+  expect start_with_two_pages() fails FolderProblem.already_has_camp
+}
