@@ -304,7 +304,7 @@ test "every edit keeps the rules, and reports what it did" (seed: Int) with scen
         _ = refusal(change.line())
       }
 
-      expect output("guests") == camp.guest_table()
+      expect output("guests") == camp.guest_table() and output("beds") == camp.bed_table()
     }
 
     _ = output("check")
@@ -327,7 +327,7 @@ test "every batch keeps the rules, and reports what it did" (seed: Int) with sce
       }
 
       camp.follow(output("batch", batch))
-      expect output("guests") == camp.guest_table()
+      expect output("guests") == camp.guest_table() and output("beds") == camp.bed_table()
       _ = output("check")
     }
   })

@@ -6,8 +6,8 @@ import random
 pub type Edit =
   | add_guest(Text, List<Text>)
   | add_bed(Text, List<Text>)
-  | allow(Text, Text)
-  | forbid(Text, Text)
+  | allow(Text, List<Text>)
+  | forbid(Text, List<Text>)
   | remove_guest(Text)
   | remove_bed(Text)
   | confirm(Text, Text)
@@ -17,8 +17,8 @@ pub fn Edit.line(self) -> Text {
   match self {
     :add_guest(guest, beds) => "add-guest {guest} {beds.join(" ")}"
     :add_bed(bed, guests) => "add-bed {bed} {guests.join(" ")}"
-    :allow(guest, bed) => "allow {guest} {bed}"
-    :forbid(guest, bed) => "forbid {guest} {bed}"
+    :allow(guest, beds) => "allow {guest} {beds.join(" ")}"
+    :forbid(guest, beds) => "forbid {guest} {beds.join(" ")}"
     :remove_guest(guest) => "remove-guest {guest}"
     :remove_bed(bed) => "remove-bed {bed}"
     :confirm(guest, bed) => "confirm {guest} {bed}"
@@ -51,14 +51,17 @@ pub fn Model.random_edit(self, edit rng: random.Rng) -> Edit {
     return :add_guest(guest, @beds.keys().filter(_ => rng.below(2) == 0))
   }
 
+  others = @beds.keys().filter(_ => rng.below(5) == 0)
   match rng.below(10) {
     0 => :remove_guest(guest)
     1 => :remove_bed(bed)
     2 | 3 => :confirm(guest, bed)
     4 => :release(guest)
-    5 | 6 =>
-      :forbid(guest, if @placed.get(guest) is some(own) and @beds.has(own) { own } else { bed })
-    else => :allow(guest, bed)
+    5 | 6 => {
+      last = if @placed.get(guest) is some(own) and @beds.has(own) { own } else { bed }
+      :forbid(guest, others + [last])
+    }
+    else => :allow(guest, others + [bed])
   }
 }
 
@@ -74,8 +77,8 @@ pub fn Model.apply(edit self, change: Edit) -> Bool {
       @beds.add(bed)
       for guest in guests { @pairings.push((guest, bed)) }
     }
-    :allow(guest, bed) => _ = @pairings.push_unique((guest, bed))
-    :forbid(guest, bed) => @pairings.retain(((g, b)) => g != guest or b != bed)
+    :allow(guest, beds) => for bed in beds { _ = @pairings.push_unique((guest, bed)) }
+    :forbid(guest, beds) => @pairings.retain(((g, b)) => g != guest or not beds.has(b))
     :remove_guest(guest) => {
       @guests.retain(g => g != guest)
       @pairings.retain(((g, _)) => g != guest)
@@ -288,17 +291,36 @@ fn Model.rivals_of(self, first: Text) -> Set<Text> {
 pub fn Model.guest_table(self) -> Text {
   var text = ""
   for guest in @guests.keys().sorted() {
-    state = if @confirmed.has(guest) {
-      "confirmed"
-    } else if @placed.has(guest) {
-      "placed"
-    } else {
-      "waiting"
-    }
-
     beds = @beds_for(guest)
-    text.add("{guest}\t{state}\t{@placed.get(guest) else ""}\t{beds.join(", ")}\n")
+    text.add("{guest}\t{@state_of(guest)}\t{@placed.get(guest) else ""}\t{beds.join(", ")}\n")
   }
 
   text
+}
+
+// What the `beds` command has to print.
+pub fn Model.bed_table(self) -> Text {
+  var text = ""
+  for bed in @beds.keys().sorted() {
+    placement = if @sleeper_in(bed) is some(guest) {
+      "{@state_of(guest)}\t{guest}"
+    } else {
+      "free\t"
+    }
+
+    guests = @pairings.filter(((_, b)) => b == bed).map(((guest, _)) => copy guest)
+    text.add("{bed}\t{placement}\t{guests.join(", ")}\n")
+  }
+
+  text
+}
+
+fn Model.state_of(self, guest: Str) -> Text {
+  if @confirmed.has(guest) {
+    "confirmed"
+  } else if @placed.has(guest) {
+    "placed"
+  } else {
+    "waiting"
+  }
 }
