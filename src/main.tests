@@ -79,6 +79,26 @@ test "a damaged page exits with 4" with scenarios {
   })
 }
 
+// The first version wrote this file, which has every kind of record. Don't write it again: a change
+// that can't read it needs a new `format_mark`.
+const first_format: [u8] = embed "golden/PLC1.pages"
+
+test "a camp that an earlier version saved reads the same" with scenarios {
+  with_camp([], () => {
+    write_file("camp/pages", first_format)
+    _ = output("check")
+    expect output("guests").lines() == [
+      "Ada\tconfirmed\tattic\tattic, barn, Åke's sofa by the kitchen window",
+      "Bo\tplaced\tbarn\tbarn",
+      "Cleo\twaiting\t\tattic",
+      "Dag\twaiting\t\tbarn, attic",
+      "Eva\twaiting\t\tbarn",
+    ]
+    expect output("beds").contains("barn\tplaced\tBo\tAda, Bo, Dag, Eva\n")
+    expect output("add-bed loft Eva Dag").starts_with("Dag gets loft.\n")
+  })
+}
+
 // Ada is in the attic and Bo in the barn, and each could move one bed along.
 const two_housed: List<Str> = [
   "add-bed attic",
