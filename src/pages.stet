@@ -98,6 +98,11 @@ pub fn Pages.changes(self) -> Changes {
 
 // A crash may leave any part of this done, and it's then safe to call it again.
 pub fn write_in_place(file: io.File, changes: Changes) {
+  // Each page is written in its own place, with its checksum.
+  claim if succeeds {
+    every number, body in changes.bodies { was_written(number, body) }
+  }
+
   // The sync comes last, so it covers every write.
   claim if succeeds { io.File.sync returned _ }
   claim before io.File.write_at(_, _, _) { not io.File.sync called }
@@ -113,6 +118,12 @@ pub fn write_in_place(file: io.File, changes: Changes) {
 
   for number, body in changes.bodies { file.write_at(offset_of(number), seal(number, body)) }
   file.sync()
+}
+
+spec fn was_written(number: u32, body: Body) -> Bool {
+  any io.File.write_at(_, at, page) returned _ {
+    at == Int(number) * page_size and unseal(number, page) == body
+  }
 }
 
 pub fn seal(number: u32, body: Body) -> List<u8> {
