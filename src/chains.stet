@@ -88,6 +88,38 @@ spec fn only_moved(before: Records, after: Records, chains: Plan) -> Bool {
   }
 }
 
+// No placement that the records allow leaves fewer guests without a bed. However many of the
+// waiting list the plan leaves out, the rival leaves out as many of the stuck guests.
+pub proof fn no_placement_houses_more(camp: Camp, chains: Plan, rival: Map<Guest, Bed>) {
+  require is_plan_for(chains, camp)
+  require every guest, bed in rival {
+    every other, other_bed in rival { guest == other or bed != other_bed }
+  }
+
+  require every guest, bed in rival {
+    every beds: List<Bed> {
+      if has_pairings(camp.records, guest, beds) { beds.has(bed) }
+    }
+  }
+
+  require every bed: Bed {
+    every holder: Holder {
+      if has_holder(camp.records, bed, holder) and holder.is_confirmed {
+        rival.get(holder.guest) == bed
+      }
+    }
+  }
+
+  claim chains.stuck.keys().count(guest => not rival.has(guest))
+    >= chains.waiting.keys().count(guest => not chains.bed_of.has(guest))
+
+  prove every guest in chains.confirmed { rival.get(guest) == chains.bed_of.get(guest) } by {
+    prove has_holder(camp.records, chains.bed_of[guest], Holder { guest, is_confirmed: true })
+  }
+
+  plan.houses_the_most(chains, rival)
+}
+
 Camp is plan.Store {
   spec fn has_pairings(self, guest: Guest, beds: [Bed]) -> Bool {
     has_pairings(@records, guest, beds)

@@ -18,6 +18,14 @@ pub spec fn Ring.lists(self, records: Records, owner: Id, members: [Id]) -> Bool
   }
 }
 
+// Only one list fits, so a proof about `lists` can't be met by a part of a ring.
+pub proof fn has_one_list(ring: Ring, records: Records, owner: Id, one: [Id], other: [Id]) {
+  require ring.lists(records, owner, one) and ring.lists(records, owner, other)
+  claim one == other
+
+  prove every at in 0..min(one.size, other.size) { one[at] == other[at] }
+}
+
 spec fn Ring.begins_with(self, records: Records, owner: Id, members: [Id]) -> Bool {
   members.first() is some(first)
     and first != root
