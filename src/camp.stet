@@ -75,7 +75,7 @@ pub fn Camp.beds_for(edit self, guest: Guest) -> List<Bed> {
     beds.push(@paired_bed(pairing))
   }
 
-  prove are_pairings(@records, guest, pairings, beds)
+  prove are_pairings(@records, guest, pairings, beds)  // These are the ones that the claim needs.
   beds
 }
 

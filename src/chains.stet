@@ -113,10 +113,6 @@ pub proof fn no_placement_houses_more(camp: Camp, chains: Plan, rival: Map<Guest
   claim chains.stuck.keys().count(guest => not rival.has(guest))
     >= chains.waiting.keys().count(guest => not chains.bed_of.has(guest))
 
-  prove every guest in chains.confirmed { rival.get(guest) == chains.bed_of.get(guest) } by {
-    prove has_holder(camp.records, chains.bed_of[guest], Holder { guest, is_confirmed: true })
-  }
-
   plan.houses_the_most(chains, rival)
 }
 
@@ -133,9 +129,7 @@ Camp is plan.Store {
     var choices = List<Choice>()
     choices.reserve(beds.size)
     for at, bed in beds {
-      invariant only_read(old @records, @records) and has_pairings(@records, guest, beds)
       invariant choices.map(choice => choice.bed) == beds[..at]
-      invariant every choice in choices { has_holder(@records, choice.bed, choice.holder) }
 
       choices.push(Choice { bed, holder: @holder_of(bed) })
     }

@@ -101,8 +101,6 @@ pub fn house<S: Store>(waiting: [Guest], edit store: S) -> Plan {
   var plan = Plan { waiting: Set.of(waiting) }
   for at, guest in waiting {
     invariant every done in waiting[..at] { plan.bed_of.has(done) or plan.stuck.has(done) }
-    invariant empties_no_bed(plan)
-    invariant is_read_from(plan, store) and store.is_unchanged_since(old store)
 
     if not plan.stuck.has(guest) and not plan.bed_of.has(guest) {
       plan.search_from(guest, edit store)
@@ -165,8 +163,6 @@ fn Plan.search_from<S: Store>(edit self, first: Guest, edit store: S) {
 
   var reached: List<Guest> = [first], searched: Size = 0, wanted_by = Map<Bed, Guest>()
   while searched < reached.size {
-    invariant empties_no_bed(self)
-    invariant is_read_from(self, store) and store.is_unchanged_since(old store)
     invariant every guest, _ in old @bed_of { @bed_of.has(guest) }
     invariant every guest in reached { is_mover(self, first, guest) }
     invariant are_fair_wishes(self, first, wanted_by)
