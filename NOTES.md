@@ -27,10 +27,12 @@
 - What an edit does directly is printed first, and then its chain, from the free bed back.
 - Every edit prints the groups that are still short of beds, even if someone moved.
 - Guests are in one group if they compete for beds with each other, directly or through others.
+- The groups, and the waiting guests in each, are printed in the order of the waiting list. A
+  group's beds are in the order of the housed guests who have them.
 - `allow`, `forbid`, `confirm` and `release` succeed if things already are as they ask. Adding a
   name that's taken, or naming one that's unknown, is refused.
-- A batch searches once, after its last line, and reports each guest once. It skips blank lines and
-  those that begin with #. One bad line refuses all of it.
+- A batch searches once, after its last line, and reports each guest once, starting with those who
+  left the camp. It skips blank lines and those that begin with #. One bad line refuses all of it.
 - Commands that only read show an interrupted edit as finished, and write nothing. The next edit
   finishes it and prints its moves, even if that edit is then refused. So after a crash or a power
   cut, the same moves may be printed twice.

@@ -65,25 +65,54 @@ about 4 ms, or 50 ms if the whole camp is one group that's short of beds. With 1
 million pairings, those are 50 MB, 10 s, 10 ms and 1.6 s.
 
 ## What's proved
-The search is proved for whatever the records tell it, whenever it returns a plan:
-- No bed has two guests, no guest has two beds, and a guest is only moved to an acceptable bed.
+Whenever the search returns a plan:
+- It began with the whole waiting list in the records. It has all the pairings of each guest that it
+  asked about, and the guest that the records have in each of those beds.
+- In the plan, no bed has two guests, no guest has two beds, and a guest is only moved to an
+  acceptable bed.
 - It never moves a confirmed guest, and never leaves a guest who had a bed without one.
-- No other placement that keeps the confirmed ones leaves fewer guests waiting.
+- Any other placement that keeps to the records' pairings and confirmations leaves out at least as
+  many guests as the plan leaves on the waiting list.
 
-Of the files, it's proved that:
-- Once a camp is made, only a commit changes them. A commit writes no page until the log of those
-  changes is saved, and doesn't remove the log until the pages are written and synced.
-- A page or a log decodes to what was encoded.
+Whenever a plan has been carried out:
+- It was a finished search of the records as they were just then.
+- Each guest who moves is linked both ways with their new bed, and each bed that the search read has
+  the plan's guest, or nobody if the plan leaves it free.
+- No pairing, no confirmation and nobody else's placement has changed in the pages that had been read.
+
+Of the files:
+- Once a camp is made, only a commit changes them. Each commit either finishes a log that it found,
+  or saves the changes as they were just after a plan was carried out. So no edit is saved without a
+  search.
+- A commit writes no page until the log of those changes is saved, and doesn't remove the log until
+  each of them is written in its place and synced.
+- A field reads back as it was set, and setting it changes no other. A page in memory that changes
+  is among the changes. A page or a log decodes to what was encoded.
+- A command takes the folder's lock before it opens the pages or reads the log, and an edit takes
+  the kind that keeps everyone else out.
+
+The proofs stop at the edits themselves. They don't say that an edit leaves sound records for the
+search: that the waiting list is just the guests with no bed, that each placement is linked both ways
+and rests on a pairing, or that the confirmed ones are still there.
 
 ## What's checked as it runs
 Each page and log that's read has its checksum tested, and each record its kind. A guest and a bed
 are only linked while both are free, and a confirmed placement is never unlinked, whatever the edit.
 
+`check` tests that the records are sound. It looks for a chain by a walk of its own, from the free
+beds, so it doesn't rely on the search.
+
 ## What's only tested
-- Reading the records for the search, writing its plan back, the edits themselves, the name index
-  and all that's printed. Random edits and batches are compared with a model that tries every
-  placement, and a camp of 20,000 guests is checked by a separate script.
-- That the search ends, that it accepts every sound store, and that its chains are the shortest.
+- The edits, keeping the waiting list, reusing records, the name index and all that's printed.
+  Random edits and batches are compared with a model that tries every placement and every chain. It
+  says who is housed, by which chain, and what each group's lines hold. A camp of 20,000 guests is
+  checked by a separate script.
+- That the search ends, that it accepts every sound store, that it tries the waiting guests in order,
+  and that its chains are the shortest.
+- That the changed pages get from memory to a commit, and that the next command reads them back,
+  even from a file that an earlier version wrote.
 - Recovery. A simulated disk tries kills, power cuts and failures at each file operation, and the
   built program is killed during a chain of 10,000 moves.
-- Commands that run at once, and noticing damage.
+- That the lock is held to the end, so that commands which run at once take turns and none sees half
+  of a chain.
+- Noticing damage.
