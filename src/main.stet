@@ -15,6 +15,10 @@ import ./store
 // Once a camp has been made, its files are only changed by a commit, which logs the edit first.
 claim never uses files except [files.read, io.lock, store.create, store.commit]
 
+// The files are only opened by the three functions that take the lock. `read_page` reads a file
+// that one of them has opened.
+claim never uses files except [store.create, store.view, store.change, pages.read_page]
+
 // Every edit is followed by a search. A commit either finishes a log that was found, or saves the
 // camp just as `carry_out` left it, with the report of its moves.
 claim before store.commit(_, entry, _) {
