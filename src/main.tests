@@ -367,6 +367,36 @@ fn with_long_row(scene: fn()) {
   })
 }
 
+fn saved_pages() -> List<u8> { read_file_bytes("camp/pages") else panic("init made it") }
+
+// Puts one page back as it was in an earlier file, as if a write to it had been lost.
+fn revert_page(number: Int, earlier: [u8]) {
+  var file = saved_pages()
+  (start, end) = (number * pages.page_size, (number + 1) * pages.page_size)
+  file[start..end].copy_from(earlier[start..end])
+  write_file("camp/pages", file)
+}
+
+// This is what a kill leaves if its log is then lost, or a copy that was made while an edit ran.
+test "half of a chain is reported as damage, though each page has its checksum" with scenarios {
+  with_long_row(() => {
+    before = saved_pages()
+    _ = output("add-guest Cleo b0")
+    revert_page(1, before)
+    command = each("guests", "beds", "confirm g16 b17")
+    expect run_command("camp {command}").exit_code == 4
+  })
+}
+
+test "a first page that's out of date doesn't let an edit write over newer records" with scenarios {
+  with_long_row(() => {
+    before = saved_pages()
+    _ = output("add-bed sofa")
+    revert_page(0, before)
+    expect run_command("camp add-guest Dag").exit_code == 4
+  })
+}
+
 const state_reads: List<Text> = ["camp guests", "camp beds", "camp waiting", "camp check"]
 
 test "whatever fails, a chain across several pages happens completely or not at all"
