@@ -397,6 +397,40 @@ test "a first page that's out of date doesn't let an edit write over newer recor
   })
 }
 
+// An edit that usually starts a chain in the long row, and changes several of its pages.
+fn random_row_edit(edit rng: random.Rng) -> Text {
+  n = rng.below(24)
+  match rng.below(6) {
+    0 => "add-guest new{rng.below(99)} b{n}"
+    1 => "add-bed new{rng.below(99)} g{n}"
+    2 => "remove-guest g{n}"
+    3 => "remove-bed b{n}"
+    4 => "forbid g{n} b{n}"
+    else => "confirm g{n} b{n + rng.below(2)}"
+  }
+}
+
+test "whichever write is lost, nothing panics, and no bed or guest is placed twice" (seed: Int)
+    with scenarios {
+  set_time_limit(120s)
+  with_long_row(() => {
+    var rng = random.new(seed)
+    before = saved_pages()
+    _ = output(random_row_edit(edit rng))
+    revert_page(rng.below(3), before)
+    for _ in 0..4 {
+      for table_name in ["guests", "beds"] {
+        listing = run_command("camp {table_name}")
+        partners = listing.stdout.lines().filter_map(line => line.split('\t').get(2))
+        taken = partners.filter(partner => not partner.is_empty())
+        expect listing.exit_code is 0 | 4 and Set.of(taken).size == taken.size
+      }
+
+      expect run_command("camp {random_row_edit(edit rng)}").exit_code is 0 | 1 | 4
+    }
+  })
+}
+
 const state_reads: List<Text> = ["camp guests", "camp beds", "camp waiting", "camp check"]
 
 test "whatever fails, a chain across several pages happens completely or not at all"

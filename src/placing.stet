@@ -30,6 +30,8 @@ pub fn Camp.bed_of(edit self, guest: Guest) -> Bed? {
     @records.known(Id(guest), :guest_bed) == if result is some(bed) { Id(bed) } else { root }
   }
 
+  // Whatever the file holds, no two guests are read as having one bed.
+  claim if succeeds and result is some(bed) { are_linked(@records, guest, bed) }
   claim only_read(old @records, @records)
 
   Bed(try @records.link(Id(guest), :guest_bed))
@@ -37,6 +39,9 @@ pub fn Camp.bed_of(edit self, guest: Guest) -> Bed? {
 
 pub fn Camp.holder_of(edit self, bed: Bed) -> Holder? {
   claim if succeeds { has_holder(@records, bed, result) }
+
+  // Nor are two beds read as having one guest.
+  claim if succeeds and result is some(holder) { are_linked(@records, holder.guest, bed) }
   claim only_read(old @records, @records)
 
   Holder { guest: Guest(try @records.link(Id(bed), :bed_guest)), is_confirmed: @is_confirmed(bed) }

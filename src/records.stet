@@ -181,6 +181,13 @@ pub fn Records.check_steps(edit self, steps: Int) {
 
 // Returns a new record whose fields are all 0. Freed records are used before the file grows.
 pub fn Records.add(edit self, kind: Kind) -> Id {
+  // Whatever the file holds, a record that's in use is never given out again.
+  claim if succeeds {
+    every field: Field {
+      field.kind is :free or (old self).known(result, field) is none
+    }
+  }
+
   id = @take_free() else @take_unused()
   @clear(id, kind)
   id
