@@ -63,17 +63,19 @@ fn Camp.audit_pairings(edit self, guests: [Guest], beds: [Bed]) -> List<Id> {
   of_guests
 }
 
+// This reads the links itself, so that it can name whoever has one that goes only one way.
 fn Camp.audit_placements(edit self, guests: [Guest], beds: [Bed]) {
   for guest in guests {
-    bed = @bed_of(guest) else continue
+    bed = Bed(@records.link(Id(guest), :guest_bed) else continue)
     name = @guest_name(guest)
-    insist(@holder_of(bed)?.guest == guest, "{name} is in a bed that isn't theirs")
+    insist(@records.link(Id(bed), :bed_guest) == Id(guest), "{name} is in a bed that isn't theirs")
     insist(@beds_for(guest).has(bed), "{name} is in a bed that isn't acceptable")
   }
 
   for bed in beds {
-    if @holder_of(bed) is some(holder) {
-      insist(@bed_of(holder.guest) == bed, "{@bed_name(bed)} has a guest who isn't in it")
+    if @records.link(Id(bed), :bed_guest) is some(guest) {
+      is_in_it = @records.link(guest, :guest_bed) == Id(bed)
+      insist(is_in_it, "{@bed_name(bed)} has a guest who isn't in it")
     } else {
       insist(not @is_confirmed(bed), "{@bed_name(bed)} is confirmed for nobody")
     }

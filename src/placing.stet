@@ -31,10 +31,13 @@ pub fn Camp.bed_of(edit self, guest: Guest) -> Bed? {
   }
 
   // Whatever the file holds, no two guests are read as having one bed.
-  claim if succeeds and result is some(bed) { are_linked(@records, guest, bed) }
+  claim if succeeds and result is some(bed) {
+    Id(guest) != root and are_linked(@records, guest, bed)
+  }
+
   claim only_read(old @records, @records)
 
-  Bed(try @records.link(Id(guest), :guest_bed))
+  Bed(try @records.mutual_link(Id(guest), :guest_bed, back: :bed_guest))
 }
 
 pub fn Camp.holder_of(edit self, bed: Bed) -> Holder? {
@@ -44,7 +47,8 @@ pub fn Camp.holder_of(edit self, bed: Bed) -> Holder? {
   claim if succeeds and result is some(holder) { are_linked(@records, holder.guest, bed) }
   claim only_read(old @records, @records)
 
-  Holder { guest: Guest(try @records.link(Id(bed), :bed_guest)), is_confirmed: @is_confirmed(bed) }
+  guest = Guest(try @records.mutual_link(Id(bed), :bed_guest, back: :guest_bed))
+  Holder { guest, is_confirmed: @is_confirmed(bed) }
 }
 
 pub fn Camp.is_confirmed(edit self, bed: Bed) -> Bool {
@@ -143,10 +147,6 @@ fn Camp.link(edit self, guest: Guest, bed: Bed) {
 
 // No placement ends in any other way, so this protects the confirmed ones from every edit.
 fn Camp.unlink(edit self, guest: Guest, bed: Bed) {
-  if @holder_of(bed)?.guest != guest {
-    fail Damaged { what: "record {bed} doesn't link back to record {guest}" }
-  }
-
   if @is_confirmed(bed) { fail Refusal.confirmed(@guest_name(guest), @bed_name(bed)) }
   @records.set_link(Id(guest), :guest_bed, none)
   @records.set_link(Id(bed), :bed_guest, none)

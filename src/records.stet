@@ -141,6 +141,21 @@ pub fn Records.link(edit self, id: Id, field: Field) -> Id? {
   if target == root { none } else { target }
 }
 
+// Follows a link whose target has to link back. Checksums can't tell that a page is out of date, so
+// this is what notices half of a change.
+pub fn Records.mutual_link(edit self, id: Id, field: Field, back: Field) -> Id? {
+  claim if succeeds { result != root and @known(id, field) == (result else root) }
+  claim if succeeds and result is some(target) { id != root and @known(target, back) == id }
+  claim only_read(old self, self)
+
+  target = try @link(id, field)
+  if @link(target, back) != id {
+    fail Damaged { what: "record {target} doesn't link back to record {id}" }
+  }
+
+  target
+}
+
 pub fn Records.set_link(edit self, id: Id, field: Field, target: Id?) {
   claim if succeeds { @known(id, field) == (target else root) }
   claim only_set(old self, self, id, field)
@@ -181,16 +196,16 @@ pub fn Records.check_steps(edit self, steps: Int) {
 
 // Returns a new record whose fields are all 0. Freed records are used before the file grows.
 pub fn Records.add(edit self, kind: Kind) -> Id {
-  // Whatever the file holds, a record that's in use is never given out again.
-  claim if succeeds {
-    every field: Field {
-      field.kind is :free or (old self).known(result, field) is none
-    }
-  }
+  // Whatever the file's pages hold, a record in them that's in use is never given out again.
+  claim if succeeds and page_of(result) < old @pages.count { is_unused(old self, result) }
 
   id = @take_free() else @take_unused()
   @clear(id, kind)
   id
+}
+
+spec fn is_unused(stored: Records, id: Id) -> Bool {
+  every field: Field { field.kind is :free or stored.known(id, field) is none }
 }
 
 // The record is wiped, so that a removed name doesn't stay in the file.
@@ -217,15 +232,22 @@ pub fn Records.audit(edit self, take used: List<Id>) {
 }
 
 fn Records.take_free(edit self) -> Id? {
+  claim if succeeds {
+    if result is some(id) { is_unused(old self, id) } else { only_read(old self, self) }
+  }
+
   id = try @link(root, :first_free)
   @set_link(root, :first_free, @link(id, :next_free))
   id
 }
 
 fn Records.take_unused(edit self) -> Id {
+  claim if succeeds and page_of(result) < old @pages.count { is_unused(old self, result) }
+
   id = @get(root, :record_count)
   @set(root, :record_count, id.checked_add(1) else fail Problem.no_numbers_left)
   if page_of(id) == @pages.count { _ = @pages.add() }
+  @check_kind(id, :free)  // It's in use if the root's page is out of date.
   id
 }
 
