@@ -431,6 +431,30 @@ test "whichever write is lost, nothing panics, and no bed or guest is placed twi
   })
 }
 
+// Runs an edit whose output nobody reads, so that its log stays behind.
+fn interrupt(command: Str) {
+  process = start_command("camp {command}")
+  process.close_output()
+  _ = process.wait_for_exit(1m)
+}
+
+test "a log that was left behind isn't written over a restored backup" with scenarios {
+  with_long_row(() => {
+    backup = saved_pages()
+    _ = output("remove-bed b0")
+    interrupt("remove-guest g0")
+    write_file("camp/pages", backup)
+
+    outcome = run_command("camp add-bed sofa")
+    is_untouched = saved_pages() == backup
+    expect is_untouched
+      and outcome == CommandResult {
+        exit_code: 4,
+        stderr: "placements: camp is damaged: the log belongs to another copy of the pages\n",
+      }
+  })
+}
+
 const state_reads: List<Text> = ["camp guests", "camp beds", "camp waiting", "camp check"]
 
 test "whatever fails, a chain across several pages happens completely or not at all"
