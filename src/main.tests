@@ -455,6 +455,36 @@ test "a log that was left behind isn't written over a restored backup" with scen
   })
 }
 
+test "a log is finished on its own pages, and leaves any other copy sound" (seed: Int)
+    with scenarios {
+  set_time_limit(120s)
+  with_long_row(() => {
+    var rng = random.new(seed), copies = List<List<u8>>()
+    for _ in 0..3 {
+      copies.push(saved_pages())
+      _ = run_command("camp {random_row_edit(edit rng)}")
+    }
+
+    before = saved_pages()
+    interrupt(random_row_edit(edit rng))
+    log = read_file_bytes("camp/log") else return  // That edit was refused, or changed nothing.
+    after = saved_pages()
+    for restored in copies + [before, after] {
+      write_file("camp/pages", restored)
+      write_file("camp/log", log)
+      exit_codes = ["check", "batch"].map(command => run_command("camp {command}").exit_code)
+      if restored == before or restored == after {
+        expect exit_codes == [0, 0] and saved_pages() == after
+      } else if exit_codes == [4, 4] {
+        expect saved_pages() == restored and read_file_bytes("camp/log") == log
+      } else {
+        expect exit_codes == [0, 0]
+        _ = output("check")
+      }
+    }
+  })
+}
+
 const state_reads: List<Text> = ["camp guests", "camp beds", "camp waiting", "camp check"]
 
 test "whatever fails, a chain across several pages happens completely or not at all"
