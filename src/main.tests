@@ -99,6 +99,19 @@ test "a camp that an earlier version saved reads the same" with scenarios {
   })
 }
 
+// The first version left this beside that file, from `add-bed loft Eva Dag`.
+const first_log: [u8] = embed "golden/PLC1.log"
+
+test "a log that an earlier version left is finished" with scenarios {
+  with_camp([], () => {
+    write_file("camp/pages", first_format)
+    write_file("camp/log", first_log)
+    expect output("batch")
+      .starts_with("Finished an earlier edit that was interrupted.\nDag gets loft.\n")
+    expect output("guests").contains("Dag\tplaced\tloft\t")
+  })
+}
+
 // Ada is in the attic and Bo in the barn, and each could move one bed along.
 const two_housed: List<Str> = [
   "add-bed attic",

@@ -14,8 +14,14 @@ pub type WordIndex = Int where 0 <= it < body_size / 4
 // The files don't hold what this program wrote.
 pub data Damaged { what: Text }
 
-// The new contents of every page that an edit has changed. Those from `old_count` on are new.
-pub data Changes { old_count: u32, bodies: Map<u32, Body> }
+pub data Changes {
+  old_count: u32,
+  // The new contents of every page that an edit has changed. Those from `old_count` on are new.
+  bodies: Map<u32, Body>,
+  // The checksum of every page that it read, as it found it. An earlier version's log has none.
+  basis: Map<u32, u32> = Map(),
+}
+
 pub Changes is Bytes
 
 pub type Pages {
@@ -24,6 +30,7 @@ pub type Pages {
   pub readonly count: u32,
   cache: Map<u32, Body> = Map(),
   changed: Set<u32> = Set(),
+  basis: Map<u32, u32> = Map(),
 }
   claim every number in @changed { @cache.has(number) }
   // A page in memory is marked when it changes, and stays marked.
@@ -58,7 +65,7 @@ pub fn Pages.word(edit self, number: u32, at: WordIndex) -> u32 {
     }
   }
 
-  @cache.get_or_insert_by(number, () => read_page(@file, number)).load_le32(4 * at)
+  @cache.get_or_insert_by(number, () => read_page(@file, number, edit @basis)).load_le32(4 * at)
 }
 
 pub fn Pages.set_word(edit self, number: u32, at: WordIndex, word: u32) {
@@ -93,7 +100,20 @@ pub fn Pages.changes(self) -> Changes {
   Changes {
     old_count: @old_count,
     bodies: Map.of(numbers, number => (number, copy @cache[number])),
+    basis: @basis,
   }
+}
+
+// Whether these changes were made from this file: each page that the edit read is as it found it,
+// or as it left it. One that's torn or missing can't say, and is written again or reported later.
+pub fn Changes.belong_to(self, file: io.File) -> Bool {
+  for number, found in @basis {
+    page = file.read_exact(offset_of(number), page_size) else continue
+    body = unseal(number, page) else continue
+    if checksum(number, body) != found and @bodies.get(number) != body { return false }
+  }
+
+  true
 }
 
 // A crash may leave any part of this done, and it's then safe to call it again.
@@ -146,8 +166,11 @@ fn checksum(number: u32, body: [u8]) -> u32 { crc.crc32c(crc.crc32c(0, number.le
 
 fn offset_of(number: u32) -> Int { Int(number) * page_size }
 
-fn read_page(file: io.File, number: u32) -> Body {
+// Notes the page's checksum in `basis`.
+fn read_page(file: io.File, number: u32, edit basis: Map<u32, u32>) -> Body {
   page = file.read_exact(offset_of(number), page_size)
     else fail Damaged { what: "page {number} is missing" }
-  unseal(number, page) else fail Damaged { what: "page {number} has the wrong checksum" }
+  body = unseal(number, page) else fail Damaged { what: "page {number} has the wrong checksum" }
+  basis[number] = page.load_le32(body_size)
+  body
 }

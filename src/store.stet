@@ -127,5 +127,10 @@ fn decode(log: [u8]) -> Entry? {
 // since the pages may be half written.
 fn read_log(folder: Path) -> Entry? {
   log = io.read(log_path(folder)) catch io.Error { reason: :missing, .. } { return none }
-  some(decode(log) else fail Damaged { what: "the log can't be read" })
+  entry = decode(log) else fail Damaged { what: "the log can't be read" }
+  if not entry.changes.belong_to(io.open(pages_path(folder))) {
+    fail Damaged { what: "the log belongs to another copy of the pages" }
+  }
+
+  entry
 }
