@@ -87,6 +87,17 @@ test "after any write or sync fails, the next edit survives a power cut" {
   expect stamped() == 4
 }
 
+test "an edit that a reader has seen survives a power cut, though its log's sync had failed" {
+  start_with_two_pages()
+  Fs.syncs_before_failure = 1  // The log's bytes are synced, and its name isn't.
+  expect stamp(4) fails Unfinished { .. }
+  Fs.syncs_before_failure = none
+  expect stamped() == 4
+
+  Disk.restart(0)
+  expect stamped() == 4
+}
+
 type Admitted = anyone | readers | nobody
 
 // Who else could lock the camp right now.
