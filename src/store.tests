@@ -98,6 +98,25 @@ test "an edit that a reader has seen survives a power cut, though its log's sync
   expect stamped() == 4
 }
 
+test "wherever an edit is killed or fails, a power cut doesn't change what a reader then saw" {
+  start_with_two_pages()
+  changes = each(0..20)
+  if each(false, true) {
+    Fs.failing_changes = [changes]
+    _ = stamp(4) catch _ { [] }
+    Fs.failing_changes = []
+  } else {
+    Disk.power_loss_after = changes  // Nothing more is written, and nothing is lost yet.
+    _ = stamp(4) catch _ { [] }
+    Disk.power_loss_after = -1
+    Disk.kill_process()
+  }
+
+  seen = stamped()
+  Disk.restart(each(0..4))
+  expect stamped() == seen
+}
+
 type Admitted = anyone | readers | nobody
 
 // Who else could lock the camp right now.
