@@ -13,7 +13,7 @@ import ./shortage
 import ./store
 
 // Once a camp has been made, its files are only changed by a commit, which logs the edit first.
-claim never uses files except [files.read, io.lock, store.create, store.commit]
+claim never uses files except [files.read, io.lock, io.sync_parent, store.create, store.commit]
 
 // The files are only opened by the three functions that take the lock. `read_page` reads a file
 // that one of them has opened.

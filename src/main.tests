@@ -534,6 +534,14 @@ test "a full disk stops edits, and not reads" with scenarios {
   })
 }
 
+test "an interrupted edit can be read on a full disk" with scenarios {
+  with_camp(two_housed, () => {
+    interrupt("add-guest Cleo attic")
+    set_disk_fault(:full, optional: true)  // A read should never run into it.
+    expect output("guests").contains("Cleo\tplaced\tattic")
+  })
+}
+
 test "moves that nobody saw are printed by the next edit" with scenarios {
   with_camp(two_housed, () => {
     process = start_command("camp add-guest Cleo attic")

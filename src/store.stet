@@ -43,6 +43,8 @@ pub fn view<T: Owned, E>(folder: Path, look: fn(take Pages) -> T fails E) -> T {
   _lock = lock(folder, shared: true)
   file = io.open(pages_path(folder))
   if read_log(folder) is some(entry) {
+    // Its run may have ended before its name was durable, and what's shown mustn't be taken back.
+    io.sync_parent(log_path(folder))
     look(Pages.open_with(file, entry.changes))
   } else {
     look(Pages.open(file))
