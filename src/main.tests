@@ -67,6 +67,15 @@ test "a wrong command line or folder exits with 2" with scenarios {
   })
 }
 
+test "a camp that has only its log is damaged, and a file is a wrong folder" with scenarios {
+  with_camp([], () => {
+    write_file("half/log", first_log)
+    expect run_command("half guests")
+      == CommandResult { exit_code: 4, stderr: "placements: half is damaged: its pages are gone\n" }
+    expect run_command("camp/pages init").exit_code == 2
+  })
+}
+
 test "a damaged page exits with 4" with scenarios {
   with_camp(["add-guest Ada"], () => {
     var file = read_file_bytes("camp/pages") else panic("init made it")
