@@ -76,6 +76,19 @@ test "a camp that has only its log is damaged, and a file is a wrong folder" wit
   })
 }
 
+test "whichever files a folder has, commands ask for init just when it would work" with scenarios {
+  scenarios.run(main, autostart: false, () => {
+    for (name, contents) in [("pages", first_format), ("log", first_log)] {
+      if each(false, true) {
+        write_file("camp/{name}", contents[..each(0, contents.size)])
+      }
+    }
+
+    asks_for_init = run_command(each("camp guests", "camp batch")).stderr.contains("run init")
+    expect run_command("camp init").exit_code == if asks_for_init { 0 } else { 1 }
+  })
+}
+
 test "a damaged page exits with 4" with scenarios {
   with_camp(["add-guest Ada"], () => {
     var file = read_file_bytes("camp/pages") else panic("init made it")
