@@ -116,6 +116,7 @@ fn main() -> u8 {
       records.Problem(:other_format) =>
         complain(:misused, "{folder} is in another version's format")
       records.Problem(:no_numbers_left) => complain(:refused, "the file can't hold more records")
+      io.Error(cause) if cause.reason is :not_folder => complain(:misused, "{cause}")
       io.Error(cause) => complain(:failed, "{cause}")
       store.Unfinished(unfinished) =>
         complain(:failed, "{unfinished.cause}: if the edit was logged, the next one will finish it")

@@ -26,10 +26,7 @@ fn lock_path(folder: Path) -> Path { "{folder}/" }
 pub fn create(folder: Path, first_page: Body) {
   io.make_folders(folder)
   _lock = io.lock(lock_path(folder))
-  if io.exists(pages_path(folder)) or io.exists(log_path(folder)) {
-    fail FolderProblem.already_has_camp
-  }
-
+  if has_camp(folder) { fail FolderProblem.already_has_camp }
   io.save_new(pages_path(folder), pages.seal(0, first_page))
 }
 
@@ -102,8 +99,11 @@ fn commit<E>(folder: Path, entry: Entry, tell: fn(Str) fails E) {
   io.remove(log_path(folder), durable: false) catch cause { fail Unfinished { cause } }
 }
 
+fn has_camp(folder: Path) -> Bool { io.exists(pages_path(folder)) or io.exists(log_path(folder)) }
+
 fn lock(folder: Path, shared: Bool) -> io.Lock {
-  if not io.exists(pages_path(folder)) { fail FolderProblem.has_no_camp }
+  if not has_camp(folder) { fail FolderProblem.has_no_camp }
+  if not io.exists(pages_path(folder)) { fail Damaged { what: "its pages are gone" } }
   io.lock(lock_path(folder), shared: shared)
 }
 
