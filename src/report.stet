@@ -106,7 +106,9 @@ fn table_of(rows: [(Name, Text)]) -> Text {
   lines.map(((_, line)) => line[..]).join("")
 }
 
-// A name with a comma in it is quoted, so that it doesn't look like two.
-fn listed(names: [Name]) -> Text {
-  names.map(name => if name.has(',') { shlex.quote(name) } else { copy name }).join(", ")
+fn listed(names: [Name]) -> Text { names.map(name => list_item(name)).join(", ") }
+
+// A name is quoted if it would look like two, or like the start of a quoted one.
+fn list_item(name: Name) -> Text {
+  if name.has(',') or name.starts_with("'") { shlex.quote(name) } else { copy name }
 }
