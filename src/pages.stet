@@ -123,6 +123,11 @@ pub fn write_in_place(file: io.File, changes: Changes) {
     every number, body in changes.bodies { was_written(number, body) }
   }
 
+  // Nothing that was written is cut off, nor any page that was there before the edit.
+  claim before io.File.resize(_, size) {
+    size == Int(changes.old_count) * page_size and not io.File.write_at called
+  }
+
   // The sync comes last, so it covers every write.
   claim if succeeds { io.File.sync returned _ }
   claim before io.File.write_at(_, _, _) { not io.File.sync called }

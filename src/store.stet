@@ -24,6 +24,9 @@ fn log_path(folder: Path) -> Path { "{folder}/log" }
 fn lock_path(folder: Path) -> Path { "{folder}/" }
 
 pub fn create(folder: Path, first_page: Body) {
+  // It can't replace or remove a file that's there.
+  claim never uses files except [files.read, io.make_folders, io.lock, io.save_new]
+
   io.make_folders(folder)
   _lock = io.lock(lock_path(folder))
   if has_camp(folder) { fail FolderProblem.already_has_camp }
@@ -85,6 +88,12 @@ fn commit<E>(folder: Path, entry: Entry, tell: fn(Str) fails E) {
   claim before io.remove(_, _) {
     pages.write_in_place returned _ and io.File.sync returned _
   } except [tell]
+
+  // There's no other way to the files, and each call has the right one.
+  claim never uses files except [io.open_to_write, io.save, pages.write_in_place, io.remove, tell]
+  claim before io.open_to_write(path, _, _) { path == pages_path(folder) } except [tell]
+  claim before io.save(path, _, _) { path == log_path(folder) } except [tell]
+  claim before io.remove(path, _) { path == log_path(folder) } except [tell]
 
   // Opening the file first means that nobody logs an edit who isn't allowed to finish it.
   file = io.open_to_write(pages_path(folder), create: false)
