@@ -97,6 +97,8 @@ pub fn Camp.guests_for(edit self, bed: Bed) -> List<Guest> {
 
 // A new guest joins the end of the waiting list.
 pub fn Camp.add_guest(edit self, name: Name, beds: [Bed]) {
+  claim if succeeds { keeps_confirmed(old self, self) }
+
   id = @records.add(:guest)
   @records.set_link(id, :guest_name, @add_name(:guests, name, id))
   Ring.waiting_list.push_back(edit @records, root, id)
@@ -104,6 +106,8 @@ pub fn Camp.add_guest(edit self, name: Name, beds: [Bed]) {
 }
 
 pub fn Camp.add_bed(edit self, name: Name, guests: [Guest]) {
+  claim if succeeds { keeps_confirmed(old self, self) }
+
   id = @records.add(:bed)
   @records.set_link(id, :bed_name, @add_name(:beds, name, id))
   for guest in Set.of(guests) { @add_pairing(guest, Bed(id)) }
@@ -111,6 +115,8 @@ pub fn Camp.add_bed(edit self, name: Name, guests: [Guest]) {
 
 // Adds the pairings that aren't there yet.
 pub fn Camp.allow(edit self, guest: Guest, beds: [Bed]) {
+  claim if succeeds { keeps_confirmed(old self, self) }
+
   var paired = Set.of(@beds_for(guest))
   for bed in beds {
     if paired.add(bed) { @add_pairing(guest, bed) }
@@ -119,6 +125,8 @@ pub fn Camp.allow(edit self, guest: Guest, beds: [Bed]) {
 
 // Removes those of the pairings that are there.
 pub fn Camp.forbid(edit self, guest: Guest, beds: [Bed]) {
+  claim if succeeds { keeps_confirmed(old self, self) }
+
   unwanted = Set.of(beds)
   for pairing in Ring.of_guest.members(edit @records, Id(guest)) {
     if unwanted.has(@paired_bed(pairing)) { @remove_pairing(pairing) }
@@ -126,6 +134,8 @@ pub fn Camp.forbid(edit self, guest: Guest, beds: [Bed]) {
 }
 
 pub fn Camp.remove_guest(edit self, guest: Guest) {
+  claim if succeeds { keeps_confirmed(old self, self) }
+
   id = Id(guest)
   for pairing in Ring.of_guest.members(edit @records, id) { @remove_pairing(pairing) }
   if @origins.swap_remove(guest) is some(some(from)) {
@@ -138,9 +148,15 @@ pub fn Camp.remove_guest(edit self, guest: Guest) {
 }
 
 pub fn Camp.remove_bed(edit self, bed: Bed) {
+  claim if succeeds { keeps_confirmed(old self, self) }
+
   id = Id(bed)
   for pairing in Ring.of_bed.members(edit @records, id) { @remove_pairing(pairing) }
   Index.beds.remove(edit @records, @records.get(id, :bed_name))
+  if @holder_of(bed) is not none {
+    fail Damaged { what: "record {bed} has a guest, and no pairing with them" }
+  }
+
   @records.free(id, :bed)
 }
 
@@ -149,6 +165,8 @@ fn Camp.add_name(edit self, index: Index, name: Name, owner: Id) -> Id {
 }
 
 fn Camp.add_pairing(edit self, guest: Guest, bed: Bed) {
+  claim if succeeds { keeps_confirmed(old self, self) }
+
   pairing = @records.add(:pairing)
   @records.set_link(pairing, :pairing_guest, Id(guest))
   @records.set_link(pairing, :pairing_bed, Id(bed))
@@ -158,6 +176,8 @@ fn Camp.add_pairing(edit self, guest: Guest, bed: Bed) {
 
 // Every placement rests on a pairing, so this is where any removal ends one.
 fn Camp.remove_pairing(edit self, pairing: Id) {
+  claim if succeeds { keeps_confirmed(old self, self) }
+
   guest = @paired_guest(pairing)
   bed = @paired_bed(pairing)
   if @bed_of(guest) == bed { @displace(guest) }

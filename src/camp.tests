@@ -75,6 +75,15 @@ test "a guest's stray link doesn't let an edit empty someone else's bed" {
   }
 }
 
+test "a bed that has lost its guest's pairing isn't removed from under them" {
+  var camp = sample()
+  attic = camp.find_bed("attic")
+  camp.records.set_link(Id(attic), :bed_pairings, none)
+  expect camp.remove_bed(attic) fails Damaged {
+    what: "record {attic} has a guest, and no pairing with them",
+  }
+}
+
 // Checksums can't catch this, since it's what a bug would write.
 test "a stray link is reported by the audit, or else does no harm" (
   id: u8,

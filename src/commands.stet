@@ -1,7 +1,7 @@
 // The commands, as they're typed on the command line or in a batch, and what each edit does.
 import cli
 import shlex
-import ./camp { Camp, Refusal }
+import ./camp { Camp, Refusal, keeps_confirmed }
 import ./names { Name }
 
 pub type Command =
@@ -31,6 +31,9 @@ pub data InvalidLine { number: Int, reason: Text }
 pub data RefusedLine { number: Int, refusal: Refusal }
 
 pub fn apply(edit camp: Camp, command: Command) {
+  // Only a release ends a confirmed placement.
+  claim if succeeds and command is not :release(_) { keeps_confirmed(old camp, camp) }
+
   match command {
     :add_guest(guest, beds) => camp.add_guest(guest, beds.map(bed => camp.find_bed(bed)))
     :add_bed(bed, guests) => camp.add_bed(bed, guests.map(guest => camp.find_guest(guest)))

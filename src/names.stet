@@ -5,7 +5,7 @@
 import unicode
 import xxh
 import ./pages { Damaged }
-import ./records { Field, Id, Records, only_read, root, text_size }
+import ./records { Field, Id, Records, keeps_beds, only_read, root, text_size }
 
 pub type Name = Text where is_name(it), "has to be one line of text, with no space at either end"
 
@@ -25,12 +25,16 @@ data Branch { record: Id, field: Field }
 
 // Returns the guest or bed that has this name, whatever its case.
 pub fn Index.find(self, edit records: Records, name: Name) -> Id? {
+  claim only_read(old records, records)
+
   branch = @branch_for(edit records, name)
   records.get(try records.link(branch.record, branch.field), :name_owner)
 }
 
 // Returns the name's new record, or none if the name is taken.
 pub fn Index.add(self, edit records: Records, name: Name, owner: Id) -> Id? {
+  claim if succeeds { keeps_beds(old records, records) }
+
   branch = @branch_for(edit records, name)
   if records.link(branch.record, branch.field) is not none { return none }
 
@@ -38,6 +42,8 @@ pub fn Index.add(self, edit records: Records, name: Name, owner: Id) -> Id? {
   records.set(node, :name_hash, hash_of(unicode.name_key(name)))
   records.set_link(node, :name_owner, owner)
   for at in reverse 0..name.size.ceil_div(text_size) {
+    invariant keeps_beds(old records, records)
+
     piece = records.add_text(name.bytes[at * text_size..].first_items(text_size))
     records.set_link(piece, :more_text, records.link(node, :name_text))
     records.set_link(node, :name_text, piece)
@@ -48,6 +54,8 @@ pub fn Index.add(self, edit records: Records, name: Name, owner: Id) -> Id? {
 }
 
 pub fn Index.remove(self, edit records: Records, node: Id) {
+  claim if succeeds { keeps_beds(old records, records) }
+
   branch = @branch_for(edit records, read(edit records, node))
   if records.link(branch.record, branch.field) != node {
     fail Damaged { what: "record {node} is missing from its index" }
@@ -60,7 +68,12 @@ pub fn Index.remove(self, edit records: Records, node: Id) {
     records.set_link(branch.record, branch.field, leaf)
   }
 
-  for piece in pieces(edit records, node) { records.free(piece, :text) }
+  for piece in pieces(edit records, node) {
+    invariant keeps_beds(old records, records)
+
+    records.free(piece, :text)
+  }
+
   records.free(node, :name)
 }
 
@@ -113,6 +126,9 @@ fn hash_of(key: Str) -> u32 { xxh.xxh32(key) }
 
 // Returns the link that leads to this name, or else the empty one where it belongs.
 fn Index.branch_for(self, edit records: Records, name: Name) -> Branch {
+  claim only_read(old records, records)
+  claim if succeeds { result.field.kind is not :bed }
+
   key = unicode.name_key(name)
   hash = hash_of(key)
   var branch = Branch { record: root, field: @top }, depth = 0
@@ -131,6 +147,9 @@ fn Index.branch_for(self, edit records: Records, name: Name) -> Branch {
 
 // Cuts a leaf from the subtree that this link leads to, and returns it.
 fn detach_leaf(edit records: Records, top: Branch) -> Id {
+  proved require top.field.kind is not :bed
+  claim if succeeds { keeps_beds(old records, records) }
+
   var branch = top, depth = 0
   loop {
     records.check_steps(depth)

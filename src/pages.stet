@@ -85,6 +85,13 @@ pub fn Pages.set_word(edit self, number: u32, at: WordIndex, word: u32) {
 
 // Adds a page of zeros at the end, and returns its number.
 pub fn Pages.add(edit self) -> u32 {
+  require not @cache.has(@count)
+  claim every page: u32 {
+    every at: WordIndex {
+      if (old self).known(page, at) is some(was) { @known(page, at) == was }
+    }
+  }
+
   number = @count
   @cache[number] = List.filled(body_size, u8(0))
   @changed.add(number)

@@ -21,6 +21,20 @@ spec fn are_linked(stored: Records, guest: Guest, bed: Bed) -> Bool {
   stored.known(Id(guest), :guest_bed) == Id(bed) and stored.known(Id(bed), :bed_guest) == Id(guest)
 }
 
+// Whether each bed that was confirmed for a guest still is, and for the same one.
+pub spec fn keeps_confirmed(before: Camp, after: Camp) -> Bool {
+  every bed: Id {
+    if before.records.known(bed, :bed_is_confirmed) is some(mark)
+        and mark != 0
+        and before.records.known(bed, :bed_guest) is some(guest)
+        and guest != root {
+      after.records.known(bed, :bed_guest) == guest
+        and after.records.known(bed, :bed_is_confirmed) is some(now)
+        and now != 0
+    }
+  }
+}
+
 spec fn has_waiting_list(stored: Records, guests: [Guest]) -> Bool {
   Ring.waiting_list.lists(stored, root, guests.map(guest => Id(guest)))
 }
@@ -64,6 +78,8 @@ pub fn Camp.waiting(edit self) -> List<Guest> {
 
 // Fixes a guest in a bed. If someone else has it, they're displaced.
 pub fn Camp.confirm(edit self, guest: Guest, bed: Bed) {
+  claim if succeeds { keeps_confirmed(old self, self) }
+
   if not @beds_for(guest).has(bed) {
     fail Refusal.not_acceptable(@guest_name(guest), @bed_name(bed))
   }
@@ -98,12 +114,15 @@ fn Camp.move_of(edit self, guest: Guest) -> Move? {
 
 // A guest who loses a bed goes to the front of the waiting list.
 fn Camp.displace(edit self, guest: Guest) {
+  claim if succeeds { keeps_confirmed(old self, self) }
+
   @pick_up(guest)
   Ring.waiting_list.push_front(edit @records, root, Id(guest))
 }
 
 // Takes a guest out of their bed, or off the waiting list, and notes where they were.
 fn Camp.pick_up(edit self, guest: Guest) {
+  claim if succeeds { keeps_confirmed(old self, self) }
   claim every id: Id {
     every field: Field {
       is_kept(old @records, @records, id, field)

@@ -90,6 +90,22 @@ pub spec fn is_kept(before: Records, after: Records, id: Id, field: Field) -> Bo
   if before.known(id, field) is some(was) { after.known(id, field) == was }
 }
 
+// Whether each bed has the guest and the confirmation that it had.
+pub spec fn keeps_beds(before: Records, after: Records) -> Bool {
+  every id: Id {
+    is_kept(before, after, id, :bed_guest) and is_kept(before, after, id, :bed_is_confirmed)
+  }
+}
+
+// Whether every other record is as it was, apart from the root.
+pub spec fn only_changed(before: Records, after: Records, id: Id) -> Bool {
+  every other: Id {
+    every field: Field {
+      other == id or field.kind is :root or is_kept(before, after, other, field)
+    }
+  }
+}
+
 // The first page of a store that has only its root.
 pub fn first_page() -> Body {
   var body = List.filled(pages.body_size, u8(0))
@@ -176,11 +192,14 @@ pub fn Records.text(edit self, id: Id) -> List<u8> {
 // Returns a new text record that holds these bytes, padded with zeros.
 pub fn Records.add_text(edit self, bytes: [u8]) -> Id {
   require bytes.size <= text_size
+  claim if succeeds { keeps_beds(old self, self) }
 
   id = @add(:text)
   var padded = [u8(0); text_size]
   padded[..bytes.size].copy_from(bytes)
   for at in 0..text_size by 4 {
+    invariant keeps_beds(old self, self)
+
     @set_word(id, first_text_word + at / 4, padded.load_le32(at))
   }
 
@@ -196,8 +215,10 @@ pub fn Records.check_steps(edit self, steps: Int) {
 
 // Returns a new record whose fields are all 0. Freed records are used before the file grows.
 pub fn Records.add(edit self, kind: Kind) -> Id {
-  // Whatever the file's pages hold, a record in them that's in use is never given out again.
-  claim if succeeds and page_of(result) < old @pages.count { is_unused(old self, result) }
+  // Whatever the file holds, a record that's in use is never given out again.
+  claim if succeeds {
+    is_unused(old self, result) and only_changed(old self, self, result)
+  }
 
   id = @take_free() else @take_unused()
   @clear(id, kind)
@@ -210,6 +231,9 @@ spec fn is_unused(stored: Records, id: Id) -> Bool {
 
 // The record is wiped, so that a removed name doesn't stay in the file.
 pub fn Records.free(edit self, id: Id, kind: Kind) {
+  claim if succeeds { only_changed(old self, self, id) }
+  claim if succeeds and kind is not :bed { keeps_beds(old self, self) }
+
   @check_kind(id, kind)
   @clear(id, :free)
   @set_link(id, :next_free, @link(root, :first_free))
@@ -233,7 +257,11 @@ pub fn Records.audit(edit self, take used: List<Id>) {
 
 fn Records.take_free(edit self) -> Id? {
   claim if succeeds {
-    if result is some(id) { is_unused(old self, id) } else { only_read(old self, self) }
+    if result is some(id) {
+      is_unused(old self, id) and only_changed(old self, self, id)
+    } else {
+      only_read(old self, self)
+    }
   }
 
   id = try @link(root, :first_free)
@@ -242,16 +270,33 @@ fn Records.take_free(edit self) -> Id? {
 }
 
 fn Records.take_unused(edit self) -> Id {
-  claim if succeeds and page_of(result) < old @pages.count { is_unused(old self, result) }
+  claim if succeeds {
+    is_unused(old self, result) and only_changed(old self, self, result)
+  }
 
   id = @get(root, :record_count)
   @set(root, :record_count, id.checked_add(1) else fail Problem.no_numbers_left)
-  if page_of(id) == @pages.count { _ = @pages.add() }
-  @check_kind(id, :free)  // It's in use if the root's page is out of date.
+  if page_of(id) == @pages.count { @add_page() }
+  @check_free(id)  // It's in use if the root's page is out of date.
   id
 }
 
+fn Records.check_free(edit self, id: Id) {
+  claim if succeeds { is_unused(self, id) }
+  claim only_read(old self, self)
+
+  @check_kind(id, :free)
+}
+
+fn Records.add_page(edit self) {
+  claim only_read(old self, self)
+
+  _ = @pages.add()
+}
+
 fn Records.clear(edit self, id: Id, kind: Kind) {
+  claim only_changed(old self, self, id)
+
   @set_word(id, 0, u32(Int(kind)))
   for position in 1..words_per_record { @set_word(id, position, 0) }
 }

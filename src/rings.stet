@@ -1,7 +1,7 @@
 // Circular, doubly linked lists of records. A ring's owner links to its first member, so either end
 // can be added to, and any member removed, by changing a few links.
 import ./pages { Damaged }
-import ./records { Field, Id, Records, is_kept, only_read, root }
+import ./records { Field, Id, Records, is_kept, keeps_beds, only_read, root }
 
 pub table Ring | first: Field    | next: Field    | previous: Field {
   waiting_list | :first_waiting  | :next_waiting  | :previous_waiting
@@ -40,6 +40,8 @@ pub spec fn Ring.has_link(self, field: Field) -> Bool {
 }
 
 pub fn Ring.push_back(self, edit records: Records, owner: Id, member: Id) {
+  claim if succeeds { keeps_beds(old records, records) }
+
   if records.link(owner, @first) is some(first) {
     @join(edit records, records.get(first, @previous), member)
     @join(edit records, member, first)
