@@ -423,6 +423,16 @@ test "half of a chain is reported as damage, though each page has its checksum" 
   })
 }
 
+// The last leaf below g4's name takes its place in the index, and then it's in both.
+test "half of a change to the index doesn't list a guest twice" with scenarios {
+  with_long_row(() => {
+    before = saved_pages()
+    _ = output("remove-guest g4")
+    revert_page(0, before)
+    expect run_command("camp guests").exit_code == 4
+  })
+}
+
 test "a first page that's out of date doesn't let an edit write over newer records" with scenarios {
   with_long_row(() => {
     before = saved_pages()
