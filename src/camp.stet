@@ -50,12 +50,10 @@ pub fn Camp.bed_name(edit self, bed: Bed) -> Name {
 }
 
 pub fn Camp.guests(edit self) -> List<Guest> {
-  Index.guests.nodes(edit @records).map(node => Guest(@records.get(node, :name_owner)))
+  Index.guests.owners(edit @records).map(id => Guest(id))
 }
 
-pub fn Camp.beds(edit self) -> List<Bed> {
-  Index.beds.nodes(edit @records).map(node => Bed(@records.get(node, :name_owner)))
-}
+pub fn Camp.beds(edit self) -> List<Bed> { Index.beds.owners(edit @records).map(id => Bed(id)) }
 
 // The beds that are acceptable for this guest, in the order they were allowed.
 pub fn Camp.beds_for(edit self, guest: Guest) -> List<Bed> {

@@ -92,6 +92,19 @@ pub fn Index.nodes(self, edit records: Records) -> List<Id> {
   nodes
 }
 
+// Returns every guest or bed in the index, in no useful order.
+pub fn Index.owners(self, edit records: Records) -> Set<Id> {
+  var owners = Set<Id>()
+  for node in @nodes(edit records) {
+    owner = records.get(node, :name_owner)
+    if not owners.add(owner) {
+      fail Damaged { what: "record {owner} is in its index twice" }
+    }
+  }
+
+  owners
+}
+
 // Returns the name as it was typed when it was added.
 pub fn read(edit records: Records, node: Id) -> Name {
   claim only_read(old records, records)
