@@ -7,6 +7,15 @@
   is acceptable and neither is confirmed elsewhere. Whoever had the bed is moved, or has to wait.
 - **Who is housed when not everyone can be?** Those who have a bed keep one, and the rest are tried
   in the order of the waiting list.
+- **Should every command notice a page that's whole but out of date?** A lost log or a write that
+  the disk drops leaves one. Commands notice it only where a link that they follow breaks, and `check`
+  where any does. One that only lacks a confirmation passes both. Noticing all of them would take a
+  new file format, which keeps each page's checksum in another page.
+- **May a stalled reader of a very long report hold up the camp?** It does, since an edit keeps the
+  lock until its moves are printed. Unlocking first would let reports overlap or come out of order.
+- **Should a batch refuse input that may have been cut short?** Its last line needs no line end, so
+  if its writer dies, what came is applied. Only LF and CR LF end a line, so a file with bare CRs
+  that begins with # is one comment. The alternative is to require a last line such as `end`.
 
 ## Rules that must always hold
 1. No bed has two guests, and no guest has two beds or a bed that isn't acceptable.
@@ -14,9 +23,10 @@
 3. Given the confirmed placements, as many guests are housed as the acceptable pairings allow.
 4. A chain never leaves a guest who had a bed without one.
 5. After a kill, a power cut or a failing disk, an edit and its chain have happened completely or
-   not at all. One that was reported as done is never lost.
+   not at all. One that was reported as done, or that any command has shown, is never lost.
 6. Every move is reported, and a group that's reported really has too few beds.
-7. A damaged page is reported, and never read as placements.
+7. A page that fails its checksum, or a placement that's linked only one way, is reported, and never
+   read as placements. A log is never written over pages that it wasn't made from.
 
 ## Other rules
 - A name is one line of text, of any length, with no space at either end. Case doesn't count, nor
@@ -36,7 +46,8 @@
 - Commands that only read show an interrupted edit as finished, and write nothing. The next edit
   finishes it and prints its moves, even if that edit is then refused. So after a crash or a power
   cut, the same moves may be printed twice.
-- An edit holds the camp's lock until its moves are printed, so a stalled reader of a very long
-  report holds up other commands.
+- In a list, a name that has a comma or begins with an apostrophe is quoted as in a shell.
 - Removed records are wiped and used again, and the file never shrinks. It holds up to 2^32 - 1.
-- Damage is reported, and not repaired.
+- Damage is reported, and not repaired. A folder that has a log and no pages counts as damaged.
+- A log from the first version is finished without asking which pages it was made from. That version
+  can't read today's logs, though it can read the pages.

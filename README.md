@@ -58,11 +58,13 @@ src/records.stet gives the records' layout. A command reads only the pages that 
 
 An edit first saves FOLDER/log, which holds its moves and the pages that they change. It then writes
 those pages in place, prints the moves and removes the log. A log that's left behind is part of the
-data, so back up the whole folder while no edit runs. Commands that run at once take turns.
+data, so back up the whole folder while no edit runs, and restore it to an empty one. A log beside
+pages that it wasn't made from is reported as damage. Commands that run at once take turns.
 
 With 5,000 guests and 100,000 pairings, the file is 4 MB and loading it takes 0.4 s. An edit takes
 about 4 ms, or 50 ms if the whole camp is one group that's short of beds. With 100,000 guests and a
-million pairings, those are 50 MB, 10 s, 10 ms and 1.6 s.
+million pairings, those are 50 MB, 10 s, 10 ms and 2 s. Each `allow` or `forbid` reads all of its
+guest's pairings, so in a large batch, put a guest's beds on one line.
 
 ## What's proved
 Whenever the search returns a plan:
@@ -80,24 +82,31 @@ Whenever a plan has been carried out:
   the plan's guest, or nobody if the plan leaves it free.
 - No pairing, no confirmation and nobody else's placement has changed in the pages that had been read.
 
+Of the edits, in the pages that had been read:
+- No edit but `release` takes a confirmed bed from its guest, or unconfirms it.
+- A record that's in use is never given out for a new one.
+
 Of the files:
 - Once a camp is made, only a commit changes them. Each commit either finishes a log that it found,
   or saves the changes as they were just after a plan was carried out. So no edit is saved without a
   search.
 - A commit writes no page until the log of those changes is saved, and doesn't remove the log until
-  each of them is written in its place and synced.
+  each of them is written in its place and synced. It cuts off no page that it wrote or that was
+  there before the edit.
 - A field reads back as it was set, and setting it changes no other. A page in memory that changes
   is among the changes. A page or a log decodes to what was encoded.
 - A command takes the folder's lock before it opens the pages or reads the log, and an edit takes
   the kind that keeps everyone else out.
 
-The proofs stop at the edits themselves. They don't say that an edit leaves sound records for the
-search: that the waiting list is just the guests with no bed, that each placement is linked both ways
-and rests on a pairing, or that the confirmed ones are still there.
+The proofs don't say that an edit does what it was asked, that it's saved at all, or that it leaves
+sound records for the search: that the waiting list is just the guests with no bed, and that each
+placement is linked both ways and rests on a pairing. Nor do they say that `release` frees only the
+guest that it names.
 
 ## What's checked as it runs
-Each page and log that's read has its checksum tested, and each record its kind. A guest and a bed
-are only linked while both are free, and a confirmed placement is never unlinked, whatever the edit.
+Each page and log that's read has its checksum tested, and each record its kind. Each placement that's
+read has to be linked both ways, so no bed is listed for two guests, whatever the file holds. A log
+has to match the pages that its edit read. A guest and a bed are only linked while both are free.
 
 `check` tests that the records are sound. It looks for a chain by a walk of its own, from the free
 beds, so it doesn't rely on the search.
@@ -115,4 +124,6 @@ beds, so it doesn't rely on the search.
   built program is killed during a chain of 10,000 moves.
 - That the lock is held to the end, so that commands which run at once take turns and none sees half
   of a chain.
-- Noticing damage.
+- That an edit's log stays until its moves are printed, and that a power cut doesn't undo an edit
+  that a reader has shown.
+- Noticing damage, lost writes and a log from another copy of the pages.
