@@ -8,9 +8,9 @@
 - **Who is housed when not everyone can be?** Those who have a bed keep one, and the rest are tried
   in the order of the waiting list.
 - **Should every command notice a page that's whole but out of date?** A lost log or a write that
-  the disk drops leaves one. Commands notice it only where a link that they follow breaks, and `check`
-  where any does. One that only lacks a confirmation passes both. Noticing all of them would take a
-  new file format, which keeps each page's checksum in another page.
+  the disk drops leaves one. Commands notice it only where a link that they follow breaks, and
+  `check` where any does. One that only lacks a confirmation passes both. Noticing all of them would
+  take a new file format, which keeps each page's checksum in another page.
 - **May a stalled reader of a very long report hold up the camp?** It does, since an edit keeps the
   lock until its moves are printed. Unlocking first would let reports overlap or come out of order.
 - **Should a batch refuse input that may have been cut short?** Its last line needs no line end, so

@@ -104,9 +104,10 @@ placement is linked both ways and rests on a pairing. Nor do they say that `rele
 guest that it names.
 
 ## What's checked as it runs
-Each page and log that's read has its checksum tested, and each record its kind. Each placement that's
-read has to be linked both ways, so no bed is listed for two guests, whatever the file holds. A log
-has to match the pages that its edit read. A guest and a bed are only linked while both are free.
+Each page and log that's read has its checksum tested, and each record its kind. Each placement
+that's read has to be linked both ways, so no bed is listed for two guests, whatever the file holds.
+A log has to match the pages that its edit read. A guest and a bed are only linked while both are
+free.
 
 `check` tests that the records are sound. It looks for a chain by a walk of its own, from the free
 beds, so it doesn't rely on the search.
