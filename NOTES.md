@@ -1,18 +1,6 @@
 # Notes
 
 ## Open questions
-- **May an organizer remove what a confirmed placement rests on?** The spec only says that it never
-  moves on its own. Removing its guest, its bed or its pairing is refused until it's released.
-- **May an organizer confirm a guest in a bed that the search didn't choose?** Yes, if the pairing
-  is acceptable and neither is confirmed elsewhere. Whoever had the bed is moved, or has to wait.
-- **Who is housed when not everyone can be?** Those who have a bed keep one, and the rest are tried
-  in the order of the waiting list.
-- **Should every command notice a page that's whole but out of date?** A lost log or a write that
-  the disk drops leaves one. Commands notice it only where a link that they follow breaks, and
-  `check` where any does. One that only lacks a confirmation passes both. Noticing all of them would
-  take a new file format, which keeps each page's checksum in another page.
-- **May a stalled reader of a very long report hold up the camp?** It does, since an edit keeps the
-  lock until its moves are printed. Unlocking first would let reports overlap or come out of order.
 - **Should a batch refuse input that may have been cut short?** Its last line needs no line end, so
   if its writer dies, what came is applied. Only LF and CR LF end a line, so a file with bare CRs
   that begins with # is one comment. The alternative is to require a last line such as `end`.
@@ -25,16 +13,23 @@
 5. After a kill, a power cut or a failing disk, an edit and its chain have happened completely or
    not at all. One that was reported as done, or that any command has shown, is never lost.
 6. Every move is reported, and a group that's reported really has too few beds.
-7. A page that fails its checksum, or a placement that's linked only one way, is reported, and never
-   read as placements. A log is never written over pages that it wasn't made from.
+7. A damaged page is reported, and never read as placements. The only exception is a page that's
+   whole but out of date, which may go unnoticed. A placement that's linked only one way is reported
+   even then. A log is never written over pages that it wasn't made from.
 
 ## Other rules
 - A name is one line of text, of any length, with no space at either end. Case doesn't count, nor
   how an accent was typed, but the accent does. A guest and a bed may have the same name.
+- A confirmed placement is released before anything that it rests on is removed. Until then,
+  removing its guest, its bed or its pairing is refused.
+- `confirm` may displace an unconfirmed guest, who is moved or has to wait. The pairing has to be
+  acceptable, and neither the guest nor the bed may be confirmed elsewhere.
+- When not everyone can be housed, the housed keep a bed, and the rest go by the waiting list.
 - A new guest joins the end of the waiting list. One who loses a bed through an edit goes to the
   front, but doesn't take a bed from anyone who would then have none.
 - A guest is housed by the shortest chain. Among those, the pairings that were allowed first win.
 - What an edit does directly is printed first, and then its chain, from the free bed back.
+- An edit holds the camp until its moves are printed, so that they come out in the edits' order.
 - Every edit prints the groups that are still short of beds, even if someone moved.
 - Guests are in one group if they compete for beds with each other, directly or through others.
 - The groups, and the waiting guests in each, are printed in the order of the waiting list. A

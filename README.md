@@ -66,6 +66,13 @@ about 4 ms, or 50 ms if the whole camp is one group that's short of beds. With 1
 million pairings, those are 50 MB, 10 s, 10 ms and 2 s. Each `allow` or `forbid` reads all of its
 guest's pairings, so in a large batch, put a guest's beds on one line.
 
+## Limits
+- An edit holds the camp until its moves are printed. If there are more of them than a pipe holds
+  and their reader stalls, every other command waits.
+- A page that's whole but out of date may go unnoticed. A lost log, or a write that the disk drops,
+  leaves one. Commands notice it only where a link that they follow breaks, and `check` where any
+  does, so one that only lacks a confirmation passes both.
+
 ## What's proved
 Whenever the search returns a plan:
 - It began with the whole waiting list in the records. It has all the pairings of each guest that it
