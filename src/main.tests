@@ -334,6 +334,15 @@ test "a batch with a bad line changes nothing" with scenarios {
   })
 }
 
+test "a bare CR ends a line of a batch" with scenarios {
+  with_camp([], () => {
+    expect output("batch", "# Monday\radd-bed attic\radd-guest Ada attic\r")
+      == "Ada gets attic.\nNobody is waiting.\n"
+    expect refusal("batch", "# Tuesday\r\n\radd-bed loft\nallow Bo loft\r")
+      == "line 4: there's no guest named Bo"
+  })
+}
+
 test "check counts what a sound camp holds" with scenarios {
   with_camp(two_housed + ["confirm Ada attic", "add-guest Cleo"], () => {
     expect output("check").lines() == [
