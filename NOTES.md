@@ -2,8 +2,7 @@
 
 ## Open questions
 - **Should a batch refuse input that may have been cut short?** Its last line needs no line end, so
-  if its writer dies, what came is applied. Only LF and CR LF end a line, so a file with bare CRs
-  that begins with # is one comment. The alternative is to require a last line such as `end`.
+  if its writer dies, what came is applied. The alternative is to require a last line such as `end`.
 
 ## Rules that must always hold
 1. No bed has two guests, and no guest has two beds or a bed that isn't acceptable.
@@ -16,6 +15,7 @@
 7. A damaged page is reported, and never read as placements. The only exception is a page that's
    whole but out of date, which may go unnoticed. A placement that's linked only one way is reported
    even then. A log is never written over pages that it wasn't made from.
+8. A batch gives the same answer whichever of the three line ends it uses.
 
 ## Other rules
 - A name is one line of text, of any length, with no space at either end. Case doesn't count, nor

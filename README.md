@@ -52,6 +52,10 @@ folder, 3 if the disk or the output failed, and 4 for damaged files. After 3 or 
 happened completely or not at all. `guests` shows which, and the next edit prints any moves that
 went unreported.
 
+## Batches
+LF, CR LF and a bare CR each end one line, in any mix, and nothing else does. The last line needs no
+line end.
+
 ## The files
 FOLDER/pages has 4,096-byte pages, each with 127 records and a checksum. The table `Field` in
 src/records.stet gives the records' layout. A command reads only the pages that it needs.

@@ -50,7 +50,7 @@ pub fn apply(edit camp: Camp, command: Command) {
 // Words are quoted as in a shell. Blank lines are skipped, and so are those that begin with #.
 pub fn parse_batch(input: [u8]) -> List<Line> {
   var lines = List<Line>()
-  for index, bytes in (input.strip_prefix("\u{feff}") else input).lines() {
+  for index, bytes in with_lf_ends(input.strip_prefix("\u{feff}") else input).lines() {
     number = index + 1
     text = bytes.utf8() else fail InvalidLine { number, reason: "it isn't UTF-8" }
     if text.is_blank() or text.trim_start().starts_with("#") { continue }
@@ -64,6 +64,9 @@ pub fn parse_batch(input: [u8]) -> List<Line> {
 
   lines
 }
+
+// LF, CR LF and a bare CR each end one line.
+fn with_lf_ends(input: [u8]) -> List<u8> { input.replace("\r\n", "\n").replace("\r", "\n") }
 
 pub fn apply_batch(edit camp: Camp, lines: [Line]) {
   for line in lines {
