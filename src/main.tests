@@ -24,10 +24,10 @@ fn output(command: Str, input: Str = "") -> Text {
 }
 
 // Runs a command that has to be refused without changing the file, and returns the reason.
-fn refusal(command: Str, input: Str = "") -> Text {
+fn refusal(command: Str, input: Str = "", exit_code: Int = 1) -> Text {
   before = read_file_bytes("camp/pages")
   outcome = run_command("camp {command}", input: input)
-  expect outcome.exit_code == 1 and outcome.stdout == ""
+  expect outcome.exit_code == exit_code and outcome.stdout == ""
   expect read_file_bytes("camp/pages") == before and read_file_bytes("camp/log") is none
   outcome.stderr.trim_prefix("placements: ").trim_suffix("\n")
 }
@@ -340,6 +340,20 @@ test "a bare CR ends a line of a batch" with scenarios {
       == "Ada gets attic.\nNobody is waiting.\n"
     expect refusal("batch", "# Tuesday\r\n\radd-bed loft\nallow Bo loft\r")
       == "line 4: there's no guest named Bo"
+  })
+}
+
+test "a batch that opens with begin is applied only if it closes with end" with scenarios {
+  with_camp(["add-bed attic", "add-guest Ada attic"], () => {
+    cut = "begin\nadd-bed room1\nadd-bed room12\nadd-guest Bo room1"
+    expect refusal("batch", cut, exit_code: 2) == "the batch was cut short: it has begin and no end"
+
+    whole = "# Wednesday\n begin \nadd-bed room1\nadd-bed room12\nadd-guest Bo room12\n"
+      + "add-bed end\nend\n\n# done"
+    expect output("batch", whole) == "Bo gets room12.\nNobody is waiting.\n"
+    expect refusal("batch", "begin\nremove-guest Bo\nend\nremove-guest Ada\n", exit_code: 2)
+      == "line 4: only blank lines and comments may follow end"
+    expect output("batch", "add-guest begin end") == "begin gets end.\nNobody is waiting.\n"
   })
 }
 
