@@ -357,6 +357,43 @@ test "a batch that opens with begin is applied only if it closes with end" with 
   })
 }
 
+// Ends a line in any of the three ways, and may add blank lines, comments and spaces.
+fn random_gap(edit rng: random.Rng) -> Text {
+  line_ends: List<Str> = ["\n", "\r\n", "\r"]
+  skipped: List<Str> = ["", " \t", "# end", "#Å"]
+  var gap = " ".repeat(rng.below(2)) + line_ends[rng.below(3)]
+  while rng.below(3) == 0 { gap.add(skipped[rng.below(4)] + line_ends[rng.below(3)]) }
+  gap + " ".repeat(rng.below(2))
+}
+
+test "a batch that's cut at any byte before its end makes none of its edits" (seed: Int)
+    with scenarios {
+  set_time_limit(120s)
+  with_camp([], () => {
+    var rng = random.new(seed)
+    opening = "{"\u{feff}".repeat(rng.below(2))}{random_gap(edit rng).repeat(rng.below(2))}begin"
+    var batch = opening + random_gap(edit rng)
+    beds = ["end", "begin", "'Å 1'"].filter(_ => rng.below(2) == 0)
+    for bed in beds { batch.add("add-bed {bed}{random_gap(edit rng)}") }
+    batch.add("end")
+
+    before = saved_pages()
+    for size in 0..batch.size {
+      outcome = run_command("camp batch", input: batch.bytes[..size])
+      expect saved_pages() == before and read_file_bytes("camp/log") is none
+      if size >= opening.size {
+        expect outcome == CommandResult {
+          exit_code: 2,
+          stderr: "placements: the batch was cut short: it has begin and no end\n",
+        }
+      }
+    }
+
+    _ = output("batch", batch + random_gap(edit rng).repeat(rng.below(2)))
+    expect output("beds").lines().size == beds.size
+  })
+}
+
 test "check counts what a sound camp holds" with scenarios {
   with_camp(two_housed + ["confirm Ada attic", "add-guest Cleo"], () => {
     expect output("check").lines() == [
