@@ -1,8 +1,7 @@
 # Notes
 
 ## Open questions
-- **Should a batch refuse input that may have been cut short?** Its last line needs no line end, so
-  if its writer dies, what came is applied. The alternative is to require a last line such as `end`.
+None.
 
 ## Rules that must always hold
 1. No bed has two guests, and no guest has two beds or a bed that isn't acceptable.
@@ -16,6 +15,8 @@
    whole but out of date, which may go unnoticed. A placement that's linked only one way is reported
    even then. A log is never written over pages that it wasn't made from.
 8. A batch gives the same answer whichever of the three line ends it uses.
+9. A batch that opens with `begin`, cut at any byte before its `end` is whole, makes none of its
+   edits.
 
 ## Other rules
 - A name is one line of text, of any length, with no space at either end. Case doesn't count, nor
@@ -38,6 +39,8 @@
   name that's taken, or naming one that's unknown, is refused.
 - A batch searches once, after its last line, and reports each guest once, starting with those who
   left the camp. It skips blank lines and those that begin with #. One bad line refuses all of it.
+- `begin` and `end` count only alone on a line, in lower case and without quotes.
+- All of a batch has to be UTF-8, even a comment after `end`.
 - Commands that only read show an interrupted edit as finished, and write nothing. The next edit
   finishes it and prints its moves, even if that edit is then refused. So after a crash or a power
   cut, the same moves may be printed twice.

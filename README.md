@@ -8,11 +8,13 @@ Build it with `stet build -o out/placements`, and put out/ on your PATH.
 
     $ placements camp init
     $ placements camp batch <<'END'
+    begin
     add-bed attic
     add-bed barn
     add-bed "Åke's sofa"
     add-guest Ada attic barn
     add-guest Bo barn "Åke's sofa"
+    end
     END
     Ada gets attic.
     Bo gets barn.
@@ -53,6 +55,14 @@ happened completely or not at all. `guests` shows which, and the next edit print
 went unreported.
 
 ## Batches
+Make a batch's first line `begin` and its last `end`. If its writer then stops early, the batch is
+refused as cut short, with exit code 2, and nothing is applied. A batch with neither word can't tell
+if it was cut short, so it's applied as far as it came, even if that's half of a name.
+
+Blank lines and those that begin with # are skipped, and don't count as first or last. A `begin`
+that isn't first, an `end` with no `begin`, or any other line after `end` refuses the whole batch,
+with 2 and that line's number. A guest or a bed may still be named `begin` or `end`.
+
 LF, CR LF and a bare CR each end one line, in any mix, and nothing else does. The last line needs no
 line end.
 

@@ -1,6 +1,7 @@
 // The commands, as they're typed on the command line or in a batch, and what each edit does.
 import cli
 import shlex
+import unicode
 import ./camp { Camp, Refusal, keeps_confirmed }
 import ./names { Name }
 
@@ -30,6 +31,9 @@ pub data Line { number: Int, command: Command }
 pub data InvalidLine { number: Int, reason: Text }
 pub data RefusedLine { number: Int, refusal: Refusal }
 
+// A batch has `begin` and no `end`.
+pub data CutShort {}
+
 pub fn apply(edit camp: Camp, command: Command) {
   // Only a release ends a confirmed placement.
   claim if succeeds and command is not :release(_) { keeps_confirmed(old camp, camp) }
@@ -47,19 +51,33 @@ pub fn apply(edit camp: Camp, command: Command) {
   }
 }
 
-// Words are quoted as in a shell. Blank lines are skipped, and so are those that begin with #.
+// A batch whose first line is `begin` has to close with `end`, which shows that all of it came.
 pub fn parse_batch(input: [u8]) -> List<Line> {
-  var lines = List<Line>()
-  for index, bytes in with_lf_ends(input.strip_prefix("\u{feff}") else input).lines() {
+  content = with_lf_ends(input.strip_prefix("\u{feff}") else input)
+  raw_lines = content.lines()
+  roles = raw_lines.map(role_of)
+
+  // This comes before any other complaint, since a cut can leave an open quote or half of a letter.
+  opening = roles.find_where(role => role is not :skipped)
+  has_begin = opening is some(at) and roles[at] is :begin
+  if has_begin and not roles.has(:end) { fail CutShort {} }
+
+  var lines = List<Line>(), has_ended = false
+  for index, bytes in raw_lines {
     number = index + 1
     text = bytes.utf8() else fail InvalidLine { number, reason: "it isn't UTF-8" }
-    if text.is_blank() or text.trim_start().starts_with("#") { continue }
-    words = shlex.split(text) else fail InvalidLine { number, reason: "a quote isn't closed" }
-    command = cli.parse<Command>("batch", words.map(word => word[..])) catch e {
-      fail InvalidLine { number, reason: "{e}" }
+    match roles[index] {
+      :skipped => {}
+      _ if has_ended => fail InvalidLine {
+        number,
+        reason: "only blank lines and comments may follow end",
+      }
+      :begin if index == opening => {}
+      :begin => fail InvalidLine { number, reason: "begin has to come first" }
+      :end if has_begin => has_ended = true
+      :end => fail InvalidLine { number, reason: "this end has no begin" }
+      :command => lines.push(parse_line(number, text))
     }
-
-    lines.push(Line { number, command })
   }
 
   lines
@@ -67,6 +85,29 @@ pub fn parse_batch(input: [u8]) -> List<Line> {
 
 // LF, CR LF and a bare CR each end one line.
 fn with_lf_ends(input: [u8]) -> List<u8> { input.replace("\r\n", "\n").replace("\r", "\n") }
+
+type Role = skipped | begin | end | command
+
+fn role_of(line: [u8]) -> Role {
+  // A comment that isn't UTF-8 is refused later, but it's still not the batch's first line.
+  text = line.utf8_lossy()
+  if text.is_blank() or text.trim_start().starts_with("#") { return :skipped }
+  match unicode.trim(text) {
+    "begin" => :begin
+    "end" => :end
+    else => :command
+  }
+}
+
+// Words are quoted as in a shell.
+fn parse_line(number: Int, text: Str) -> Line {
+  words = shlex.split(text) else fail InvalidLine { number, reason: "a quote isn't closed" }
+  command = cli.parse<Command>("batch", words.map(word => word[..])) catch e {
+    fail InvalidLine { number, reason: "{e}" }
+  }
+
+  Line { number, command }
+}
 
 pub fn apply_batch(edit camp: Camp, lines: [Line]) {
   for line in lines {

@@ -110,6 +110,7 @@ fn main() -> u8 {
       commands.RefusedLine(line) =>
         complain(:refused, "line {line.number}: {report.refusal_text(line.refusal)}")
       commands.InvalidLine(line) => complain(:misused, "line {line.number}: {line.reason}")
+      commands.CutShort(_) => complain(:misused, "the batch was cut short: it has begin and no end")
       store.FolderProblem(:already_has_camp) => complain(:refused, "{folder} already has a camp")
       store.FolderProblem(:has_no_camp) =>
         complain(:misused, "{folder} has no camp: run init first")

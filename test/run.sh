@@ -7,11 +7,13 @@ placements() { "$PROGRAM" "$@"; }
 placements camp init
 {
   placements camp batch <<'END'
+begin
 add-bed attic
 add-bed barn
 add-bed "Åke's sofa"
 add-guest Ada attic barn
 add-guest Bo barn "Åke's sofa"
+end
 END
   placements camp add-guest Cleo attic
   placements camp confirm Ada barn
