@@ -17,6 +17,7 @@ None.
 8. A batch gives the same answer whichever of the three line ends it uses.
 9. A batch that opens with `begin`, cut at any byte before its `end` is whole, makes none of its
    edits.
+10. A release unconfirms the guest that it names and nobody else, in a camp of any size.
 
 ## Other rules
 - A name is one line of text, of any length, with no space at either end. Case doesn't count, nor

@@ -105,6 +105,8 @@ Whenever a plan has been carried out:
 
 Of the edits, in the pages that had been read:
 - No edit but `release` takes a confirmed bed from its guest, or unconfirms it.
+- `release` unconfirms the guest that it finds for the name, and changes nothing else in any record.
+  Finding the right guest for a name is only tested.
 - A record that's in use is never given out for a new one.
 
 Of the files:
@@ -119,10 +121,9 @@ Of the files:
 - A command takes the folder's lock before it opens the pages or reads the log, and an edit takes
   the kind that keeps everyone else out.
 
-The proofs don't say that an edit does what it was asked, that it's saved at all, or that it leaves
-sound records for the search: that the waiting list is just the guests with no bed, and that each
-placement is linked both ways and rests on a pairing. Nor do they say that `release` frees only the
-guest that it names.
+The proofs don't say that any other edit does what it was asked, that an edit is saved at all, or
+that it leaves sound records for the search: that the waiting list is just the guests with no bed,
+and that each placement is linked both ways and rests on a pairing.
 
 ## What's checked as it runs
 Each page and log that's read has its checksum tested, and each record its kind. Each placement

@@ -6,7 +6,7 @@ import io
 import ./names { Index, Name }
 import ./pages { Changes, Damaged, Pages }
 import ./plan { Bed, Choice, Guest, Holder, Plan }
-import ./records { Field, Id, Records, is_kept, only_read, root }
+import ./records { Field, Id, Records, is_kept, only_read, only_set, root }
 import ./rings { Ring }
 
 // Why an edit can't be made.

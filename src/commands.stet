@@ -2,7 +2,7 @@
 import cli
 import shlex
 import unicode
-import ./camp { Camp, Refusal, keeps_confirmed }
+import ./camp { Camp, Refusal, keeps_confirmed, releases_only }
 import ./names { Name }
 
 pub type Command =
@@ -37,6 +37,13 @@ pub data CutShort {}
 pub fn apply(edit camp: Camp, command: Command) {
   // Only a release ends a confirmed placement.
   claim if succeeds and command is not :release(_) { keeps_confirmed(old camp, camp) }
+
+  // It ends that of the guest whom its name leads to, and no other.
+  claim if succeeds and command is :release(name) {
+    any Camp.find_guest(_, asked) returned guest {
+      asked == name and releases_only(old camp, camp, guest)
+    }
+  }
 
   match command {
     :add_guest(guest, beds) => camp.add_guest(guest, beds.map(bed => camp.find_bed(bed)))

@@ -250,6 +250,47 @@ test "a confirmed placement blocks a chain until it's released" with scenarios {
   })
 }
 
+test "a release frees a bed whose record is past the first page" with scenarios {
+  cots = List.filled_by(130, n => "add-bed cot{n + 1}\n").join("")
+  batch = "{cots}add-guest Cleo cot129 cot130\nconfirm Cleo cot129\nadd-guest Dag cot129"
+  with_camp([], () => {
+    expect output("batch", batch).lines() == [
+      "Cleo gets cot129.",
+      "Dag is waiting, and has no bed to compete for.",
+      "  Confirmed for others: cot129",
+    ]
+    expect output("release Cleo")
+      == "Cleo moves from cot129 to cot130.\nDag gets cot129.\nNobody is waiting.\n"
+  })
+}
+
+test "in a camp of many pages, a release unconfirms its guest and nobody else" (seed: Int)
+    with scenarios {
+  set_time_limit(120s)
+  guests = List.filled_by(80, n => "g{n.zero_pad(2)}")
+  batch = guests.map(g => "add-bed {g}-bed\nadd-guest {g} {g}-bed\nconfirm {g} {g}-bed\n").join("")
+  with_camp([], () => {
+    _ = output("batch", batch)
+    var rng = random.new(seed), released = Set<Text>()
+    for _ in 0..4 {
+      named = guests[rng.below(guests.size)]
+      released.add(named)
+      _ = if rng.below(2) == 0 {
+        output("release {named}")
+      } else {
+        output("batch", "release {named}")
+      }
+
+      rows = guests.map(g => {
+        state = if released.has(g) { "placed" } else { "confirmed" }
+        "{g}\t{state}\t{g}-bed\t{g}-bed\n"
+      })
+
+      expect output("guests") == rows.join("")
+    }
+  })
+}
+
 test "a group names every confirmed bed that its guests accept, each once" with scenarios {
   with_camp(two_housed + ["confirm Ada attic", "confirm Bo barn"], () => {
     expect output("add-guest Cleo attic barn").lines()

@@ -35,6 +35,15 @@ pub spec fn keeps_confirmed(before: Camp, after: Camp) -> Bool {
   }
 }
 
+// Whether this guest has no confirmed bed now, and nothing else in any record has changed.
+pub spec fn releases_only(before: Camp, after: Camp, guest: Guest) -> Bool {
+  bed = after.records.known(Id(guest), :guest_bed) else return false
+  if bed == root { return only_read(before.records, after.records) }
+  are_linked(after.records, guest, Bed(bed))
+    and after.records.known(bed, :bed_is_confirmed) == 0
+    and only_set(before.records, after.records, bed, :bed_is_confirmed)
+}
+
 spec fn has_waiting_list(stored: Records, guests: [Guest]) -> Bool {
   Ring.waiting_list.lists(stored, root, guests.map(guest => Id(guest)))
 }
@@ -95,6 +104,8 @@ pub fn Camp.confirm(edit self, guest: Guest, bed: Bed) {
 
 // The guest keeps their bed, but chains may move them again.
 pub fn Camp.release(edit self, guest: Guest) {
+  claim if succeeds { releases_only(old self, self, guest) }
+
   if @bed_of(guest) is some(bed) { @records.set(Id(bed), :bed_is_confirmed, 0) }
 }
 
