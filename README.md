@@ -120,6 +120,8 @@ Of the files:
   is among the changes. A page or a log decodes to what was encoded.
 - A command takes the folder's lock before it opens the pages or reads the log, and an edit takes
   the kind that keeps everyone else out.
+- No command reads its input after it asks for the lock, so a batch that's still being typed holds
+  nobody up.
 
 The proofs don't say that any other edit does what it was asked, that an edit is saved at all, or
 that it leaves sound records for the search: that the waiting list is just the guests with no bed,

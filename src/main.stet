@@ -28,6 +28,10 @@ claim before store.commit(_, entry, _) {
     }
 }
 
+// No input is read once the lock has been asked for, so a slow writer holds nobody up.
+claim before io.read_stdin(_) { not io.lock called }
+claim never uses Stdin except [io.read_stdin]
+
 // Places a camp's guests in spare beds, and houses as many as the acceptable pairings allow.
 data Options {
   folder: cli.File,  // where the camp's files are kept
@@ -47,7 +51,6 @@ fn run(folder: Path, command: Command) {
       show(folder, (edit camp) => report.shortage_text(edit camp, shortage.groups(camp.search())))
     :check => show(folder, (edit camp) => report.census_text(camp.audit()))
     :batch => {
-      // The input is read first, so that a slow writer doesn't keep the camp locked.
       lines = commands.parse_batch(io.read_stdin())
       edit_camp(folder, (edit camp) => commands.apply_batch(edit camp, lines))
     }

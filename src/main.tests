@@ -712,6 +712,22 @@ test "a command that reads never sees half of a chain" with scenarios {
   with_long_row(() => check_concurrent(first, second, reads: ["camp guests"]))
 }
 
+test "a batch that's still being typed holds nobody up" with scenarios {
+  with_camp([], () => {
+    batch = "begin\nadd-guest Ada shed\nend\n"
+    typed = each(0, 10, batch.size)
+    typist = start_command("camp batch")
+    typist.type_text(batch[..typed])
+    expect typist.wait_for_exit(1s) is none
+    expect start_command("camp add-bed shed").wait_for_exit(1s) == 0
+
+    typist.type_text(batch[typed..])
+    typist.close_input()
+    expect typist.wait_for_exit(1s) == 0
+    expect typist.stdout() == "Ada gets shed.\nNobody is waiting.\n"
+  })
+}
+
 test "of two inits at once, just one makes the camp" with scenarios {
   scenarios.run(main, autostart: false, () => check_concurrent("camp init", "camp init"))
 }
