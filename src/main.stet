@@ -32,6 +32,18 @@ claim before store.commit(_, entry, _) {
 claim before io.read_stdin(_) { not io.lock called }
 claim never uses Stdin except [io.read_stdin]
 
+// Nor does a slow reader, unless it's of an edit's moves. All else is printed once the function
+// that held the lock has returned.
+claim before print_unlocked(_) { store.view returned _ or store.change returned _ }
+claim before io.lock(_, _, _) { not io.lock called }
+
+claim before print_report(_, text) {
+  (any store.read_log(_) returned some(logged) { text == logged.report })
+    or any report.moves_text(_) returned moves { text == moves }
+}
+
+claim never uses Stdout except [print_unlocked, print_report, cli.read, cli.report]
+
 // Places a camp's guests in spare beds, and houses as many as the acceptable pairings allow.
 data Options {
   folder: cli.File,  // where the camp's files are kept
@@ -59,7 +71,7 @@ fn run(folder: Path, command: Command) {
 }
 
 fn show<E>(folder: Path, describe: fn(edit Camp) -> Text fails E) {
-  print(store.view(folder, (take opened) => {
+  print_unlocked(store.view(folder, (take opened) => {
     var camp = Camp.open(opened)
     describe(edit camp)
   }))
@@ -78,9 +90,11 @@ fn edit_camp<E>(folder: Path, make_edit: fn(edit Camp) fails E) {
     entry
   })
 
-  // This can be long, so it's printed once the lock is released.
-  print(shortage_text)
+  print_unlocked(shortage_text)
 }
+
+// For listings and groups, which may be left open in a pager.
+fn print_unlocked(text: Str) { print(text) }
 
 fn print_report(origin: store.Origin, text: Str) {
   match origin {
