@@ -1,7 +1,9 @@
 # Notes
 
 ## Open questions
-None.
+- **Does a whole page from another camp count as out of date, in rule 7?** It's taken to. If one is
+  copied to the same place in this camp's file, it passes its checksum, and is only noticed where a
+  link breaks. Telling them apart would take a new file format, with a mark for each camp.
 
 ## Rules that must always hold
 1. No bed has two guests, and no guest has two beds or a bed that isn't acceptable.

@@ -85,7 +85,8 @@ guest's pairings, so in a large batch, put a guest's beds on one line.
   and their reader stalls, every other command waits.
 - A page that's whole but out of date may go unnoticed. A lost log, or a write that the disk drops,
   leaves one. Commands notice it only where a link that they follow breaks, and `check` where any
-  does, so one that only lacks a confirmation passes both.
+  does, so one that only lacks a confirmation passes both. The same goes for a whole page that's
+  copied from the same place in another camp's file.
 
 ## What's proved
 Whenever the search returns a plan:
@@ -144,6 +145,8 @@ beds, so it doesn't rely on the search.
   Random edits and batches are compared with a model that tries every placement and every chain. It
   says who is housed, by which chain, and what each group's lines hold. A camp of 20,000 guests is
   checked by a separate script.
+- Reading a batch. Random lines are tried with any mix of line ends, and random batches with `begin`
+  and `end` are cut at every byte.
 - That the search ends, that it accepts every sound store, that it tries the waiting guests in order,
   and that its chains are the shortest.
 - That the changed pages get from memory to a commit, and that the next command reads them back,
