@@ -123,9 +123,9 @@ Of the files:
   the kind that keeps everyone else out.
 - No command reads its input after it asks for the lock, so a batch that's still being typed holds
   nobody up.
-- Nothing but an edit's moves is printed until the code that holds the lock has returned, and no
-  command takes the lock twice. That the lock is free by then, so that a listing or a group that's
-  left open in a pager holds nobody up, is only tested.
+- Listings and groups aren't printed until the code that holds the lock has returned, and no command
+  takes the lock twice. That the lock is free by then, so that one that's left open in a pager holds
+  nobody up, is only tested.
 
 The proofs don't say that any other edit does what it was asked, that an edit is saved at all, or
 that it leaves sound records for the search: that the waiting list is just the guests with no bed,
