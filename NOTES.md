@@ -1,31 +1,39 @@
 # Notes
 
 ## Open questions
-- **Does a whole page from another camp count as out of date, in rule 7?** It's taken to. If one is
-  copied to the same place in this camp's file, it passes its checksum, and is only noticed where a
-  link breaks. Telling them apart would take a new file format, with a mark for each camp.
+- **When two guests could each leave a full host, do their own pairings break the tie?** They're
+  taken not to, since pairings have only ever been ranked within one guest's list. Chains of one
+  length are compared a move at a time, from the waiting guest on: first by the mover's pairing, and
+  then by the leaver's bed. So the one in the later bed leaves, even for their last choice.
+- **May the version before hosts finish an interrupted edit in a camp that has hosts?** It's taken
+  that it may. It writes just what this version logged, prints those moves, and then refuses its own
+  edit. The only way to stop it would be a log that it reports as damaged.
 
 ## Rules that must always hold
 1. No bed has two guests, and no guest has two beds or a bed that isn't acceptable.
 2. A confirmed placement stays as it is until an organizer releases it.
-3. Given the confirmed placements, as many guests are housed as the acceptable pairings allow.
+3. Given the confirmed placements and the limits, as many guests are housed as the pairings allow.
 4. A chain never leaves a guest who had a bed without one.
 5. After a kill, a power cut or a failing disk, an edit and its chain have happened completely or
    not at all. One that was reported as done, or that any command has shown, is never lost.
-6. Every move is reported, and a group that's reported really has too few beds.
+6. Every move is reported, and a group that's reported really has too few beds within the limits.
 7. A damaged page is reported, and never read as placements. The only exception is a page that's
-   whole but out of date, which may go unnoticed. A placement that's linked only one way is reported
-   even then. A log is never written over pages that it wasn't made from.
+   whole but out of date, which may go unnoticed. A whole page from the same place in another camp's
+   file counts as one. A placement that's linked only one way is reported even then. A log is never
+   written over pages that it wasn't made from.
 8. A batch gives the same answer whichever of the three line ends it uses.
 9. A batch that opens with `begin`, cut at any byte before its `end` is whole, makes none of its
    edits.
 10. A release unconfirms the guest that it names and nobody else, in a camp of any size.
+11. No host ever has more guests than their limit, even after a kill.
+12. No host command moves or unhouses a confirmed guest.
+13. The version before hosts can't make an edit in a camp that has any.
 
 ## Other rules
 - A name is one line of text, of any length, with no space at either end. Case doesn't count, nor
-  how an accent was typed, but the accent does. A guest and a bed may have the same name.
+  how an accent was typed, but the accent does. A guest, a bed and a host may share a name.
 - A confirmed placement is released before anything that it rests on is removed. Until then,
-  removing its guest, its bed or its pairing is refused.
+  removing its guest, its bed, its host or its pairing is refused, even by `unwelcome`.
 - `confirm` may displace an unconfirmed guest, who is moved or has to wait. The pairing has to be
   acceptable, and neither the guest nor the bed may be confirmed elsewhere.
 - When not everyone can be housed, the housed keep a bed, and the rest go by the waiting list.
@@ -38,8 +46,12 @@
 - Guests are in one group if they compete for beds with each other, directly or through others.
 - The groups, and the waiting guests in each, are printed in the order of the waiting list. A
   group's beds are in the order of the housed guests who have them.
-- `allow`, `forbid`, `confirm` and `release` succeed if things already are as they ask. Adding a
-  name that's taken, or naming one that's unknown, is refused.
+- A full host who has no unconfirmed guests joins no groups together, and is named in each.
+- `allow`, `forbid`, `confirm`, `release`, `host-beds`, `welcome`, `unwelcome` and `limit` succeed if
+  things already are as they ask. Adding a name that's taken, or naming an unknown one, is refused.
+- A limit is `none` in lower case, or digits alone. It may have zeros in front, but no sign.
+- `host-beds` gives the host all of its beds before anyone loses one. A bed that it skips gains no
+  pairings from the host's welcomes.
 - A batch searches once, after its last line, and reports each guest once, starting with those who
   left the camp. It skips blank lines and those that begin with #. One bad line refuses all of it.
 - `begin` and `end` count only alone on a line, in lower case and without quotes.
@@ -52,3 +64,5 @@
 - Damage is reported, and not repaired. A folder that has a log and no pages counts as damaged.
 - A log from the first version is finished without asking which pages it was made from. That version
   can't read today's logs, though it can read the pages.
+- The version before hosts refuses a camp that has any as another version's format, even to read it.
+  It opens the camp again once the last host is removed.
