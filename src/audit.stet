@@ -7,13 +7,16 @@ pub data Census { guests: Int, housed: Int, confirmed: Int, beds: Int, pairings:
 pub fn Camp.audit(edit self) -> Census {
   guests = @guests()
   beds = @beds()
+  hosts = @hosts()
   var used: List<Id> = [root] + guests.map(guest => Id(guest)) + beds.map(bed => Id(bed))
   used.append(@audit_names(:guests, :guest_name))
   used.append(@audit_names(:beds, :bed_name))
+  used.append(hosts.map(host => Id(host)) + @audit_names(:hosts, :host_name))
   pairings = @audit_pairings(guests, beds)
   @records.audit(used + pairings)
 
   @audit_placements(guests, beds)
+  @audit_hosts(hosts, beds)
   @audit_chains(beds)
   Census {
     guests: guests.size,
@@ -83,6 +86,11 @@ fn Camp.audit_placements(edit self, guests: [Guest], beds: [Bed]) {
 
   unhoused = guests.filter(guest => @bed_of(guest) is none)
   insist(Set.of(@waiting()) == Set.of(unhoused), "the waiting list isn't the guests with no bed")
+}
+
+fn Camp.audit_hosts(edit self, hosts: [Host], beds: [Bed]) {
+  listed = hosts.sum(host => @beds_at(host).size)
+  insist(listed == beds.count(bed => @host_of(bed) is not none), "a bed's host doesn't have it")
 }
 
 // This doesn't ask the search, whose mistakes it has to catch. It goes the other way, from the free

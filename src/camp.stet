@@ -1,11 +1,11 @@
 // Guests, beds and acceptable pairings, as linked records. Each pairing is in two rings, its
 // guest's and its bed's, and each guest who has no bed is in the waiting list.
-part audit, chains, placing
+part audit, chains, hosts, placing
 
 import io
 import ./names { Index, Name }
 import ./pages { Changes, Damaged, Pages }
-import ./plan { Bed, Choice, Guest, Holder, Plan }
+import ./plan { Bed, Choice, Guest, Holder, Host, Plan }
 import ./records { Field, Id, Records, is_kept, only_read, only_set, root }
 import ./rings { Ring }
 
@@ -15,6 +15,7 @@ pub type Refusal =
   | name_is_taken(Index, Name)
   | not_acceptable(guest: Name, bed: Name)
   | confirmed(guest: Name, bed: Name)
+  | has_other_host(bed: Name, host: Name)
   | not_an_edit
 
 pub type Camp {
@@ -150,6 +151,7 @@ pub fn Camp.remove_bed(edit self, bed: Bed) {
 
   id = Id(bed)
   for pairing in Ring.of_bed.members(edit @records, id) { @remove_pairing(pairing) }
+  if @host_of(bed) is some(host) { Ring.of_host.remove(edit @records, Id(host), id) }
   Index.beds.remove(edit @records, @records.get(id, :bed_name))
   if @holder_of(bed) is not none {
     fail Damaged { what: "record {bed} has a guest, and no pairing with them" }

@@ -4,7 +4,7 @@ import ./fixtures { new_records }
 with Fs, Disk, FileInfo, FileControl = FakeDisk.new()
 
 // Ada is confirmed in the attic, Bo is in the barn, Cleo waits for the attic, and the cabin is
-// free.
+// free. Sven has the barn and the cabin.
 fn sample() -> Camp {
   var camp = Camp { records: new_records() }
   for name in ["attic", "barn", "cabin", "gone"] { camp.add_bed(name, []) }
@@ -12,6 +12,7 @@ fn sample() -> Camp {
   camp.add_guest("Ada", [attic, barn])
   camp.add_guest("Bo", [barn])
   camp.add_guest("Cleo", [attic])
+  camp.add_host("Sven", [barn, camp.find_bed("cabin")])
   camp.remove_bed(camp.find_bed("gone"))
   camp.confirm(camp.find_guest("Ada"), attic)
   _ = camp.carry_out(camp.search())
@@ -32,12 +33,15 @@ table Sabotage           | finding: Str {
   repeat_a_pairing       | "a pairing is there twice"
   half_a_pairing         | "the guests and the beds have different pairings"
   leak_a_record          | "some records are lost, or are used twice"
+  drop_from_host         | "a bed's host doesn't have it"
+  keep_the_old_mark      | "the format's mark doesn't say whether there are hosts"
 }
 
 test "the audit finds each broken rule" {
   var camp = sample()
   cleo = camp.find_guest("Cleo")
   (attic, cabin) = (camp.find_bed("attic"), camp.find_bed("cabin"))
+  sven = camp.find_host("Sven")
   sabotage = each(Sabotage.all)
   match sabotage {
     :share_a_bed => camp.records.set_link(Id(cleo), :guest_bed, Id(attic))
@@ -51,6 +55,8 @@ test "the audit finds each broken rule" {
       Ring.of_bed.remove(edit camp.records, Id(attic), pairing)
     }
     :leak_a_record => _ = camp.records.add(:pairing)
+    :drop_from_host => Ring.of_host.remove(edit camp.records, Id(sven), Id(cabin))
+    :keep_the_old_mark => camp.records.set(root, :format, "PLC1".bytes.load_le32(0))
   }
 
   expect camp.audit() fails Damaged { what: sabotage.finding }

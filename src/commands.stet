@@ -15,9 +15,13 @@ pub type Command =
   | remove_bed(bed: Name)  // remove a bed
   | confirm(guest: Name, bed: Name)  // fix a guest in a bed, so that no chain moves them
   | release(guest: Name)  // let chains move a confirmed guest again
+  | add_host(host: Name, beds: List<Name>)  // add a host, with these beds and no limit
+  | host_beds(host: Name, beds: SomeNames)  // give a host more beds
+  | remove_host(host: Name)  // remove a host, and all of their beds
   | batch  // make the edits on standard input, one to a line, all or nothing
   | guests  // list the guests
   | beds  // list the beds
+  | hosts  // list the hosts
   | waiting  // list the groups of guests who compete for too few beds
   | check  // read every page, and check the records and the placements
 
@@ -54,7 +58,11 @@ pub fn apply(edit camp: Camp, command: Command) {
     :remove_bed(bed) => camp.remove_bed(camp.find_bed(bed))
     :confirm(guest, bed) => camp.confirm(camp.find_guest(guest), camp.find_bed(bed))
     :release(guest) => camp.release(camp.find_guest(guest))
-    :init | :batch | :guests | :beds | :waiting | :check => fail Refusal.not_an_edit
+    :add_host(host, beds) => camp.add_host(host, beds.map(bed => camp.find_bed(bed)))
+    :host_beds(host, beds) =>
+      camp.host_beds(camp.find_host(host), beds.map(bed => camp.find_bed(bed)))
+    :remove_host(host) => camp.remove_host(camp.find_host(host))
+    :init | :batch | :guests | :beds | :hosts | :waiting | :check => fail Refusal.not_an_edit
   }
 }
 

@@ -59,6 +59,7 @@ fn run(folder: Path, command: Command) {
     :init => store.create(folder, records.first_page())
     :guests => show(folder, report.guest_table)
     :beds => show(folder, report.bed_table)
+    :hosts => show(folder, report.host_table)
     :waiting =>
       show(folder, (edit camp) => report.shortage_text(edit camp, shortage.groups(camp.search())))
     :check => show(folder, (edit camp) => report.census_text(camp.audit()))

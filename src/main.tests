@@ -740,3 +740,83 @@ test "of three guests who arrive at once, just one gets the last bed" with scena
     expect output("check").contains("Guests: 5, with 3 housed")
   })
 }
+
+test "hosts are listed by name, with their beds in the order given" with scenarios {
+  with_camp(two_housed + ["add-host Sven cabin CABIN", "add-host ada", "add-bed 'a, b'"], () => {
+    before = (output("guests"), output("beds"), output("check"))
+    expect output("host-beds sven attic cabin 'a, b'") == "Nobody is waiting.\n"
+    expect output("hosts") == "ada\t0\tnone\t\t\nSven\t1\tnone\tcabin, attic, 'a, b'\t\n"
+    expect (output("guests"), output("beds"), output("check")) == before
+  })
+}
+
+test "a host can't have an unknown bed, another's bed or another's name" with scenarios {
+  with_camp(two_housed + ["add-host Sven attic", "add-host Berit"], () => {
+    for command in ["add-host Ulla", "host-beds Berit"] {
+      expect refusal("{command} barn loft") == "there's no bed named loft"
+      expect refusal("{command} barn attic") == "attic already belongs to Sven"
+    }
+
+    expect refusal("add-host sven") == "there's already a host named sven"
+    expect refusal("host-beds Ulla barn") == "there's no host named Ulla"
+    expect refusal("batch", "hosts") == "line 1: a batch can only hold edits"
+    _ = refusal("host-beds Sven", exit_code: 2)
+  })
+}
+
+test "a host stays when their bed is removed, but their beds go with them" with scenarios {
+  with_camp(two_housed + ["add-host Sven barn attic", "add-host Berit cabin"], () => {
+    _ = output("remove-bed cabin")
+    expect output("remove-host Sven").lines() == [
+      "Bo loses barn, and has no bed.",
+      "Ada loses attic, and has no bed.",
+      "Ada is waiting, and has no bed to compete for.",
+      "Bo is waiting, and has no bed to compete for.",
+    ]
+    expect output("hosts") == "Berit\t0\tnone\t\t\n" and output("beds") == ""
+  })
+}
+
+// The versions before hosts refuse any mark but PLC1.
+test "a camp has a new format's mark just while it has hosts" with scenarios {
+  with_camp([], () => {
+    if each(false, true) { write_file("camp/pages", first_format) }
+    for (command, mark) in [
+      ("add-bed cot", "PLC1"),
+      ("add-host Sven cot", "PLC2"),
+      ("add-host Berit", "PLC2"),
+      ("remove-host Sven", "PLC2"),
+      ("remove-host Berit", "PLC1"),
+    ] {
+      _ = output(command)
+      _ = output("check")
+      expect saved_pages()[4..8] == mark.bytes
+    }
+  })
+}
+
+test "every edit and batch keeps the rules in a camp with hosts" (seed: Int) with scenarios {
+  set_time_limit(120s)
+  with_camp([], () => {
+    var rng = random.new(seed), camp = Model {}
+    for round in 0..25 {
+      var lines = List<Text>()
+      for _ in 0..if round % 5 == 0 { 30 } else { 1 } {
+        change = camp.random_edit_with_hosts(edit rng)
+        var next = copy camp
+        if next.apply(change) {
+          lines.push(change.line())
+          camp = next
+        } else {
+          reason = refusal("batch", (lines + [change.line()]).join("\n"))
+          expect reason.starts_with("line {lines.size + 1}: ")
+        }
+      }
+
+      camp.follow(if lines is [line] { output(line) } else { output("batch", lines.join("\n")) })
+      expect output("guests") == camp.guest_table() and output("beds") == camp.bed_table()
+      expect output("hosts") == camp.host_table()
+      _ = output("check")
+    }
+  })
+}

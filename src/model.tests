@@ -12,6 +12,9 @@ pub type Edit =
   | remove_bed(Text)
   | confirm(Text, Text)
   | release(Text)
+  | add_host(Text, List<Text>)
+  | host_beds(Text, List<Text>)
+  | remove_host(Text)
 
 pub fn Edit.line(self) -> Text {
   match self {
@@ -23,14 +26,20 @@ pub fn Edit.line(self) -> Text {
     :remove_bed(bed) => "remove-bed {bed}"
     :confirm(guest, bed) => "confirm {guest} {bed}"
     :release(guest) => "release {guest}"
+    :add_host(host, beds) => "add-host {host} {beds.join(" ")}"
+    :host_beds(host, beds) => "host-beds {host} {beds.join(" ")}"
+    :remove_host(host) => "remove-host {host}"
   }
 }
+
+pub data Host { beds: List<Text> = [] }
 
 pub data Model {
   guests: Set<Text> = Set(),
   beds: Set<Text> = Set(),
   pairings: List<(Text, Text)> = [],
   confirmed: Map<Text, Text> = Map(),
+  hosts: Map<Text, Host> = Map(),
   // Where the rules put the guests, and where the program has said that they are.
   waiting: List<Text> = [],
   expected: Map<Text, Text> = Map(),
@@ -65,6 +74,18 @@ pub fn Model.random_edit(self, edit rng: random.Rng) -> Edit {
   }
 }
 
+// The same, but nearly half of the edits are about one of two hosts.
+pub fn Model.random_edit_with_hosts(self, edit rng: random.Rng) -> Edit {
+  if @beds.is_empty() or @guests.is_empty() or rng.below(5) < 3 { return @random_edit(edit rng) }
+  host = "h{rng.below(2)}"
+  unowned = @beds.keys().filter(bed => @host_of(bed) is none and rng.below(2) == 0)
+  if not @hosts.has(host) { return :add_host(host, unowned) }
+  match rng.below(16) {
+    0 => :remove_host(host)
+    else => :host_beds(host, unowned + [@beds.key_at(rng.below(@beds.size))])
+  }
+}
+
 // Returns false if the edit has to be refused.
 pub fn Model.apply(edit self, change: Edit) -> Bool {
   match change {
@@ -86,6 +107,7 @@ pub fn Model.apply(edit self, change: Edit) -> Bool {
     :remove_bed(bed) => {
       @beds.retain(b => b != bed)
       @pairings.retain(((_, b)) => b != bed)
+      if @host_of(bed) is some(host) { @hosts[host].beds.retain(b => b != bed) }
     }
     :confirm(guest, bed) => {
       if @confirmed.any((g, b) => (g == guest) != (b == bed)) { return false }
@@ -95,6 +117,22 @@ pub fn Model.apply(edit self, change: Edit) -> Bool {
       @displaced.extend(@placed.filter((g, b) => g == guest or b == bed).keys())
     }
     :release(guest) => @confirmed.retain((g, _) => g != guest)
+    :add_host(host, beds) => {
+      @hosts[host] = Host {}
+      return @apply(:host_beds(host, beds))
+    }
+    :host_beds(host, beds) => for bed in beds {
+      if @host_of(bed) == host { continue }
+      if @host_of(bed) is not none { return false }
+      @hosts[host].beds.push(bed)
+    }
+    :remove_host(host) => {
+      for bed in copy @hosts[host].beds {
+        if not @apply(:remove_bed(bed)) { return false }
+      }
+
+      _ = @hosts.swap_remove(host)
+    }
   }
 
   for guest, _ in @expected.filter((g, b) => not @pairings.has((g, b))) { @send_to_front(guest) }
@@ -111,6 +149,14 @@ fn Model.send_to_front(edit self, guest: Str) {
 fn Model.sleeper_in(self, bed: Str) -> Text? {
   for guest, own in @expected {
     if own == bed { return guest }
+  }
+
+  none
+}
+
+fn Model.host_of(self, bed: Str) -> Text? {
+  for name, host in @hosts {
+    if host.beds.has(bed) { return name }
   }
 
   none
@@ -310,6 +356,18 @@ pub fn Model.bed_table(self) -> Text {
 
     guests = @pairings.filter(((_, b)) => b == bed).map(((guest, _)) => copy guest)
     text.add("{bed}\t{placement}\t{guests.join(", ")}\n")
+  }
+
+  text
+}
+
+// What the `hosts` command has to print.
+pub fn Model.host_table(self) -> Text {
+  var text = ""
+  for name in @hosts.keys().sorted() {
+    host = @hosts[name]
+    housed = @placed.count((_, bed) => host.beds.has(bed))
+    text.add("{name}\t{housed}\tnone\t{host.beds.join(", ")}\t\n")
   }
 
   text

@@ -1,4 +1,4 @@
-// The names of guests and beds, and the two indexes that find a record by its name.
+// The names of guests, beds and hosts, and the indexes that find a record by its name.
 //
 // An index is a digital search tree: each bit of a name's hash chooses a branch. It stays about as
 // shallow as a balanced tree without ever being rebalanced, so an edit changes only a few links.
@@ -18,12 +18,13 @@ fn is_name(text: Str) -> Bool {
 pub table Index | noun: Str | top: Field {
   guests        | "guest"   | :guest_index
   beds          | "bed"     | :bed_index
+  hosts         | "host"    | :host_index
 }
 
 // The place of a link in a tree.
 data Branch { record: Id, field: Field }
 
-// Returns the guest or bed that has this name, whatever its case.
+// Returns the guest, bed or host that has this name, whatever its case.
 pub fn Index.find(self, edit records: Records, name: Name) -> Id? {
   claim only_read(old records, records)
 
@@ -92,7 +93,7 @@ pub fn Index.nodes(self, edit records: Records) -> List<Id> {
   nodes
 }
 
-// Returns every guest or bed in the index, in no useful order.
+// Returns every guest, bed or host in the index, in no useful order.
 pub fn Index.owners(self, edit records: Records) -> Set<Id> {
   var owners = Set<Id>()
   for node in @nodes(edit records) {

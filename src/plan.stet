@@ -4,6 +4,7 @@ part optimality
 
 pub type Guest = distinct u32
 pub type Bed = distinct u32
+pub type Host = distinct u32
 
 // The guest that the store has in a bed.
 pub data Holder { guest: Guest, is_confirmed: Bool }

@@ -8,12 +8,15 @@ const first_text_word = 2
 pub const text_size = 4 * (words_per_record - first_text_word)
 const format_mark: u32 = 0x3143_4c50  // "PLC1"
 
+// A camp has this mark while it has hosts, so that a version that would overfill them refuses it.
+const hosts_format_mark: u32 = 0x3243_4c50  // "PLC2"
+
 // A record's number. Nothing links to the root, so in a link 0 means none.
 pub type Id = u32
 pub const root: Id = 0
 
 // The order of these cases is part of the file's format.
-pub type Kind = free | root | name | text | guest | bed | pairing
+pub type Kind = free | root | name | text | guest | bed | pairing | host
 
 type Position = Int where 1 <= it < words_per_record
 
@@ -25,6 +28,7 @@ pub table Field     | kind: Kind | position: Position {
   first_waiting     | :root      | 4
   guest_index       | :root      | 5
   bed_index         | :root      | 6
+  host_index        | :root      | 7
   name_hash         | :name      | 1
   name_owner        | :name      | 2
   name_text         | :name      | 3
@@ -40,12 +44,17 @@ pub table Field     | kind: Kind | position: Position {
   bed_name          | :bed       | 2
   bed_guest         | :bed       | 3
   bed_is_confirmed  | :bed       | 4
+  bed_host          | :bed       | 5
+  next_of_host      | :bed       | 6
+  previous_of_host  | :bed       | 7
   next_of_guest     | :pairing   | 1
   previous_of_guest | :pairing   | 2
   next_of_bed       | :pairing   | 3
   previous_of_bed   | :pairing   | 4
   pairing_guest     | :pairing   | 5
   pairing_bed       | :pairing   | 6
+  host_name         | :host      | 1
+  host_beds         | :host      | 2
 }
 
 // No two fields of a record overlap.
@@ -117,13 +126,21 @@ pub fn first_page() -> Body {
 
 pub fn Records.open(take opened: Pages) -> Records {
   var records = Records { pages: opened }
-  if records.get(root, :format) != format_mark { fail Problem.other_format }
+  mark = records.get(root, :format)
+  if mark != format_mark and mark != hosts_format_mark { fail Problem.other_format }
   needed = Int(records.get(root, :record_count)).ceil_div(records_per_page)
   if records.pages.count != needed {
     fail Damaged { what: "the file has {records.pages.count} pages and should have {needed}" }
   }
 
   records
+}
+
+// Call this once a host has been added or removed.
+pub fn Records.mark_format(edit self) { @set(root, :format, @needed_mark()) }
+
+fn Records.needed_mark(edit self) -> u32 {
+  if @link(root, :host_index) is none { format_mark } else { hosts_format_mark }
 }
 
 pub fn Records.changes(self) -> Changes { @pages.changes() }
@@ -240,7 +257,7 @@ pub fn Records.free(edit self, id: Id, kind: Kind) {
   @set_link(root, :first_free, id)
 }
 
-// Checks that every record is either free or in `used`, and just once.
+// Checks that every record is either free or in `used`, and just once, and that the mark fits them.
 pub fn Records.audit(edit self, take used: List<Id>) {
   var all = used, next = @link(root, :first_free)
   while next is some(id) {
@@ -252,6 +269,10 @@ pub fn Records.audit(edit self, take used: List<Id>) {
   all.sort()
   if all.size != @get(root, :record_count) or any at, id in all { id != at } {
     fail Damaged { what: "some records are lost, or are used twice" }
+  }
+
+  if @get(root, :format) != @needed_mark() {
+    fail Damaged { what: "the format's mark doesn't say whether there are hosts" }
   }
 }
 

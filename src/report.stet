@@ -34,6 +34,15 @@ pub fn bed_table(edit camp: Camp) -> Text {
   }))
 }
 
+// A line for each host, with tabs between the name, the number of guests, the limit, the beds and
+// the welcome guests.
+pub fn host_table(edit camp: Camp) -> Text {
+  table_of(camp.hosts().map(host => {
+    beds = camp.beds_at(host).map(bed => camp.bed_name(bed))
+    (camp.host_name(host), "{camp.guest_count(host)}\tnone\t{listed(beds)}\t")
+  }))
+}
+
 fn state_of(edit camp: Camp, taken: Bed) -> Text {
   if camp.is_confirmed(taken) { "confirmed" } else { "placed" }
 }
@@ -96,6 +105,7 @@ pub fn refusal_text(refusal: Refusal) -> Text {
     :name_is_taken(index, name) => "there's already a {index.noun} named {name}"
     :not_acceptable(guest, bed) => "{bed} isn't acceptable for {guest}: allow it first"
     :confirmed(guest, bed) => "{guest} is confirmed in {bed}: release them first"
+    :has_other_host(bed, host) => "{bed} already belongs to {host}"
     :not_an_edit => "a batch can only hold edits"
   }
 }

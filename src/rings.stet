@@ -7,6 +7,7 @@ pub table Ring | first: Field    | next: Field    | previous: Field {
   waiting_list | :first_waiting  | :next_waiting  | :previous_waiting
   of_guest     | :guest_pairings | :next_of_guest | :previous_of_guest
   of_bed       | :bed_pairings   | :next_of_bed   | :previous_of_bed
+  of_host      | :host_beds      | :next_of_host  | :previous_of_host
 }
 
 // Whether these are all the members that the links lead through, in order.
