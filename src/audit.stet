@@ -13,7 +13,7 @@ pub fn Camp.audit(edit self) -> Census {
   used.append(@audit_names(:beds, :bed_name))
   used.append(hosts.map(host => Id(host)) + @audit_names(:hosts, :host_name))
   pairings = @audit_pairings(guests, beds)
-  @records.audit(used + pairings)
+  @records.audit(used + pairings + @audit_welcomes(guests, hosts))
 
   @audit_placements(guests, beds)
   @audit_hosts(hosts, beds)
@@ -64,6 +64,26 @@ fn Camp.audit_pairings(edit self, guests: [Guest], beds: [Bed]) -> List<Id> {
 
   insist(of_guests.sorted() == of_beds.sorted(), "the guests and the beds have different pairings")
   of_guests
+}
+
+// Returns the welcomes' records.
+fn Camp.audit_welcomes(edit self, guests: [Guest], hosts: [Host]) -> List<Id> {
+  var for_guests = List<Id>(), by_hosts = List<Id>()
+  for guest in guests {
+    ring = Ring.for_guest.members(edit @records, Id(guest))
+    insist(ring.all(id => @welcomed_guest(id) == guest), "a guest has another's welcome")
+    for_guests.append(ring)
+  }
+
+  for host in hosts {
+    ring = Ring.by_host.members(edit @records, Id(host))
+    insist(ring.all(id => @welcoming_host(id) == host), "a host has another's welcome")
+    insist(Set.of(@welcome_guests(host)).size == ring.size, "a welcome is there twice")
+    by_hosts.append(ring)
+  }
+
+  insist(for_guests.sorted() == by_hosts.sorted(), "the guests and hosts have different welcomes")
+  for_guests
 }
 
 // This reads the links itself, so that it can name whoever has one that goes only one way.

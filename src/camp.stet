@@ -141,6 +141,7 @@ pub fn Camp.remove_guest(edit self, guest: Guest) {
     @departures.push(Move { guest: @guest_name(guest), from, to: :gone })
   }
 
+  for welcome in Ring.for_guest.members(edit @records, id) { @remove_welcome(welcome) }
   Ring.waiting_list.remove(edit @records, root, id)
   Index.guests.remove(edit @records, @records.get(id, :guest_name))
   @records.free(id, :guest)

@@ -4,7 +4,7 @@ import ./fixtures { new_records }
 with Fs, Disk, FileInfo, FileControl = FakeDisk.new()
 
 // Ada is confirmed in the attic, Bo is in the barn, Cleo waits for the attic, and the cabin is
-// free. Sven has the barn and the cabin.
+// free. Sven has the barn and the cabin. He has welcomed Bo, who won't take the cabin.
 fn sample() -> Camp {
   var camp = Camp { records: new_records() }
   for name in ["attic", "barn", "cabin", "gone"] { camp.add_bed(name, []) }
@@ -13,6 +13,8 @@ fn sample() -> Camp {
   camp.add_guest("Bo", [barn])
   camp.add_guest("Cleo", [attic])
   camp.add_host("Sven", [barn, camp.find_bed("cabin")])
+  camp.welcome(camp.find_host("Sven"), [camp.find_guest("Bo")])
+  camp.forbid(camp.find_guest("Bo"), [camp.find_bed("cabin")])
   camp.remove_bed(camp.find_bed("gone"))
   camp.confirm(camp.find_guest("Ada"), attic)
   _ = camp.carry_out(camp.search())
@@ -35,6 +37,8 @@ table Sabotage           | finding: Str {
   leak_a_record          | "some records are lost, or are used twice"
   drop_from_host         | "a bed's host doesn't have it"
   keep_the_old_mark      | "the format's mark doesn't say whether there are hosts"
+  repeat_a_welcome       | "a welcome is there twice"
+  half_a_welcome         | "the guests and hosts have different welcomes"
 }
 
 test "the audit finds each broken rule" {
@@ -57,6 +61,8 @@ test "the audit finds each broken rule" {
     :leak_a_record => _ = camp.records.add(:pairing)
     :drop_from_host => Ring.of_host.remove(edit camp.records, Id(sven), Id(cabin))
     :keep_the_old_mark => camp.records.set(root, :format, "PLC1".bytes.load_le32(0))
+    :repeat_a_welcome => camp.add_welcome(sven, camp.find_guest("Bo"))
+    :half_a_welcome => camp.records.set_link(Id(sven), :host_welcomes, none)
   }
 
   expect camp.audit() fails Damaged { what: sabotage.finding }

@@ -18,6 +18,8 @@ pub type Command =
   | add_host(host: Name, beds: List<Name>)  // add a host, with these beds and no limit
   | host_beds(host: Name, beds: SomeNames)  // give a host more beds
   | remove_host(host: Name)  // remove a host, and all of their beds
+  | welcome(host: Name, guests: SomeNames)  // allow guests all of a host's beds, now and later
+  | unwelcome(host: Name, guests: SomeNames)  // end their welcomes, and forbid them those beds
   | batch  // make the edits on standard input, one to a line, all or nothing
   | guests  // list the guests
   | beds  // list the beds
@@ -62,6 +64,10 @@ pub fn apply(edit camp: Camp, command: Command) {
     :host_beds(host, beds) =>
       camp.host_beds(camp.find_host(host), beds.map(bed => camp.find_bed(bed)))
     :remove_host(host) => camp.remove_host(camp.find_host(host))
+    :welcome(host, guests) =>
+      camp.welcome(camp.find_host(host), guests.map(guest => camp.find_guest(guest)))
+    :unwelcome(host, guests) =>
+      camp.unwelcome(camp.find_host(host), guests.map(guest => camp.find_guest(guest)))
     :init | :batch | :guests | :beds | :hosts | :waiting | :check => fail Refusal.not_an_edit
   }
 }

@@ -1,4 +1,5 @@
-// The hosts. Each has a ring of beds, which link back to them.
+// The hosts. Each has a ring of beds, which link back to them. A welcome is in two rings: those for
+// its guest, and those by its host.
 part of camp
 
 pub fn Camp.find_host(edit self, name: Name) -> Host {
@@ -27,6 +28,11 @@ pub fn Camp.beds_at(edit self, host: Host) -> List<Bed> {
   }
 
   beds
+}
+
+// In the order they were welcomed.
+pub fn Camp.welcome_guests(edit self, host: Host) -> List<Guest> {
+  Ring.by_host.members(edit @records, Id(host)).map(welcome => @welcomed_guest(welcome))
 }
 
 pub fn Camp.guest_count(edit self, host: Host) -> Int {
@@ -60,9 +66,33 @@ pub fn Camp.remove_host(edit self, host: Host) {
 
   id = Id(host)
   for bed in @beds_at(host) { @remove_bed(bed) }
+  for welcome in Ring.by_host.members(edit @records, id) { @remove_welcome(welcome) }
   Index.hosts.remove(edit @records, @records.get(id, :host_name))
   @records.free(id, :host)
   @records.mark_format()
+}
+
+// A guest who's welcome already is skipped, so a bed that was forbidden since then stays so.
+pub fn Camp.welcome(edit self, host: Host, guests: [Guest]) {
+  claim if succeeds { keeps_confirmed(old self, self) }
+
+  beds = @beds_at(host)
+  for guest in guests {
+    if @find_welcome(host, guest) is none {
+      @add_welcome(host, guest)
+      @allow(guest, beds)
+    }
+  }
+}
+
+pub fn Camp.unwelcome(edit self, host: Host, guests: [Guest]) {
+  claim if succeeds { keeps_confirmed(old self, self) }
+
+  beds = @beds_at(host)
+  for guest in guests {
+    if @find_welcome(host, guest) is some(welcome) { @remove_welcome(welcome) }
+    @forbid(guest, beds)
+  }
 }
 
 fn Camp.give_bed(edit self, host: Host, bed: Bed) {
@@ -70,4 +100,44 @@ fn Camp.give_bed(edit self, host: Host, bed: Bed) {
 
   @records.set_link(Id(bed), :bed_host, Id(host))
   Ring.of_host.push_back(edit @records, Id(host), Id(bed))
+  paired = Set.of(@guests_for(bed))
+  for guest in @welcome_guests(host) {
+    if not paired.has(guest) { @add_pairing(guest, bed) }
+  }
+}
+
+fn Camp.find_welcome(edit self, host: Host, guest: Guest) -> Id? {
+  claim only_read(old @records, @records)
+
+  for welcome in Ring.for_guest.members(edit @records, Id(guest)) {
+    if @welcoming_host(welcome) == host { return welcome }
+  }
+
+  none
+}
+
+fn Camp.add_welcome(edit self, host: Host, guest: Guest) {
+  claim if succeeds { keeps_confirmed(old self, self) }
+
+  welcome = @records.add(:welcome)
+  @records.set_link(welcome, :welcome_guest, Id(guest))
+  @records.set_link(welcome, :welcome_host, Id(host))
+  Ring.for_guest.push_back(edit @records, Id(guest), welcome)
+  Ring.by_host.push_back(edit @records, Id(host), welcome)
+}
+
+fn Camp.remove_welcome(edit self, welcome: Id) {
+  claim if succeeds { keeps_confirmed(old self, self) }
+
+  Ring.for_guest.remove(edit @records, Id(@welcomed_guest(welcome)), welcome)
+  Ring.by_host.remove(edit @records, Id(@welcoming_host(welcome)), welcome)
+  @records.free(welcome, :welcome)
+}
+
+fn Camp.welcomed_guest(edit self, welcome: Id) -> Guest {
+  Guest(@records.get(welcome, :welcome_guest))
+}
+
+fn Camp.welcoming_host(edit self, welcome: Id) -> Host {
+  Host(@records.get(welcome, :welcome_host))
 }

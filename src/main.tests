@@ -777,6 +777,30 @@ test "a host stays when their bed is removed, but their beds go with them" with 
   })
 }
 
+test "a welcome allows a host's beds, even later ones, until it ends" with scenarios {
+  with_camp(two_housed + ["add-host Sven cabin", "welcome Sven Bo Ada bo"], () => {
+    expect output("hosts") == "Sven\t0\tnone\tcabin\tBo, Ada\n"
+    expect output("guests").starts_with("Ada\tplaced\tattic\tattic, barn, cabin\n")
+
+    // Neither repeat brings back the cabin.
+    _ = output("batch", "forbid Ada cabin\nwelcome Sven Ada\nadd-bed cot\nhost-beds Sven cabin cot")
+    expect output("guests")
+      == "Ada\tplaced\tattic\tattic, barn, cot\nBo\tplaced\tbarn\tbarn, cabin, cot\n"
+
+    _ = output(each("unwelcome Sven Bo", "remove-guest Bo"))
+    _ = output("batch", "add-bed sofa\nhost-beds Sven sofa")
+    expect output("beds").ends_with("cabin\tfree\t\t\ncot\tfree\t\tAda\nsofa\tfree\t\tAda\n")
+    expect output("hosts") == "Sven\t0\tnone\tcabin, cot, sofa\tAda\n"
+  })
+}
+
+test "unwelcome forbids a host's beds, even to a guest who was never welcomed" with scenarios {
+  with_camp(two_housed + ["add-host Sven attic"], () => {
+    expect output("unwelcome Sven Ada")
+      == "Bo moves from barn to cabin.\nAda moves from attic to barn.\nNobody is waiting.\n"
+  })
+}
+
 // The versions before hosts refuse any mark but PLC1.
 test "a camp has a new format's mark just while it has hosts" with scenarios {
   with_camp([], () => {

@@ -15,6 +15,8 @@ pub type Edit =
   | add_host(Text, List<Text>)
   | host_beds(Text, List<Text>)
   | remove_host(Text)
+  | welcome(Text, List<Text>)
+  | unwelcome(Text, List<Text>)
 
 pub fn Edit.line(self) -> Text {
   match self {
@@ -29,10 +31,12 @@ pub fn Edit.line(self) -> Text {
     :add_host(host, beds) => "add-host {host} {beds.join(" ")}"
     :host_beds(host, beds) => "host-beds {host} {beds.join(" ")}"
     :remove_host(host) => "remove-host {host}"
+    :welcome(host, guests) => "welcome {host} {guests.join(" ")}"
+    :unwelcome(host, guests) => "unwelcome {host} {guests.join(" ")}"
   }
 }
 
-pub data Host { beds: List<Text> = [] }
+pub data Host { beds: List<Text> = [], welcome: List<Text> = [] }
 
 pub data Model {
   guests: Set<Text> = Set(),
@@ -80,8 +84,11 @@ pub fn Model.random_edit_with_hosts(self, edit rng: random.Rng) -> Edit {
   host = "h{rng.below(2)}"
   unowned = @beds.keys().filter(bed => @host_of(bed) is none and rng.below(2) == 0)
   if not @hosts.has(host) { return :add_host(host, unowned) }
+  guests = List.filled_by(1 + rng.below(3), _ => copy @guests.key_at(rng.below(@guests.size)))
   match rng.below(16) {
     0 => :remove_host(host)
+    1..=3 => :welcome(host, guests)
+    4 | 5 => :unwelcome(host, guests)
     else => :host_beds(host, unowned + [@beds.key_at(rng.below(@beds.size))])
   }
 }
@@ -102,6 +109,7 @@ pub fn Model.apply(edit self, change: Edit) -> Bool {
     :forbid(guest, beds) => @pairings.retain(((g, b)) => g != guest or not beds.has(b))
     :remove_guest(guest) => {
       @guests.retain(g => g != guest)
+      for host in @hosts.keys() { @hosts[host].welcome.retain(g => g != guest) }
       @pairings.retain(((g, _)) => g != guest)
     }
     :remove_bed(bed) => {
@@ -125,6 +133,7 @@ pub fn Model.apply(edit self, change: Edit) -> Bool {
       if @host_of(bed) == host { continue }
       if @host_of(bed) is not none { return false }
       @hosts[host].beds.push(bed)
+      for guest in @hosts[host].welcome { _ = @pairings.push_unique((guest, bed)) }
     }
     :remove_host(host) => {
       for bed in copy @hosts[host].beds {
@@ -132,6 +141,15 @@ pub fn Model.apply(edit self, change: Edit) -> Bool {
       }
 
       _ = @hosts.swap_remove(host)
+    }
+    :welcome(host, guests) => for guest in guests {
+      if @hosts[host].welcome.has(guest) { continue }
+      @hosts[host].welcome.push(guest)
+      for bed in @hosts[host].beds { _ = @pairings.push_unique((guest, bed)) }
+    }
+    :unwelcome(host, guests) => for guest in guests {
+      @hosts[host].welcome.retain(g => g != guest)
+      if not @apply(:forbid(guest, @hosts[host].beds)) { return false }
     }
   }
 
@@ -367,7 +385,7 @@ pub fn Model.host_table(self) -> Text {
   for name in @hosts.keys().sorted() {
     host = @hosts[name]
     housed = @placed.count((_, bed) => host.beds.has(bed))
-    text.add("{name}\t{housed}\tnone\t{host.beds.join(", ")}\t\n")
+    text.add("{name}\t{housed}\tnone\t{host.beds.join(", ")}\t{host.welcome.join(", ")}\n")
   }
 
   text

@@ -39,7 +39,8 @@ pub fn bed_table(edit camp: Camp) -> Text {
 pub fn host_table(edit camp: Camp) -> Text {
   table_of(camp.hosts().map(host => {
     beds = camp.beds_at(host).map(bed => camp.bed_name(bed))
-    (camp.host_name(host), "{camp.guest_count(host)}\tnone\t{listed(beds)}\t")
+    welcome = camp.welcome_guests(host).map(guest => camp.guest_name(guest))
+    (camp.host_name(host), "{camp.guest_count(host)}\tnone\t{listed(beds)}\t{listed(welcome)}")
   }))
 }
 

@@ -3,11 +3,13 @@
 import ./pages { Damaged }
 import ./records { Field, Id, Records, is_kept, keeps_beds, only_read, root }
 
-pub table Ring | first: Field    | next: Field    | previous: Field {
-  waiting_list | :first_waiting  | :next_waiting  | :previous_waiting
-  of_guest     | :guest_pairings | :next_of_guest | :previous_of_guest
-  of_bed       | :bed_pairings   | :next_of_bed   | :previous_of_bed
-  of_host      | :host_beds      | :next_of_host  | :previous_of_host
+pub table Ring | first: Field    | next: Field     | previous: Field {
+  waiting_list | :first_waiting  | :next_waiting   | :previous_waiting
+  of_guest     | :guest_pairings | :next_of_guest  | :previous_of_guest
+  of_bed       | :bed_pairings   | :next_of_bed    | :previous_of_bed
+  of_host      | :host_beds      | :next_of_host   | :previous_of_host
+  for_guest    | :guest_welcomes | :next_for_guest | :previous_for_guest
+  by_host      | :host_welcomes  | :next_by_host   | :previous_by_host
 }
 
 // Whether these are all the members that the links lead through, in order.
