@@ -6,8 +6,14 @@ pub fn Camp.search(edit self) -> Plan {
   claim if succeeds { is_plan_for(result, self) }
   claim only_read(old @records, @records)
 
-  plan.house(@waiting(), edit self) catch plan.InTwoPlaces(wrong) {
-    fail Damaged { what: "the guest in record {wrong.guest} is in two places" }
+  plan.house(@waiting(), edit self) catch plan.Unsound(wrong) {
+    fail Damaged {
+      what: match wrong {
+        :in_two_places(guest) => "the guest in record {guest} is in two places"
+        :over_limit(host) => "the host in record {host} is over their limit"
+        :beds_disagree(host) => "the host in record {host} and their beds don't agree"
+      },
+    }
   }
 }
 
@@ -122,20 +128,16 @@ Camp is plan.Store {
   }
 
   spec fn has_holder(self, bed: Bed, holder: Holder?) -> Bool { has_holder(@records, bed, holder) }
+  spec fn has_home(self, home: Home) -> Bool { has_home(@records, home) }
+  spec fn is_unlimited(self, bed: Bed) -> Bool { is_unlimited(@records, bed) }
   spec fn is_unchanged_since(self, earlier: Camp) -> Bool { only_read(earlier.records, @records) }
 
-  fn choices_for(edit self, guest: Guest) -> List<Choice> fails Damaged | io.Error {
-    beds = @beds_for(guest)
-    var choices = List<Choice>()
-    choices.reserve(beds.size)
-    for at, bed in beds {
-      invariant choices.map(choice => choice.bed) == beds[..at]
-
-      choices.push(Choice { bed, holder: @holder_of(bed) })
-    }
-
-    choices
+  fn read_pairings(edit self, guest: Guest) -> List<Bed> fails Damaged | io.Error {
+    @beds_for(guest)
   }
+
+  fn read_holder(edit self, bed: Bed) -> Holder? fails Damaged | io.Error { @holder_of(bed) }
+  fn read_home(edit self, bed: Bed) -> Home? fails Damaged | io.Error { @home_of(bed) }
 }
 
 proof fn reads_keep_pairings(before: Records, after: Records, guest: Guest, beds: [Bed]) {

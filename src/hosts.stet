@@ -2,6 +2,33 @@
 // its guest, and those by its host.
 part of camp
 
+const max_limit = 1_000_000
+
+// The most guests that a host takes.
+pub type Limit = Int where 0 <= it <= max_limit
+
+// Whether the records give this host this limit and just these beds, which link back to them.
+spec fn has_home(stored: Records, home: Home) -> Bool {
+  has_limit(stored, home.host, home.limit) and has_beds(stored, home.host, home.beds)
+}
+
+spec fn has_limit(stored: Records, host: Host, limit: Int) -> Bool {
+  stored.known(Id(host), :host_has_limit) is some(mark)
+    and mark != 0
+    and stored.known(Id(host), :host_limit) is some(most)
+    and most == limit
+}
+
+spec fn has_beds(stored: Records, host: Host, beds: [Bed]) -> Bool {
+  Ring.of_host.lists(stored, Id(host), beds.map(bed => Id(bed)))
+    and every bed in beds { stored.known(Id(bed), :bed_host) == Id(host) }
+}
+
+spec fn is_unlimited(stored: Records, bed: Bed) -> Bool {
+  stored.known(Id(bed), :bed_host) is some(host)
+    and (host == root or stored.known(host, :host_has_limit) == 0)
+}
+
 pub fn Camp.find_host(edit self, name: Name) -> Host {
   Host(Index.hosts.find(edit @records, name) else fail Refusal.unknown(:hosts, name))
 }
@@ -18,6 +45,7 @@ fn Camp.host_of(edit self, bed: Bed) -> Host? { Host(try @records.link(Id(bed), 
 
 // The host's beds, in the order they were given.
 pub fn Camp.beds_at(edit self, host: Host) -> List<Bed> {
+  claim if succeeds { has_beds(@records, host, result) }
   claim only_read(old @records, @records)
 
   beds = Ring.of_host.members(edit @records, Id(host)).map(id => Bed(id))
@@ -28,6 +56,33 @@ pub fn Camp.beds_at(edit self, host: Host) -> List<Bed> {
   }
 
   beds
+}
+
+pub fn Camp.limit_of(edit self, host: Host) -> Limit? {
+  if @records.get(Id(host), :host_has_limit) == 0 { return none }
+  Limit.of(@records.get(Id(host), :host_limit))
+    else fail Damaged { what: "record {host} has a limit that's too high" }
+}
+
+fn Camp.home_of(edit self, bed: Bed) -> Home? {
+  claim if succeeds {
+    if result is some(home) {
+      has_home(@records, home) and home.beds.has(bed)
+    } else {
+      is_unlimited(@records, bed)
+    }
+  }
+
+  claim only_read(old @records, @records)
+
+  host = try @host_of(bed)
+  limit = try @limit_of(host)
+  beds = @beds_at(host)
+  if not beds.has(bed) {
+    fail Damaged { what: "record {host} doesn't link back to record {bed}" }
+  }
+
+  Home { host, limit, beds }
 }
 
 // In the order they were welcomed.

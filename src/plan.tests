@@ -1,3 +1,4 @@
+import random
 import ./sample_camp { Sample }
 
 fn holder(guest: Guest, is_confirmed: Bool = false) -> Holder { Holder { guest, is_confirmed } }
@@ -37,20 +38,58 @@ test "a store with a guest in two beds is refused" {
     holders: Map.of_pairs([(0, holder(0)), (1, holder(0))]),
   }
 
-  expect sample.plan() fails InTwoPlaces { guest: 0 }
+  expect sample.plan() fails Unsound.in_two_places(0)
 }
 
-// Tries every way to give the guests from `first` on a bed that isn't taken.
-fn most_housed(accepts: [List<Bed>], first: Size, taken: [Bed]) -> Int {
+// Guests 0 and 1 are in beds 0 and 1, at a host who also has bed 2 and takes two guests.
+fn with_full_host(accepts: List<List<Bed>>) -> Sample {
+  Sample {
+    accepts,
+    holders: Map.of_pairs([(0, holder(0)), (1, holder(1))]),
+    homes: [Home { host: 0, limit: 2, beds: [0, 1, 2] }],
+  }
+}
+
+test "a free bed at a full host is taken once the guest in the later bed has left" {
+  expect moves(with_full_host([[3, 0], [1, 4], [2]]).plan()) == [(1, 4), (2, 2)]
+  expect moves(with_full_host([[3, 0], [1], [2]]).plan()) == [(0, 3), (2, 2)]
+}
+
+test "fewer moves and earlier pairings both count for more than a later bed" {
+  var sample = with_full_host([[0, 3], [1, 4], [2], [4, 5]])
+  sample.holders[4] = holder(3)
+  expect moves(sample.plan()) == [(0, 3), (2, 2)]
+  expect moves(with_full_host([[0, 3], [1, 4], [0, 2]]).plan()) == [(0, 3), (2, 0)]
+  expect moves(with_full_host([[0, 3], [1], [2, 0]]).plan()) == [(0, 3), (2, 2)]
+}
+
+test "neither a move within a full host nor a confirmed guest makes room there" {
+  var sample = with_full_host([[0, 2], [1, 3], [each(Bed(0), Bed(2))]])
+  sample.holders[1] = holder(1, true)
+  expect moves(sample.plan()) == [] and sample.plan().stuck.keys() == [2, 0]
+}
+
+test "a store with a host over their limit is refused" {
+  var sample = with_full_host([[0], [1], [2]])
+  sample.homes[0].limit = 1
+  expect sample.plan() fails Unsound.over_limit(0)
+}
+
+// Tries every way to give the guests from `first` on a bed that isn't taken, within the limits.
+fn most_housed(accepts: [List<Bed>], first: Size, taken: [Bed], homes: [Home] = []) -> Int {
   if first == accepts.size { return 0 }
-  var most = most_housed(accepts, first + 1, taken)
+  var most = most_housed(accepts, first + 1, taken, homes)
   for bed in accepts[first] {
-    if not taken.has(bed) {
-      most = max(most, 1 + most_housed(accepts, first + 1, taken + [bed]))
+    if not taken.has(bed) and keeps_limits(homes, taken + [bed]) {
+      most = max(most, 1 + most_housed(accepts, first + 1, taken + [bed], homes))
     }
   }
 
   most
+}
+
+fn keeps_limits(homes: [Home], taken: [Bed]) -> Bool {
+  homes.all(home => taken.count(bed => home.beds.has(bed)) <= home.limit)
 }
 
 type Start = waits | has_first_bed | is_confirmed_in_first_bed
@@ -82,5 +121,27 @@ test "every camp of three guests and three beds houses as many as possible" {
       expect housed == confirmed.size + most_housed(allowed, 0, confirmed.keys())
       expect confirmed.all((_, held) => not plan.moved.has(held.guest))
     }
+  }
+}
+
+test "random camps house as many as their hosts' limits allow" (seed: Int) {
+  var rng = random.new(seed)
+  beds = List.filled_by(9, bed => Bed(bed))
+  for _ in 0..20 {
+    sample = Sample {
+      accepts: List.filled_by(
+        7,
+        _ => Set.of(List.filled_by(rng.below(4), _ => beds[rng.below(9)])).keys(),
+      ),
+      homes: List.filled_by(3, n => Home {
+        host: Host(n),
+        limit: rng.below(3),
+        beds: beds[3 * n..].first_items(2 + rng.below(2)),
+      }),
+    }
+
+    taken = sample.plan().bed_of.values()
+    expect keeps_limits(sample.homes, taken)
+    expect taken.size == most_housed(sample.accepts, 0, [], sample.homes)
   }
 }

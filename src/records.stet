@@ -57,6 +57,8 @@ pub table Field      | kind: Kind | position: Position {
   host_name          | :host      | 1
   host_beds          | :host      | 2
   host_welcomes      | :host      | 3
+  host_has_limit     | :host      | 4
+  host_limit         | :host      | 5
   next_for_guest     | :welcome   | 1
   previous_for_guest | :welcome   | 2
   next_by_host       | :welcome   | 3

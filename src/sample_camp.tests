@@ -1,8 +1,12 @@
 // A store in memory, for the tests of the search.
-import ./plan { Bed, Choice, Guest, Holder, Plan, Store }
+import ./plan { Bed, Guest, Holder, Home, Plan, Store }
 
 // Guest n accepts the beds in `accepts[n]`.
-pub data Sample { accepts: List<List<Bed>>, holders: Map<Bed, Holder> = Map() }
+pub data Sample {
+  accepts: List<List<Bed>>,
+  holders: Map<Bed, Holder> = Map(),
+  homes: List<Home> = [],
+}
 
 pub Sample is Store {
   spec fn has_pairings(self, guest: Guest, beds: [Bed]) -> Bool {
@@ -10,11 +14,17 @@ pub Sample is Store {
   }
 
   spec fn has_holder(self, bed: Bed, holder: Holder?) -> Bool { @holders.get(bed) == holder }
+  spec fn has_home(self, home: Home) -> Bool { @homes.has(home) }
+
+  spec fn is_unlimited(self, bed: Bed) -> Bool {
+    every home in @homes { not home.beds.has(bed) }
+  }
+
   spec fn is_unchanged_since(self, earlier: Sample) -> Bool { identical(self, earlier) }
 
-  fn choices_for(edit self, guest: Guest) -> List<Choice> {
-    @accepts[Int(guest)].map(bed => Choice { bed, holder: @holders.get(bed) })
-  }
+  fn read_pairings(edit self, guest: Guest) -> List<Bed> { @accepts[Int(guest)] }
+  fn read_holder(edit self, bed: Bed) -> Holder? { @holders.get(bed) }
+  fn read_home(edit self, bed: Bed) -> Home? { @homes.first_where(home => home.beds.has(bed)) }
 }
 
 pub fn Sample.waiting(self) -> List<Guest> {
