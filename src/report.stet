@@ -70,6 +70,11 @@ pub fn shortage_text(edit camp: Camp, groups: [Group]) -> Text {
         "  Confirmed for others: {listed(group.confirmed_beds.map(bed => camp.bed_name(bed)))}\n"
       )
     }
+
+    if not group.full_hosts.is_empty() {
+      hosts = group.full_hosts.map(host => camp.host_name(host))
+      text.add("  Full hosts: {listed(hosts.sorted_by(name => unicode.name_key(name)))}\n")
+    }
   }
 
   text
