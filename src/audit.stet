@@ -17,7 +17,7 @@ pub fn Camp.audit(edit self) -> Census {
 
   @audit_placements(guests, beds)
   @audit_hosts(hosts, beds)
-  @audit_chains(beds)
+  @audit_chains(hosts, beds)
   Census {
     guests: guests.size,
     housed: guests.count(guest => @bed_of(guest) is not none),
@@ -111,17 +111,29 @@ fn Camp.audit_placements(edit self, guests: [Guest], beds: [Bed]) {
 fn Camp.audit_hosts(edit self, hosts: [Host], beds: [Bed]) {
   listed = hosts.sum(host => @beds_at(host).size)
   insist(listed == beds.count(bed => @host_of(bed) is not none), "a bed's host doesn't have it")
+  for host in hosts {
+    limit = @limit_of(host) else continue
+    insist(@guest_count(host) <= limit, "{@host_name(host)} has more guests than their limit")
+  }
 }
 
 // This doesn't ask the search, whose mistakes it has to catch. It goes the other way, from the free
 // beds to every bed that a chain could empty, and it reads the beds' rings and not the guests'.
-fn Camp.audit_chains(edit self, beds: [Bed]) {
+fn Camp.audit_chains(edit self, hosts: [Host], beds: [Bed]) {
+  var full = Set.of(hosts.filter(host => @limit_of(host) == @guest_count(host)))
   var unvisited = beds.filter(bed => @holder_of(bed) is none)
+  unvisited.retain(bed => not (@host_of(bed) is some(host) and full.has(host)))
   var can_be_emptied = Set.of(unvisited)
   while unvisited.pop() is some(bed) {
     for guest in @guests_for(bed) {
       own = @bed_of(guest) else fail Damaged { what: "a chain of moves would house another guest" }
-      if not @is_confirmed(own) and can_be_emptied.add(own) { unvisited.push(own) }
+      if @is_confirmed(own) or not can_be_emptied.add(own) { continue }
+      unvisited.push(own)
+
+      // Once a guest can leave a full host, any free bed there can be taken.
+      if @host_of(own) is some(host) and full.swap_remove(host) {
+        unvisited.append(@beds_at(host).filter(other => @holder_of(other) is none))
+      }
     }
   }
 }

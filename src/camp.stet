@@ -16,6 +16,7 @@ pub type Refusal =
   | not_acceptable(guest: Name, bed: Name)
   | confirmed(guest: Name, bed: Name)
   | has_other_host(bed: Name, host: Name)
+  | too_many_confirmed(host: Name, confirmed: Int, limit: Limit)
   | not_an_edit
 
 pub type Camp {
@@ -25,6 +26,9 @@ pub type Camp {
   origins: Map<Guest, Name?> = Map(),
   // The removed guests who had a bed.
   departures: List<Move> = [],
+  // How many guests a host has, once they've been counted. `link`, `unlink` and `give_bed` keep
+  // this up to date, so that a batch doesn't read all of a large host's beds for each line.
+  guest_counts: Map<Host, Int> = Map(),
 }
 
 pub fn Camp.open(take opened: Pages) -> Camp { Camp { records: Records.open(opened) } }

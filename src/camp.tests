@@ -39,6 +39,7 @@ table Sabotage           | finding: Str {
   keep_the_old_mark      | "the format's mark doesn't say whether there are hosts"
   repeat_a_welcome       | "a welcome is there twice"
   half_a_welcome         | "the guests and hosts have different welcomes"
+  overfill_a_host        | "Sven has more guests than their limit"
 }
 
 test "the audit finds each broken rule" {
@@ -63,6 +64,7 @@ test "the audit finds each broken rule" {
     :keep_the_old_mark => camp.records.set(root, :format, "PLC1".bytes.load_le32(0))
     :repeat_a_welcome => camp.add_welcome(sven, camp.find_guest("Bo"))
     :half_a_welcome => camp.records.set_link(Id(sven), :host_welcomes, none)
+    :overfill_a_host => camp.records.set(Id(sven), :host_has_limit, 1)
   }
 
   expect camp.audit() fails Damaged { what: sabotage.finding }
@@ -74,6 +76,16 @@ test "the audit finds a chain of several moves, unless a confirmed placement blo
   expect camp.audit() succeeds
 
   camp.release(camp.find_guest("Ada"))
+  expect camp.audit() fails Damaged { what: Sabotage.skip_a_chain.finding }
+}
+
+test "the audit finds a chain to a full host's free bed only if a guest there can leave" {
+  var camp = sample()
+  camp.set_limit(camp.find_host("Sven"), 1)
+  for name in ["Bo", "Cleo"] { camp.allow(camp.find_guest(name), [camp.find_bed("cabin")]) }
+  expect camp.audit() succeeds
+
+  camp.add_bed("loft", [camp.find_guest("Bo")])
   expect camp.audit() fails Damaged { what: Sabotage.skip_a_chain.finding }
 }
 

@@ -2,8 +2,9 @@
 import cli
 import shlex
 import unicode
-import ./camp { Camp, Refusal, keeps_confirmed, releases_only }
+import ./camp { Camp, Limit, Refusal, keeps_confirmed, releases_only }
 import ./names { Name }
+import ./report
 
 pub type Command =
   | init  // start an empty camp
@@ -20,6 +21,7 @@ pub type Command =
   | remove_host(host: Name)  // remove a host, and all of their beds
   | welcome(host: Name, guests: SomeNames)  // allow guests all of a host's beds, now and later
   | unwelcome(host: Name, guests: SomeNames)  // end their welcomes, and forbid them those beds
+  | limit(host: Name, n: GivenLimit)  // set the most guests that a host takes, or none
   | batch  // make the edits on standard input, one to a line, all or nothing
   | guests  // list the guests
   | beds  // list the beds
@@ -30,6 +32,21 @@ pub type Command =
 pub Command is cli.Cli
 
 type SomeNames = List<Name> where it.size > 0
+
+pub data GivenLimit { most: Limit? }
+
+pub GivenLimit is Shown {
+  fn text(self) -> Text { report.limit_text(@most) }
+}
+
+pub GivenLimit is FromText {
+  misfit = "has to be none, or a whole number from 0 to 1000000"
+
+  fn read(text: Str) -> GivenLimit? {
+    if text == "none" { return GivenLimit { most: none } }
+    GivenLimit { most: try Limit.of(try text.parse_digits(10)) }
+  }
+}
 
 pub data Line { number: Int, command: Command }
 
@@ -68,6 +85,7 @@ pub fn apply(edit camp: Camp, command: Command) {
       camp.welcome(camp.find_host(host), guests.map(guest => camp.find_guest(guest)))
     :unwelcome(host, guests) =>
       camp.unwelcome(camp.find_host(host), guests.map(guest => camp.find_guest(guest)))
+    :limit(host, given) => camp.set_limit(camp.find_host(host), given.most)
     :init | :batch | :guests | :beds | :hosts | :waiting | :check => fail Refusal.not_an_edit
   }
 }

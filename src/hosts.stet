@@ -91,7 +91,19 @@ pub fn Camp.welcome_guests(edit self, host: Host) -> List<Guest> {
 }
 
 pub fn Camp.guest_count(edit self, host: Host) -> Int {
-  @beds_at(host).count(bed => @holder_of(bed) is not none)
+  claim only_read(old @records, @records)
+
+  if not @guest_counts.has(host) {
+    @guest_counts[host] = @beds_at(host).count(bed => @holder_of(bed) is not none)
+  }
+
+  @guest_counts[host]
+}
+
+fn Camp.adjust_guest_count(edit self, bed: Bed, change: Int) {
+  claim only_read(old @records, @records)
+
+  if @host_of(bed) is some(host) and @guest_counts.has(host) { @guest_counts[host] += change }
 }
 
 pub fn Camp.add_host(edit self, name: Name, beds: [Bed]) {
@@ -114,6 +126,8 @@ pub fn Camp.host_beds(edit self, host: Host, beds: [Bed]) {
       some(owner) => fail Refusal.has_other_host(@bed_name(bed), @host_name(owner))
     }
   }
+
+  @keep_limit(host)
 }
 
 pub fn Camp.remove_host(edit self, host: Host) {
@@ -123,6 +137,7 @@ pub fn Camp.remove_host(edit self, host: Host) {
   for bed in @beds_at(host) { @remove_bed(bed) }
   for welcome in Ring.by_host.members(edit @records, id) { @remove_welcome(welcome) }
   Index.hosts.remove(edit @records, @records.get(id, :host_name))
+  _ = @guest_counts.swap_remove(host)
   @records.free(id, :host)
   @records.mark_format()
 }
@@ -150,11 +165,37 @@ pub fn Camp.unwelcome(edit self, host: Host, guests: [Guest]) {
   }
 }
 
+pub fn Camp.set_limit(edit self, host: Host, limit: Limit?) {
+  claim if succeeds { keeps_confirmed(old self, self) }
+
+  @records.set(Id(host), :host_has_limit, u32(limit is not none))
+  @records.set(Id(host), :host_limit, u32(limit else 0))
+  @keep_limit(host)
+}
+
+// Takes beds from a host's unconfirmed guests, from the last bed back, until the limit is kept.
+fn Camp.keep_limit(edit self, host: Host) {
+  claim if succeeds { keeps_confirmed(old self, self) }
+
+  limit = @limit_of(host) else return
+  if @guest_count(host) <= limit { return }
+  for bed in reverse @beds_at(host) {
+    if @holder_of(bed) is some(holder) and not holder.is_confirmed {
+      @displace(holder.guest)
+      if @guest_count(host) <= limit { return }
+    }
+  }
+
+  fail Refusal.too_many_confirmed(@host_name(host), @guest_count(host), limit)
+}
+
 fn Camp.give_bed(edit self, host: Host, bed: Bed) {
   claim if succeeds { keeps_confirmed(old self, self) }
 
   @records.set_link(Id(bed), :bed_host, Id(host))
   Ring.of_host.push_back(edit @records, Id(host), Id(bed))
+  if @holder_of(bed) is not none { @adjust_guest_count(bed, 1) }
+
   paired = Set.of(@guests_for(bed))
   for guest in @welcome_guests(host) {
     if not paired.has(guest) { @add_pairing(guest, bed) }

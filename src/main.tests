@@ -801,6 +801,97 @@ test "unwelcome forbids a host's beds, even to a guest who was never welcomed" w
   })
 }
 
+test "a host's limit holds through chains, confirmations and batches" with scenarios {
+  with_camp([], () => {
+    first = "begin\nadd-bed sofa\nadd-bed attic\nadd-bed barn\nadd-host Sven sofa attic\n"
+      + "limit Sven 2\nadd-guest Ada\nadd-guest Bo\nwelcome Sven Ada Bo\nallow Ada barn\n"
+      + "forbid Bo sofa\nwelcome Sven Bo\nadd-bed cot\nhost-beds Sven cot\nend\n"
+    expect output("batch", first) == "Ada gets sofa.\nBo gets attic.\nNobody is waiting.\n"
+    expect output("add-guest Cleo cot")
+      == "Ada moves from sofa to barn.\nCleo gets cot.\nNobody is waiting.\n"
+    expect output("limit Sven 1").lines() == [
+      "Cleo loses cot, and has no bed.",
+      "2 guests compete for 1 bed.",
+      "  Waiting: Cleo",
+      "  Housed: Bo",
+      "  Beds: attic",
+      "  Full hosts: Sven",
+    ]
+    expect output("confirm Cleo cot").lines() == [
+      "Cleo gets cot.",
+      "Bo loses attic, and has no bed.",
+      "Bo is waiting, and has no bed to compete for.",
+      "  Confirmed for others: cot",
+      "  Full hosts: Sven",
+    ]
+    expect refusal("limit Sven 0")
+      == "Sven would have 1 confirmed, and a limit of 0: release someone first"
+    expect output("hosts") == "Sven\t1\t1\tsofa, attic, cot\tAda, Bo\n"
+
+    last = "add-host Berit barn\nlimit Sven none\nunwelcome Sven Bo\nremove-host Berit\n"
+    expect output("batch", last)
+      == "Ada moves from barn to sofa.\nBo is waiting, and has no bed to compete for.\n"
+  })
+}
+
+test "a guest who comes with a bed counts toward the limit at that line" with scenarios {
+  with_camp(two_housed + ["add-host Sven attic"], () => {
+    expect output("batch", "limit Sven 1\nhost-beds Sven barn")
+      == "Bo moves from barn to cabin.\nNobody is waiting.\n"
+
+    // Bo loses the cabin before the limit is lifted, and then gets his first choice.
+    expect output("batch", "host-beds Sven cabin\nlimit Sven none")
+      == "Bo moves from cabin to barn.\nNobody is waiting.\n"
+  })
+}
+
+test "guests lose their beds from the last back, and go to the front in turn" with scenarios {
+  with_camp(
+    two_housed + ["add-host sven attic barn", "add-host Ulla cabin", "limit Ulla 0"],
+    () => {
+      expect output("limit Sven 0").lines() == [
+        "Bo loses barn, and has no bed.",
+        "Ada loses attic, and has no bed.",
+        "Ada is waiting, and has no bed to compete for.",
+        "  Full hosts: sven",
+        "Bo is waiting, and has no bed to compete for.",
+        "  Full hosts: sven, Ulla",
+      ]
+    },
+  )
+}
+
+test "no host command ends a confirmed placement" with scenarios {
+  with_camp(two_housed + ["confirm Bo barn", "add-host Sven attic", "limit Sven 0"], () => {
+    expect refusal("host-beds Sven barn").ends_with("release someone first")
+    _ = output("batch", "limit Sven 1\nhost-beds Sven barn")
+    for command in ["limit Sven 0", "confirm Ada attic"] {
+      expect refusal(command).ends_with("release someone first")
+    }
+
+    for command in ["remove-host Sven", "unwelcome Sven Ada Bo"] {
+      expect refusal(command) == "Bo is confirmed in barn: release them first"
+    }
+  })
+}
+
+test "a limit is none, or a whole number up to a million" with scenarios {
+  with_camp(["add-host Sven"], () => {
+    for (given, shown) in [("0", "0"), ("1000000", "1000000"), ("007", "7"), ("none", "none")] {
+      _ = output("limit Sven {given}")
+      expect output("hosts") == "Sven\t0\t{shown}\t\t\n"
+    }
+
+    for wrong in [
+      "", "''", "-1", "-0", "+1", "1000001", "1.0", "1_0", "' 1'", "None", "1 2",
+      "18446744073709551617",
+    ] {
+      _ = refusal("limit Sven {wrong}", exit_code: 2)
+      expect refusal("batch", "add-bed cot\nlimit Sven {wrong}", exit_code: 2).starts_with("line 2")
+    }
+  })
+}
+
 // The versions before hosts refuse any mark but PLC1.
 test "a camp has a new format's mark just while it has hosts" with scenarios {
   with_camp([], () => {

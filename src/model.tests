@@ -17,6 +17,7 @@ pub type Edit =
   | remove_host(Text)
   | welcome(Text, List<Text>)
   | unwelcome(Text, List<Text>)
+  | limit(Text, Int?)
 
 pub fn Edit.line(self) -> Text {
   match self {
@@ -33,10 +34,15 @@ pub fn Edit.line(self) -> Text {
     :remove_host(host) => "remove-host {host}"
     :welcome(host, guests) => "welcome {host} {guests.join(" ")}"
     :unwelcome(host, guests) => "unwelcome {host} {guests.join(" ")}"
+    :limit(host, limit) => "limit {host} {limit_word(limit)}"
   }
 }
 
-pub data Host { beds: List<Text> = [], welcome: List<Text> = [] }
+fn limit_word(limit: Int?) -> Text {
+  if limit is some(most) { "{most}" } else { "none" }
+}
+
+pub data Host { beds: List<Text> = [], welcome: List<Text> = [], limit: Int? = none }
 
 pub data Model {
   guests: Set<Text> = Set(),
@@ -89,6 +95,8 @@ pub fn Model.random_edit_with_hosts(self, edit rng: random.Rng) -> Edit {
     0 => :remove_host(host)
     1..=3 => :welcome(host, guests)
     4 | 5 => :unwelcome(host, guests)
+    6 => :limit(host, none)
+    7..=12 => :limit(host, [0, 1, 1, 2, 2][rng.below(5)])
     else => :host_beds(host, unowned + [@beds.key_at(rng.below(@beds.size))])
   }
 }
@@ -151,13 +159,33 @@ pub fn Model.apply(edit self, change: Edit) -> Bool {
       @hosts[host].welcome.retain(g => g != guest)
       if not @apply(:forbid(guest, @hosts[host].beds)) { return false }
     }
+    :limit(host, limit) => @hosts[host].limit = limit
   }
 
   for guest, _ in @expected.filter((g, b) => not @pairings.has((g, b))) { @send_to_front(guest) }
+  for _, host in copy @hosts {
+    for bed in reverse host.beds {
+      if not host.takes(@expected.values())
+          and @sleeper_in(bed) is some(guest)
+          and not @confirmed.has(guest) {
+        @send_to_front(guest)
+        @displaced.add(guest)
+      }
+    }
+  }
+
   @waiting = @waiting.filter(guest => @guests.has(guest) and not @expected.has(guest))
   @displaced.extend(@placed.filter((g, b) => not @pairings.has((g, b))).keys())
-  @confirmed.all((g, b) => @pairings.has((g, b)))
+  @confirmed.all((g, b) => @pairings.has((g, b))) and @keeps_limits(@confirmed.values())
 }
+
+// Whether the host is within their limit when just these beds are taken.
+fn Host.takes(self, taken: [Text]) -> Bool {
+  limit = @limit else return true
+  taken.count(bed => @beds.has(bed)) <= limit
+}
+
+fn Model.keeps_limits(self, taken: [Text]) -> Bool { @hosts.all((_, host) => host.takes(taken)) }
 
 fn Model.send_to_front(edit self, guest: Str) {
   _ = @expected.swap_remove(guest)
@@ -180,21 +208,35 @@ fn Model.host_of(self, bed: Str) -> Text? {
   none
 }
 
+// All the beds of this one's host.
+fn Model.beds_beside(self, bed: Str) -> List<Text> {
+  @hosts[@host_of(bed) else panic("{bed} should have a host")].beds
+}
+
 // In the order they were allowed.
 fn Model.beds_for(self, guest: Str) -> List<Text> {
   @pairings.filter(((g, _)) => g == guest).map(((_, bed)) => copy bed)
 }
 
 // Every way to move this guest without using the beds in `passed`, with those that use earlier
-// pairings first. A chain lists who takes which bed, from the free bed back.
+// pairings first, and then those whose leaver has a later bed. A chain lists who takes which bed,
+// from the free bed back.
 fn Model.chains_for(self, guest: Text, passed: [Text]) -> List<List<(Text, Text)>> {
   var chains = List<List<(Text, Text)>>()
   for bed in @beds_for(guest) {
     if passed.has(bed) { continue }
     if @sleeper_in(bed) is some(other) {
       for chain in @chains_for(other, passed + [bed]) { chains.push(chain + [(guest, bed)]) }
-    } else {
+    } else if @keeps_limits(@expected.values() + [bed]) {
       chains.push([(guest, bed)])
+    } else {
+      for left in reverse @beds_beside(bed) {
+        if not passed.has(left) and @sleeper_in(left) is some(leaver) {
+          for chain in @chains_for(leaver, passed + [bed, left]) {
+            chains.push(chain + [(guest, bed)])
+          }
+        }
+      }
     }
   }
 
@@ -266,12 +308,12 @@ fn Model.follow_moves(edit self, lines: [Str]) -> List<Text> {
   reported
 }
 
-// Tries every way to give these guests beds that aren't taken.
+// Tries every way to give these guests beds that aren't taken, within the limits.
 fn Model.most_housed(self, guests: [Text], taken: [Text]) -> Int {
   first = guests.first() else return 0
   var most = @most_housed(guests[1..], taken)
   for (guest, bed) in @pairings {
-    if guest == first and not taken.has(bed) {
+    if guest == first and not taken.has(bed) and @keeps_limits(taken + [bed]) {
       most = max(most, 1 + @most_housed(guests[1..], taken + [bed]))
     }
   }
@@ -291,7 +333,7 @@ fn Model.check_groups(self, lines: [Str]) {
     match line.words().list() {
       [guest, "is", "waiting,", ..] if guest != "Nobody" => {
         expect @open_beds([copy guest]).is_empty()
-        @check_confirmed_beds([copy guest], lines.get(at + 1))
+        @check_last_lines([copy guest], lines[at + 1..])
         explained.push(guest)
         leaders.push(guest)
       }
@@ -305,7 +347,7 @@ fn Model.check_groups(self, lines: [Str]) {
         expect Set.of(group) == @rivals_of(waiting[0])
         expect waiting == @waiting.filter(guest => group.has(guest))
         expect beds == housed.map(guest => copy @placed[guest])
-        @check_confirmed_beds(group, lines.get(at + 4))
+        @check_last_lines(group, lines[at + 4..])
         leaders.push(waiting[0])
         explained.append(waiting)
       }
@@ -316,6 +358,19 @@ fn Model.check_groups(self, lines: [Str]) {
   expect explained.sorted() == @guests.keys().filter(guest => not @placed.has(guest)).sorted()
   expect lines.has("Nobody is waiting.") == explained.is_empty()
   expect leaders == @waiting.filter(guest => leaders.has(guest))
+}
+
+// A group ends by naming each host who has a free bed that anyone in it accepts, if there are any.
+fn Model.check_last_lines(self, group: [Text], rest: [Str]) {
+  var own = copy rest[..rest.find_where(line => not line.starts_with(" ")) else rest.size]
+  free = group.flat_map(guest => @beds_for(guest)).filter(bed => @sleeper_in(bed) is none)
+  if not free.is_empty() {
+    hosts = Set.of(free.filter_map(bed => @host_of(bed))).keys().sorted()
+    expect own.pop() == "  Full hosts: {hosts.join(", ")}"
+  }
+
+  expect own.size <= 1
+  @check_confirmed_beds(group, own.first())
 }
 
 // The line after a group names each confirmed bed that anyone in it accepts, if there are any.
@@ -330,9 +385,12 @@ fn Model.check_confirmed_beds(self, group: [Text], next_line: Str?) {
   expect named.sorted() == @confirmed.values().filter(bed => accepted.has(bed)).sorted()
 }
 
+// The beds that these guests compete for. A free one stands for all that are taken at its host.
 fn Model.open_beds(self, group: [Text]) -> Set<Text> {
   accepted = group.flat_map(guest => @beds_for(guest))
-  Set.of(accepted).difference(Set.of(@confirmed.values()))
+  nearby = accepted.filter(bed => @sleeper_in(bed) is none).flat_map(bed => @beds_beside(bed))
+  taken = (accepted + nearby).filter(bed => @sleeper_in(bed) is not none)
+  Set.of(taken).difference(Set.of(@confirmed.values()))
 }
 
 // Of the waiting guests and all who are in their way, those who compete with this one for beds,
@@ -345,7 +403,7 @@ fn Model.rivals_of(self, first: Text) -> Set<Text> {
 
   for _ in @guests {
     wanted = @open_beds(rivals)
-    rivals = involved.filter(guest => @beds_for(guest).any(bed => wanted.has(bed)))
+    rivals = involved.filter(guest => @open_beds([copy guest]).has_any(wanted))
   }
 
   Set.of(rivals)
@@ -385,7 +443,8 @@ pub fn Model.host_table(self) -> Text {
   for name in @hosts.keys().sorted() {
     host = @hosts[name]
     housed = @placed.count((_, bed) => host.beds.has(bed))
-    text.add("{name}\t{housed}\tnone\t{host.beds.join(", ")}\t{host.welcome.join(", ")}\n")
+    limit = limit_word(host.limit)
+    text.add("{name}\t{housed}\t{limit}\t{host.beds.join(", ")}\t{host.welcome.join(", ")}\n")
   }
 
   text

@@ -85,7 +85,8 @@ pub fn Camp.waiting(edit self) -> List<Guest> {
   Ring.waiting_list.members(edit @records, root).map(id => Guest(id))
 }
 
-// Fixes a guest in a bed. If someone else has it, they're displaced.
+// Fixes a guest in a bed. If someone else has it, they're displaced, as is anyone for whom its
+// host then has no room.
 pub fn Camp.confirm(edit self, guest: Guest, bed: Bed) {
   claim if succeeds { keeps_confirmed(old self, self) }
 
@@ -100,6 +101,7 @@ pub fn Camp.confirm(edit self, guest: Guest, bed: Bed) {
   }
 
   @records.set(Id(bed), :bed_is_confirmed, 1)
+  if @host_of(bed) is some(host) { @keep_limit(host) }
 }
 
 // The guest keeps their bed, but chains may move them again.
@@ -173,6 +175,7 @@ fn Camp.link(edit self, guest: Guest, bed: Bed) {
 
   @records.set_link(Id(guest), :guest_bed, Id(bed))
   @records.set_link(Id(bed), :bed_guest, Id(guest))
+  @adjust_guest_count(bed, 1)
 }
 
 // No placement ends in any other way, so this protects the confirmed ones from every edit.
@@ -180,4 +183,5 @@ fn Camp.unlink(edit self, guest: Guest, bed: Bed) {
   if @is_confirmed(bed) { fail Refusal.confirmed(@guest_name(guest), @bed_name(bed)) }
   @records.set_link(Id(guest), :guest_bed, none)
   @records.set_link(Id(bed), :bed_guest, none)
+  @adjust_guest_count(bed, -1)
 }

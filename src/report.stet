@@ -1,7 +1,7 @@
 // The text that the commands print.
 import shlex
 import unicode
-import ./camp { Camp, Census, Move, Refusal }
+import ./camp { Camp, Census, Limit, Move, Refusal }
 import ./names { Name }
 import ./plan { Bed }
 import ./shortage { Group }
@@ -38,10 +38,15 @@ pub fn bed_table(edit camp: Camp) -> Text {
 // the welcome guests.
 pub fn host_table(edit camp: Camp) -> Text {
   table_of(camp.hosts().map(host => {
+    limit = limit_text(camp.limit_of(host))
     beds = camp.beds_at(host).map(bed => camp.bed_name(bed))
     welcome = camp.welcome_guests(host).map(guest => camp.guest_name(guest))
-    (camp.host_name(host), "{camp.guest_count(host)}\tnone\t{listed(beds)}\t{listed(welcome)}")
+    (camp.host_name(host), "{camp.guest_count(host)}\t{limit}\t{listed(beds)}\t{listed(welcome)}")
   }))
+}
+
+pub fn limit_text(limit: Limit?) -> Text {
+  if limit is some(most) { "{most}" } else { "none" }
 }
 
 fn state_of(edit camp: Camp, taken: Bed) -> Text {
@@ -112,6 +117,8 @@ pub fn refusal_text(refusal: Refusal) -> Text {
     :not_acceptable(guest, bed) => "{bed} isn't acceptable for {guest}: allow it first"
     :confirmed(guest, bed) => "{guest} is confirmed in {bed}: release them first"
     :has_other_host(bed, host) => "{bed} already belongs to {host}"
+    :too_many_confirmed(host, confirmed, limit) =>
+      "{host} would have {confirmed} confirmed, and a limit of {limit}: release someone first"
     :not_an_edit => "a batch can only hold edits"
   }
 }
