@@ -5,7 +5,7 @@ import server/scenarios {
   CommandResult, check_all_or_nothing, check_concurrent, read_file_bytes, run_command,
   set_disk_fault, start_command, write_file,
 }
-import ./model { Model }
+import ./model { Edit, Model }
 
 // Runs a scene on a machine where these commands have been run on a new camp.
 fn with_camp(commands: [Str], scene: fn()) {
@@ -933,5 +933,114 @@ test "every edit and batch keeps the rules in a camp with hosts" (seed: Int) wit
       expect output("hosts") == camp.host_table()
       _ = output("check")
     }
+  })
+}
+
+// Random edits seldom fill a host who has a free bed and a choice of leavers, so this aims at that.
+test "guests who arrive at full hosts get the model's chains and groups" (seed: Int)
+    with scenarios {
+  set_time_limit(120s)
+  with_camp([], () => {
+    var rng = random.new(seed), camp = Model {}, beds = List.filled_by(11, n => "b{n}")
+    var changes: List<Edit> = beds.map(bed => Edit.add_bed(bed, []))
+    rng.shuffle(edit beds)
+    for n in 0..2 {
+      changes.push(:add_host("h{n}", beds[4 * n..].first_items(4)))
+      changes.push(:limit("h{n}", 2))
+    }
+
+    for n in 0..9 {
+      rng.shuffle(edit beds)
+      changes.push(:add_guest("g{n}", beds.first_items(if n < 5 { 3 } else { 1 + rng.below(2) })))
+      if n < 8 and rng.below(3) == 0 { continue }
+      for change in changes { expect camp.apply(change) }
+      camp.follow(output("batch", changes.map(change => change.line()).join("\n")))
+      _ = output("check")
+      changes.clear()
+    }
+  })
+}
+
+// Sven is full, with g0 in b0, and has a free cot.
+const full_host = "add-bed cot\nadd-host Sven b0 cot\nlimit Sven 1"
+
+test "whatever fails, an edit at a full host happens completely or not at all" with scenarios {
+  set_time_limit(120s)
+  command = each("add-guest Cleo cot", "limit Sven 0")
+  with_long_row(() => {
+    _ = output("batch", full_host)
+    check_all_or_nothing("camp {command}", reads: ["camp guests", "camp hosts", "camp check"])
+  })
+}
+
+test "whatever fails, a camp gets its first host completely or not at all" with scenarios {
+  set_time_limit(120s)
+  with_camp(two_housed, () => {
+    check_all_or_nothing(
+      "camp batch",
+      input: "add-host Sven attic barn\nwelcome Sven Bo\nlimit Sven 1",
+      reads: ["camp guests", "camp hosts", "camp check"],
+    )
+  })
+}
+
+test "of three guests who arrive at once, just one gets a host's last place" with scenarios {
+  with_camp(
+    ["add-bed b0", "add-bed b1", "add-bed b2", "add-host Sven b0 b1 b2", "limit Sven 1"],
+    () => {
+      reports = simulate(only: [], () => tasks.map_index(3, n => output("add-guest g{n} b{n}")))
+      expect reports.count(text => text.contains(" gets ")) == 1
+      expect output("hosts") == "Sven\t1\t1\tb0, b1, b2\t\n"
+    },
+  )
+}
+
+fn random_host_edit(edit rng: random.Rng) -> Text {
+  n = rng.below(24)
+  match rng.below(8) {
+    0 => "host-beds Sven b{n}"
+    1 => "welcome Sven g{n}"
+    2 => "unwelcome Sven g{n} g20"
+    3 => "limit Sven {rng.below(3)}"
+    4 => "remove-host Sven"
+    5 => "add-guest new{n} cot"
+    else => random_row_edit(edit rng)
+  }
+}
+
+test "whichever write is lost, no host command panics, and check passes no overfull host" (
+  seed: Int,
+) with scenarios {
+  set_time_limit(120s)
+  with_long_row(() => {
+    var rng = random.new(seed)
+    _ = output("batch", "{full_host}\nwelcome Sven g20")
+    before = saved_pages()
+    _ = output(random_host_edit(edit rng))
+    revert_page(rng.below(3), before)
+    for _ in 0..4 {
+      verdict = run_command("camp check").exit_code
+      expect verdict is 0 | 4
+      if verdict == 0 and output("hosts").split('\t').list() is [_, housed, limit, ..] {
+        expect housed.to_int() is some(guests) and limit.to_int() is some(most) and guests <= most
+      }
+
+      expect run_command("camp {random_host_edit(edit rng)}").exit_code is 0 | 1 | 4
+    }
+  })
+}
+
+// The first version with hosts wrote this file. Don't write it again either.
+const hosts_format: [u8] = embed "golden/PLC2.pages"
+
+test "a camp that an earlier version saved with hosts reads the same" with scenarios {
+  with_camp([], () => {
+    write_file("camp/pages", hosts_format)
+    _ = output("check")
+    expect output("hosts").lines() == [
+      "Berit\t1\tnone\tbarn\tAda",
+      "Sven\t2\t2\tsofa, attic, cot\tAda, Bo, Cleo",
+      "Ulla\t0\t0\t\tAda",
+    ]
   })
 }
