@@ -35,10 +35,14 @@ pub fn Camp.open(take opened: Pages) -> Camp { Camp { records: Records.open(open
 pub fn Camp.changes(self) -> Changes { @records.changes() }
 
 pub fn Camp.find_guest(edit self, name: Name) -> Guest {
+  claim only_read(old @records, @records)
+
   Guest(Index.guests.find(edit @records, name) else fail Refusal.unknown(:guests, name))
 }
 
 pub fn Camp.find_bed(edit self, name: Name) -> Bed {
+  claim only_read(old @records, @records)
+
   Bed(Index.beds.find(edit @records, name) else fail Refusal.unknown(:beds, name))
 }
 
@@ -95,6 +99,8 @@ spec fn are_pairings(stored: Records, guest: Guest, pairings: [Id], beds: [Bed])
 }
 
 pub fn Camp.guests_for(edit self, bed: Bed) -> List<Guest> {
+  claim only_read(old @records, @records)
+
   Ring.of_bed.members(edit @records, Id(bed)).map(pairing => @paired_guest(pairing))
 }
 
@@ -145,10 +151,16 @@ pub fn Camp.remove_guest(edit self, guest: Guest) {
     @departures.push(Move { guest: @guest_name(guest), from, to: :gone })
   }
 
+  prove keeps_confirmed(old self, self)
   for welcome in Ring.for_guest.members(edit @records, id) { @remove_welcome(welcome) }
+  prove keeps_confirmed(old self, self)
   Ring.waiting_list.remove(edit @records, root, id)
+  prove keeps_confirmed(old self, self)
   Index.guests.remove(edit @records, @records.get(id, :guest_name))
+  prove keeps_confirmed(old self, self)
+  spec before = @records
   @records.free(id, :guest)
+  prove records.keeps_beds(before, @records)
 }
 
 pub fn Camp.remove_bed(edit self, bed: Bed) {
@@ -187,9 +199,14 @@ fn Camp.remove_pairing(edit self, pairing: Id) {
   bed = @paired_bed(pairing)
   if @bed_of(guest) == bed { @displace(guest) }
 
+  prove keeps_confirmed(old self, self)
   Ring.of_guest.remove(edit @records, Id(guest), pairing)
+  prove keeps_confirmed(old self, self)
   Ring.of_bed.remove(edit @records, Id(bed), pairing)
+  prove keeps_confirmed(old self, self)
+  spec before = @records
   @records.free(pairing, :pairing)
+  prove records.keeps_beds(before, @records)
 }
 
 fn Camp.paired_guest(edit self, pairing: Id) -> Guest {

@@ -55,14 +55,36 @@ fn Camp.flip_links(edit self, chains: Plan) {
 
   for guest in chains.moved {
     invariant only_moved(old @records, @records, chains)
+    invariant every bed, held in chains.stored {
+      if held is some(holder) and (_rest.has(holder.guest) or not chains.moved.has(holder.guest)) {
+        Id(holder.guest) != root and Id(bed) != root and are_linked(@records, holder.guest, bed)
+      } else {
+        @records.known(Id(bed), :bed_guest) == root
+      }
+    }
 
+    spec before = @records
     @pick_up(guest)
+    prove every bed: Bed {
+      if Id(bed) != root and are_linked(before, guest, bed) {
+        @records.known(Id(bed), :bed_guest) == root
+      }
+    }
   }
 
   for guest in chains.moved {
     invariant only_moved(old @records, @records, chains)
     invariant every done in chains.moved {
       _rest.has(done) or are_linked(@records, done, chains.bed_of[done])
+    }
+
+    invariant every bed, _ in chains.stored {
+      @records.known(Id(bed), :bed_guest)
+        == if chains.guest_in.get(bed) is some(done) and not _rest.has(done) {
+          Id(done)
+        } else {
+          root
+        }
     }
 
     @link(guest, chains.bed_of[guest])
@@ -94,6 +116,33 @@ spec fn only_moved(before: Records, after: Records, chains: Plan) -> Bool {
   }
 }
 
+// Once a plan is carried out, each bed that a guest moved to has no limit, or else the records have
+// its host within theirs.
+pub proof fn no_chain_overfills_a_host(before: Camp, after: Records, chains: Plan, guest: Guest) {
+  require is_plan_for(chains, before) and chains.moved.has(guest)
+  require has_placements_of(after, chains) and only_moved(before.records, after, chains)
+  claim is_unlimited(after, chains.bed_of[guest]) or any _, home in chains.homes {
+    has_home(after, home)
+      and home.beds.has(chains.bed_of[guest])
+      and home.beds.count(bed => after.known(Id(bed), :bed_guest) != root) <= home.limit
+  }
+
+  prove chains.stored.has(chains.bed_of[guest])
+
+  if chains.host_of.get(chains.bed_of[guest]) is some(host) {
+    home = chains.homes[host]
+    prove has_home(before.records, home)
+    prove has_home(after, home)
+    prove every bed in home.beds { chains.stored.has(bed) }
+    prove every bed in home.beds {
+      after.known(Id(bed), :bed_guest) == root or chains.guest_in.has(bed)
+    }
+
+    prove home.beds.count(bed => after.known(Id(bed), :bed_guest) != root)
+      <= home.beds.count(bed => chains.guest_in.has(bed))
+  }
+}
+
 // No placement that the records allow leaves fewer guests without a bed. However many of the
 // waiting list the plan leaves out, the rival leaves out as many of the stuck guests.
 pub proof fn no_placement_houses_more(camp: Camp, chains: Plan, rival: Map<Guest, Bed>) {
@@ -114,6 +163,10 @@ pub proof fn no_placement_houses_more(camp: Camp, chains: Plan, rival: Map<Guest
         rival.get(holder.guest) == bed
       }
     }
+  }
+
+  require every home: Home {
+    if has_home(camp.records, home) { plan.keeps_limit(rival, home) }
   }
 
   claim chains.stuck.keys().count(guest => not rival.has(guest))

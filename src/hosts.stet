@@ -30,6 +30,8 @@ spec fn is_unlimited(stored: Records, bed: Bed) -> Bool {
 }
 
 pub fn Camp.find_host(edit self, name: Name) -> Host {
+  claim only_read(old @records, @records)
+
   Host(Index.hosts.find(edit @records, name) else fail Refusal.unknown(:hosts, name))
 }
 
@@ -41,7 +43,15 @@ pub fn Camp.host_name(edit self, host: Host) -> Name {
 
 pub fn Camp.hosts(edit self) -> List<Host> { Index.hosts.owners(edit @records).map(id => Host(id)) }
 
-fn Camp.host_of(edit self, bed: Bed) -> Host? { Host(try @records.link(Id(bed), :bed_host)) }
+fn Camp.host_of(edit self, bed: Bed) -> Host? {
+  claim if succeeds {
+    @records.known(Id(bed), :bed_host) == if result is some(host) { Id(host) } else { root }
+  }
+
+  claim only_read(old @records, @records)
+
+  Host(try @records.link(Id(bed), :bed_host))
+}
 
 // The host's beds, in the order they were given.
 pub fn Camp.beds_at(edit self, host: Host) -> List<Bed> {
@@ -87,6 +97,8 @@ fn Camp.home_of(edit self, bed: Bed) -> Home? {
 
 // In the order they were welcomed.
 pub fn Camp.welcome_guests(edit self, host: Host) -> List<Guest> {
+  claim only_read(old @records, @records)
+
   Ring.by_host.members(edit @records, Id(host)).map(welcome => @welcomed_guest(welcome))
 }
 
@@ -135,10 +147,15 @@ pub fn Camp.remove_host(edit self, host: Host) {
 
   id = Id(host)
   for bed in @beds_at(host) { @remove_bed(bed) }
+  prove keeps_confirmed(old self, self)
   for welcome in Ring.by_host.members(edit @records, id) { @remove_welcome(welcome) }
+  prove keeps_confirmed(old self, self)
   Index.hosts.remove(edit @records, @records.get(id, :host_name))
   _ = @guest_counts.swap_remove(host)
+  prove keeps_confirmed(old self, self)
+  spec before = @records
   @records.free(id, :host)
+  prove records.keeps_beds(before, @records)
   @records.mark_format()
 }
 
@@ -180,6 +197,8 @@ fn Camp.keep_limit(edit self, host: Host) {
   limit = @limit_of(host) else return
   if @guest_count(host) <= limit { return }
   for bed in reverse @beds_at(host) {
+    invariant keeps_confirmed(old self, self)
+
     if @holder_of(bed) is some(holder) and not holder.is_confirmed {
       @displace(holder.guest)
       if @guest_count(host) <= limit { return }
@@ -227,7 +246,10 @@ fn Camp.remove_welcome(edit self, welcome: Id) {
 
   Ring.for_guest.remove(edit @records, Id(@welcomed_guest(welcome)), welcome)
   Ring.by_host.remove(edit @records, Id(@welcoming_host(welcome)), welcome)
+  prove keeps_confirmed(old self, self)
+  spec before = @records
   @records.free(welcome, :welcome)
+  prove records.keeps_beds(before, @records)
 }
 
 fn Camp.welcomed_guest(edit self, welcome: Id) -> Guest {

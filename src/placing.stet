@@ -9,7 +9,8 @@ pub type Destination = bed(Name) | waiting_list | gone
 spec fn has_holder(stored: Records, bed: Bed, held: Holder?) -> Bool {
   if held is some(holder) {
     Id(holder.guest) != root
-      and stored.known(Id(bed), :bed_guest) == Id(holder.guest)
+      and Id(bed) != root
+      and are_linked(stored, holder.guest, bed)
       and stored.known(Id(bed), :bed_is_confirmed) is some(mark)
       and holder.is_confirmed == (mark != 0)
   } else {
@@ -145,6 +146,10 @@ fn Camp.pick_up(edit self, guest: Guest) {
           and (old @records).known(id, field) == Id(guest)
           and Id(guest) != root)
     }
+  }
+
+  claim if succeeds and (old @records).known(Id(guest), :guest_bed) is some(had) and had != root {
+    @records.known(had, :bed_guest) == root
   }
 
   bed = @bed_of(guest)

@@ -279,7 +279,12 @@ fn Plan.search_from<S: Store>(edit self, first: Guest, edit store: S) {
     invariant every at in 0..searched { is_searched(self, search, search.reached[at]) }
 
     guest = search.reached[searched]
-    if not @acceptable.has(guest) { @learn(guest, edit store) }
+    if not @acceptable.has(guest) {
+      spec before = self
+      @learn(guest, edit store)
+      proof learning_keeps_the_search(before, self, search)
+    }
+
     if @reach_beds(guest, edit search) is some(free_bed) {
       search.wanted_by[free_bed] = guest
       @shift(free_bed, edit search)
@@ -340,7 +345,14 @@ fn Plan.leavers(self, host: Host, wanted_by: Map<Bed, Guest>) -> List<Guest> {
   }
 
   var leavers = List<Guest>()
-  for bed in reverse @homes[host].beds {
+  beds = @homes[host].beds
+  for at, bed in reverse beds {
+    invariant every done in beds[at..] {
+      if @guest_in.get(done) is some(guest) {
+        leavers.has(guest) or wanted_by.has(done) or not @may_move(guest)
+      }
+    }
+
     if @guest_in.get(bed) is some(guest) and @may_move(guest) and not wanted_by.has(bed) {
       leavers.push(guest)
     }
@@ -391,13 +403,37 @@ fn Plan.move(edit self, guest: Guest, bed: Bed) -> Bed? {
   left = @bed_of.put(guest, bed)
   if left is some(old_bed) {
     _ = @guest_in.swap_remove(old_bed)
+    proof counts_one_more(@homes, @guest_in, old @guest_in, old_bed)
     if @host_of.get(old_bed) is some(host) { @room[host] += 1 }
   }
 
+  spec without = @guest_in
   @guest_in[bed] = guest
+  proof counts_one_more(@homes, without, @guest_in, bed)
   if @host_of.get(bed) is some(host) { @room[host] -= 1 }
   @moved.add(guest)
   left
+}
+
+// Filling a bed adds a guest to its home, and to no other.
+proof fn counts_one_more(
+  homes: Map<Host, Home>,
+  fewer: Map<Bed, Guest>,
+  more: Map<Bed, Guest>,
+  filled: Bed,
+) {
+  require every _, home in homes { home.beds.all_distinct(bed => bed) }
+  require not fewer.has(filled)
+    and every bed: Bed { more.has(bed) == (fewer.has(bed) or bed == filled) }
+  claim every _, home in homes {
+    guests_in(home, more) == guests_in(home, fewer) + Int(home.beds.has(filled))
+  } by {
+    if home.beds.find(filled) is some(at) {
+      count_differs_at(home.beds, at, bed => more.has(bed), bed => fewer.has(bed))
+    } else {
+      count_same(home.beds, bed => more.has(bed), bed => fewer.has(bed))
+    }
+  }
 }
 
 // Whether reading more of the store has left all that was known as it was.
@@ -420,6 +456,18 @@ spec fn only_learned(before: Plan, after: Plan) -> Bool {
     and (every guest in after.confirmed {
       before.confirmed.has(guest) or not before.bed_of.has(guest)
     })
+}
+
+proof fn learning_keeps_the_search(before: Plan, after: Plan, search: Search) {
+  require only_learned(before, after)
+    and is_under_way(before, search)
+    and before.waiting.has(search.first)
+  require every guest, beds in before.acceptable { after.acceptable.get(guest) == beds }
+  claim every bed: Bed {
+    if is_blocked(before, search, bed) { is_blocked(after, search, bed) }
+  }
+
+  claim is_under_way(after, search)
 }
 
 fn Plan.learn<S: Store>(edit self, guest: Guest, edit store: S) {
@@ -464,24 +512,71 @@ fn Plan.learn_home<S: Store>(edit self, home: Home, edit store: S) {
 
   claim store.is_unchanged_since(old store) and keeps_answers(old store, store)
 
-  host = home.host
-  if @homes.has(host) { fail Unsound.beds_disagree(host) }
-  for bed in home.beds {
-    if @stored.has(bed) { fail Unsound.beds_disagree(host) }
-    @learn_holder(bed, store.read_holder(bed))
+  if @homes.has(home.host) { fail Unsound.beds_disagree(home.host) }
+  @learn_holders(home, edit store)
+  @add_home(home)
+}
+
+fn Plan.learn_holders<S: Store>(edit self, home: Home, edit store: S) {
+  proved require every bed, holder in @stored { store.has_holder(bed, holder) }
+  claim only_learned(old self, self) and identical(@acceptable, old @acceptable)
+  claim identical(@homes, old @homes) and identical(@host_of, old @host_of)
+  claim store.is_unchanged_since(old store) and keeps_answers(old store, store)
+  claim if succeeds {
+    adds_beds(old self, self, home.beds)
+      and every bed, holder in @stored { store.has_holder(bed, holder) }
   }
 
+  for at, bed in home.beds {
+    invariant only_learned(old self, self) and identical(@acceptable, old @acceptable)
+    invariant identical(@homes, old @homes) and identical(@host_of, old @host_of)
+    invariant store.is_unchanged_since(old store) and keeps_answers(old store, store)
+    invariant adds_beds(old self, self, home.beds[..at])
+    invariant every done, holder in @stored { store.has_holder(done, holder) }
+
+    if @stored.has(bed) { fail Unsound.beds_disagree(home.host) }
+    @learn_holder(bed, store.read_holder(bed))
+  }
+}
+
+// Whether these are the beds that are new to the plan, each once.
+spec fn adds_beds(before: Plan, after: Plan, beds: [Bed]) -> Bool {
+  beds.all_distinct(bed => bed)
+    and (every bed in beds { after.stored.has(bed) and not before.stored.has(bed) })
+    and every bed, _ in after.stored { before.stored.has(bed) or beds.has(bed) }
+}
+
+fn Plan.add_home(edit self, home: Home) {
+  proved require not @homes.has(home.host) and home.beds.all_distinct(bed => bed)
+  proved require every bed in home.beds { @stored.has(bed) and not @host_of.has(bed) }
+  claim if succeeds { adds_host(old @host_of, @host_of, home.host, home.beds) }
+
   room = home.limit - home.beds.count(bed => @guest_in.has(bed))
-  if room < 0 { fail Unsound.over_limit(host) }
-  for bed in home.beds { @host_of[bed] = host }
-  @homes[host] = home
-  @room[host] = room
+  if room < 0 { fail Unsound.over_limit(home.host) }
+  for at, bed in home.beds {
+    invariant adds_host(old @host_of, @host_of, home.host, home.beds[..at])
+
+    @host_of[bed] = home.host
+  }
+
+  @homes[home.host] = home
+  @room[home.host] = room
+}
+
+spec fn adds_host(before: Map<Bed, Host>, after: Map<Bed, Host>, host: Host, beds: [Bed]) -> Bool {
+  every bed: Bed {
+    after.get(bed) == if beds.has(bed) { some(host) } else { before.get(bed) }
+  }
 }
 
 fn Plan.learn_holder(edit self, bed: Bed, holder: Holder?) {
   proved require not @stored.has(bed)
   claim only_learned(old self, self) and identical(@acceptable, old @acceptable)
+  claim identical(@homes, old @homes) and identical(@host_of, old @host_of)
   claim if succeeds { @stored.get(bed) == some(holder) }
+  claim every other: Bed {
+    other == bed or @stored.get(other) == (old @stored).get(other)
+  }
 
   if holder is some(Holder { guest, is_confirmed }) {
     if @bed_of.has(guest) or @waiting.has(guest) { fail Unsound.in_two_places(guest) }

@@ -147,7 +147,11 @@ pub fn Records.open(take opened: Pages) -> Records {
 }
 
 // Call this once a host has been added or removed.
-pub fn Records.mark_format(edit self) { @set(root, :format, @needed_mark()) }
+pub fn Records.mark_format(edit self) {
+  claim keeps_beds(old self, self)
+
+  @set(root, :format, @needed_mark())
+}
 
 fn Records.needed_mark(edit self) -> u32 {
   if @link(root, :host_index) is none { format_mark } else { hosts_format_mark }
@@ -171,6 +175,10 @@ pub fn Records.set(edit self, id: Id, field: Field, value: u32) {
   // What's set reads back, and no other field of any record changes.
   claim if succeeds { @known(id, field) == value }
   claim only_set(old self, self, id, field)
+
+  prove every other: Field {
+    other == field or other.kind != field.kind or other.position != field.position
+  }
 
   @check_kind(id, field.kind)
   @set_word(id, field.position, value)

@@ -65,6 +65,8 @@ pub fn Ring.remove(self, edit records: Records, owner: Id, member: Id) {
     every field: Field { @has_link(field) or is_kept(old records, records, id, field) }
   }
 
+  claim keeps_beds(old records, records)
+
   next = @after(edit records, member)
   @join(edit records, records.get(member, @previous), next)
   if records.link(owner, @first) == member {
