@@ -155,12 +155,9 @@ pub fn Camp.remove_guest(edit self, guest: Guest) {
   for welcome in Ring.for_guest.members(edit @records, id) { @remove_welcome(welcome) }
   prove keeps_confirmed(old self, self)
   Ring.waiting_list.remove(edit @records, root, id)
-  prove keeps_confirmed(old self, self)
   Index.guests.remove(edit @records, @records.get(id, :guest_name))
   prove keeps_confirmed(old self, self)
-  spec before = @records
   @records.free(id, :guest)
-  prove records.keeps_beds(before, @records)
 }
 
 pub fn Camp.remove_bed(edit self, bed: Bed) {
@@ -201,12 +198,8 @@ fn Camp.remove_pairing(edit self, pairing: Id) {
 
   prove keeps_confirmed(old self, self)
   Ring.of_guest.remove(edit @records, Id(guest), pairing)
-  prove keeps_confirmed(old self, self)
   Ring.of_bed.remove(edit @records, Id(bed), pairing)
-  prove keeps_confirmed(old self, self)
-  spec before = @records
   @records.free(pairing, :pairing)
-  prove records.keeps_beds(before, @records)
 }
 
 fn Camp.paired_guest(edit self, pairing: Id) -> Guest {

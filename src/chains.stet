@@ -134,10 +134,6 @@ pub proof fn no_chain_overfills_a_host(before: Camp, after: Records, chains: Pla
     prove has_home(before.records, home)
     prove has_home(after, home)
     prove every bed in home.beds { chains.stored.has(bed) }
-    prove every bed in home.beds {
-      after.known(Id(bed), :bed_guest) == root or chains.guest_in.has(bed)
-    }
-
     prove home.beds.count(bed => after.known(Id(bed), :bed_guest) != root)
       <= home.beds.count(bed => chains.guest_in.has(bed))
   }

@@ -149,13 +149,10 @@ pub fn Camp.remove_host(edit self, host: Host) {
   for bed in @beds_at(host) { @remove_bed(bed) }
   prove keeps_confirmed(old self, self)
   for welcome in Ring.by_host.members(edit @records, id) { @remove_welcome(welcome) }
-  prove keeps_confirmed(old self, self)
   Index.hosts.remove(edit @records, @records.get(id, :host_name))
   _ = @guest_counts.swap_remove(host)
   prove keeps_confirmed(old self, self)
-  spec before = @records
   @records.free(id, :host)
-  prove records.keeps_beds(before, @records)
   @records.mark_format()
 }
 
@@ -247,9 +244,7 @@ fn Camp.remove_welcome(edit self, welcome: Id) {
   Ring.for_guest.remove(edit @records, Id(@welcomed_guest(welcome)), welcome)
   Ring.by_host.remove(edit @records, Id(@welcoming_host(welcome)), welcome)
   prove keeps_confirmed(old self, self)
-  spec before = @records
   @records.free(welcome, :welcome)
-  prove records.keeps_beds(before, @records)
 }
 
 fn Camp.welcomed_guest(edit self, welcome: Id) -> Guest {

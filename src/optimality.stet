@@ -111,21 +111,16 @@ proof fn displaces_a_stuck_guest(plan: Plan, rival: Map<Guest, Bed>, guest: Gues
 
   bed = rival[guest]
   prove fills(rival, bed)
-  if plan.guest_in.get(bed) is some(holder) {
-    prove plan.bed_of.get(holder) == bed
-    prove if plan.confirmed.has(holder) { rival.get(holder) == bed and holder == guest }
-    prove plan.stuck.has(holder)
-    prove displaced(plan, rival, guest) == holder
-  } else {
-    prove plan.host_of.has(bed)
+  if not plan.guest_in.has(bed) {
     host = plan.host_of[bed]
     prove plan.stuck_hosts.has(host)
     home = plan.homes[host]
     (new, gone) = (gained(plan, rival, home), lost(plan, rival, home))
+
+    // The plan fills this host, so the rival loses at least as many beds there as it gains.
     prove guests_in(home, plan.guest_in) == home.limit
     counts_differ(home.beds, other => fills(rival, other), other => plan.guest_in.has(other))
     prove new.size <= gone.size
-    prove new.has(bed)
     filtered_beds_differ(home.beds, other => plan.guest_in.has(other) and not fills(rival, other))
     has_a_counterpart(bed, new, gone)
     left = counterpart(bed, new, gone) else bed
@@ -133,6 +128,8 @@ proof fn displaces_a_stuck_guest(plan: Plan, rival: Map<Guest, Bed>, guest: Gues
     prove plan.host_of.get(left) == host
     holder = plan.guest_in[left]
     prove plan.bed_of.get(holder) == left
+
+    // The rival moves that guest, so they aren't confirmed.
     prove rival.get(holder) != left
     prove plan.stuck.has(holder)
     prove displaced(plan, rival, guest) == holder

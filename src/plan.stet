@@ -427,12 +427,6 @@ proof fn counts_one_more(
     and every bed: Bed { more.has(bed) == (fewer.has(bed) or bed == filled) }
   claim every _, home in homes {
     guests_in(home, more) == guests_in(home, fewer) + Int(home.beds.has(filled))
-  } by {
-    if home.beds.find(filled) is some(at) {
-      count_differs_at(home.beds, at, bed => more.has(bed), bed => fewer.has(bed))
-    } else {
-      count_same(home.beds, bed => more.has(bed), bed => fewer.has(bed))
-    }
   }
 }
 
