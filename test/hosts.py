@@ -1,0 +1,87 @@
+#!/usr/bin/env python3
+"""Runs 20,000 guests and 9,001 hosts through the built program, and checks them from outside."""
+import os
+import random
+import subprocess
+
+PROGRAM = os.environ["PROGRAM"]
+GUESTS, HOMES, HALL_BEDS = 20_000, 9_000, 2_000
+
+
+def run(*words, lines=()):
+    return subprocess.run(
+        [PROGRAM, "camp", *words],
+        input="\n".join(lines), text=True, stdout=subprocess.PIPE, check=True,
+    ).stdout
+
+
+def rows(command):
+    return [line.split("\t") for line in run(command).splitlines()]
+
+
+def check(confirmed):
+    """Returns the placements, if they keep the rules."""
+    guests = rows("guests")
+    assert {row[0]: row[3].split(", ") if row[3] else [] for row in guests} == accepts
+    bed_of = {row[0]: row[2] for row in guests if row[2]}
+    guest_in = {bed: guest for guest, bed in bed_of.items()}
+    assert len(guest_in) == len(bed_of)
+    assert all(bed in accepts[guest] for guest, bed in bed_of.items())
+    assert all(bed_of[guest] == bed for guest, bed in confirmed.items())
+
+    staying = {host: [guest_in[bed] for bed in beds_at[host] if bed in guest_in] for host in limits}
+    assert all(len(staying[host]) <= limit for host, limit in limits.items())
+    assert {row[0]: row[1:4] for row in rows("hosts")} == {
+        host: [str(len(staying[host])), str(limit), ", ".join(beds_at[host])]
+        for host, limit in limits.items()
+    }
+
+    # This is a flow, so it's the largest if no chain leads from a waiting guest to a host with room.
+    host_of = {bed: host for host, beds in beds_at.items() for bed in beds}
+    reached = [guest for guest in accepts if guest not in bed_of]
+    assert reached
+    seen = set(reached) | confirmed.keys()
+    for guest in reached:
+        for bed in accepts[guest]:
+            if bed in guest_in:
+                in_the_way = [guest_in[bed]]
+            elif host_of[bed] in staying:
+                in_the_way = staying.pop(host_of[bed])
+                assert len(in_the_way) == limits[host_of[bed]]
+            else:
+                continue
+            reached.extend(other for other in in_the_way if other not in seen)
+            seen.update(in_the_way)
+
+    run("check")
+    return bed_of
+
+
+rng = random.Random(1)
+homes = [f"h{n}" for n in range(HOMES)]
+beds_at = {host: [f"{host}-{n}" for n in range(3)] for host in homes}
+beds_at["hall"] = [f"hall-{n}" for n in range(HALL_BEDS)]
+limits = {host: rng.choice([1, 2, 2, 3]) for host in homes} | {"hall": HALL_BEDS // 2}
+all_beds = [bed for beds in beds_at.values() for bed in beds]
+accepts = {f"g{n}": rng.sample(all_beds, 3) for n in range(GUESTS)}
+run("init")
+run("batch", lines=(
+    [f"add-bed {bed}" for bed in all_beds]
+    + [f"add-host {host} {' '.join(beds)}" for host, beds in beds_at.items()]
+    + [f"limit {host} {limit}" for host, limit in limits.items()]
+    + [f"add-guest {guest} {' '.join(choices)}" for guest, choices in accepts.items()]
+))
+bed_of = check({})
+
+# A busy day: a tenth of the guests confirm, some are welcomed, and the hall takes half as many.
+confirmed = dict(rng.sample(sorted(bed_of.items()), GUESTS // 10))
+welcomes = [(rng.choice(homes), guest) for guest in rng.sample(sorted(accepts), GUESTS // 10)]
+limits["hall"] //= 2
+run("batch", lines=(
+    [f"confirm {guest} {bed}" for guest, bed in confirmed.items()]
+    + [f"welcome {host} {guest}" for host, guest in welcomes]
+    + [f"limit hall {limits['hall']}"]
+))
+for host, guest in welcomes:
+    accepts[guest] += [bed for bed in beds_at[host] if bed not in accepts[guest]]
+check(confirmed)
