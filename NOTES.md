@@ -47,8 +47,9 @@
 - The groups, and the waiting guests in each, are printed in the order of the waiting list. A
   group's beds are in the order of the housed guests who have them.
 - A full host who has no unconfirmed guests joins no groups together, and is named in each.
-- `allow`, `forbid`, `confirm`, `release`, `host-beds`, `welcome`, `unwelcome` and `limit` succeed if
-  things already are as they ask. Adding a name that's taken, or naming an unknown one, is refused.
+- `allow`, `forbid`, `confirm`, `release`, `host-beds`, `welcome`, `unwelcome` and `limit` succeed
+  if things already are as they ask. Adding a name that's taken, or naming one that's unknown, is
+  refused.
 - A limit is `none` in lower case, or digits alone. It may have zeros in front, but no sign.
 - `host-beds` gives the host all of its beds before anyone loses one. A bed that it skips gains no
   pairings from the host's welcomes.

@@ -44,15 +44,55 @@ Each follows `placements FOLDER`.
 | `allow GUEST BED...`, `forbid GUEST BED...` | Adds or removes pairings |
 | `confirm GUEST BED` | Fixes a guest in an acceptable bed, so that no chain moves them |
 | `release GUEST` | Lets chains move that guest again |
+| `add-host HOST [BED...]`, `host-beds HOST BED...` | Adds a host with no limit, or gives one more beds |
+| `remove-host HOST` | Removes each of their beds, and then the host |
+| `welcome HOST GUEST...` | Allows each guest all of the host's beds, and any that the host is given later |
+| `unwelcome HOST GUEST...` | Ends each guest's welcome, if any, and forbids them all of the host's beds |
+| `limit HOST N` | Sets the most guests that the host takes: `none`, or 0 to 1000000 |
 | `batch` | Makes the edits on standard input, one to a line and quoted as in a shell, as one change |
 | `guests`, `beds` | Lists them, with tabs between the name, the state, the placement and the pairings |
+| `hosts` | Lists them, with tabs between the name, the number of guests, the limit, the beds and the welcome guests |
 | `waiting` | Prints the groups that compete for too few beds |
-| `check` | Reads every page, and checks every link and that no chain is left to make |
+| `check` | Reads every page, and checks every link and limit, and that no chain is left to make |
 
 The exit code is 0 even if guests are waiting. It's 1 for a refused edit, 2 for a wrong command or
 folder, 3 if the disk or the output failed, and 4 for damaged files. After 3 or a kill, the edit has
 happened completely or not at all. `guests` shows which, and the next edit prints any moves that
 went unreported.
+
+## Hosts
+A bed has one host, or none. A host's limit covers all of their beds, and counts confirmed guests.
+
+    $ placements camp batch <<'END'
+    add-bed cot
+    add-bed loft
+    add-guest Eva
+    add-host Sven cot loft
+    limit Sven 1
+    welcome Sven Dag Eva
+    END
+    Dag gets cot.
+    3 guests compete for 2 beds.
+      Waiting: Eva
+      Housed: Dag, Cleo
+      Beds: cot, attic
+      Confirmed for others: barn
+      Full hosts: Sven
+    $ placements camp add-bed tent Dag
+    Dag moves from cot to tent.
+    Eva gets cot.
+    Nobody is waiting.
+
+A chain may give a guest a free bed at a full host, if it also moves one of that host's unconfirmed
+guests elsewhere. The fewest moves win, then the earlier pairing, and then the leaver in the host's
+later bed. If there's no chain, those guests are in one group, and its last line names the host.
+
+If `limit`, `host-beds` or `confirm` would put a host over the limit, unconfirmed guests there lose
+their beds, from the last bed back, and each goes to the front of the waiting list in turn. In a
+batch, that happens at that line. If the confirmed guests alone are too many, the edit is refused.
+
+`allow` and `forbid` never change a welcome, and welcoming someone again changes nothing. Removing a
+guest ends their welcomes, and removing a bed takes it from its host.
 
 ## Batches
 Make a batch's first line `begin` and its last `end`. If its writer then stops early, the batch is
@@ -77,8 +117,10 @@ pages that it wasn't made from is reported as damage. Commands that run at once 
 
 With 5,000 guests and 100,000 pairings, the file is 4 MB and loading it takes 0.4 s. An edit takes
 about 4 ms, or 50 ms if the whole camp is one group that's short of beds. With 100,000 guests and a
-million pairings, those are 50 MB, 10 s, 10 ms and 2 s. Each `allow` or `forbid` reads all of its
-guest's pairings, so in a large batch, put a guest's beds on one line.
+million pairings, those are 50 MB, 10 s, 10 ms and 2 s. Each `allow`, `forbid`, `welcome` or
+`unwelcome` reads all of its guests' pairings, so in a large batch, put a guest's beds on one line.
+
+A camp with no hosts has the same files as before. Earlier versions refuse one that has hosts.
 
 ## Limits
 - An edit holds the camp until its moves are printed. If there are more of them than a pipe holds
@@ -87,25 +129,32 @@ guest's pairings, so in a large batch, put a guest's beds on one line.
   leaves one. Commands notice it only where a link that they follow breaks, and `check` where any
   does, so one that only lacks a confirmation passes both. The same goes for a whole page that's
   copied from the same place in another camp's file.
+- Each search that meets a full host goes through all of that host's beds, and so does each edit
+  that turns a guest away there. Placing as many guests at once as one such host has beds takes 6 s
+  for 20,000, and 3 minutes for 100,000. With 49,000 hosts of three beds each, 100,000 take 10 s.
 
 ## What's proved
 Whenever the search returns a plan:
 - It began with the whole waiting list in the records. It has all the pairings of each guest that it
-  asked about, and the guest that the records have in each of those beds.
+  asked about, and the guest that the records have in each of those beds. Where such a bed's host
+  has a limit, it has that limit, all of that host's beds and the guest in each.
 - In the plan, no bed has two guests, no guest has two beds, and a guest is only moved to an
   acceptable bed.
 - It never moves a confirmed guest, and never leaves a guest who had a bed without one.
-- Any other placement that keeps to the records' pairings and confirmations leaves out at least as
-  many guests as the plan leaves on the waiting list.
+- Any other placement that keeps to the records' pairings, confirmations and limits leaves out at
+  least as many guests as the plan leaves on the waiting list.
 
 Whenever a plan has been carried out:
 - It was a finished search of the records as they were just then.
 - Each guest who moves is linked both ways with their new bed, and each bed that the search read has
   the plan's guest, or nobody if the plan leaves it free.
-- No pairing, no confirmation and nobody else's placement has changed in the pages that had been read.
+- Each host to whom it moved a guest is within their limit, counting the beds that the host lists.
+- No pairing, confirmation, host or welcome, and nobody else's placement, has changed in the pages
+  that had been read.
 
 Of the edits, in the pages that had been read:
-- No edit but `release` takes a confirmed bed from its guest, or unconfirms it.
+- No edit but `release` takes a confirmed bed from its guest, or unconfirms it. That covers every
+  host command.
 - `release` unconfirms the guest that it finds for the name, and changes nothing else in any record.
   Finding the right guest for a name is only tested.
 - A record that's in use is never given out for a new one.
@@ -129,28 +178,32 @@ Of the files:
 
 The proofs don't say that any other edit does what it was asked, that an edit is saved at all, or
 that it leaves sound records for the search: that the waiting list is just the guests with no bed,
-and that each placement is linked both ways and rests on a pairing.
+that each placement is linked both ways and rests on a pairing, and that each host lists all of
+their beds. That `limit`, `host-beds` and `confirm` keep the limits is only tested.
 
 ## What's checked as it runs
 Each page and log that's read has its checksum tested, and each record its kind. Each placement
 that's read has to be linked both ways, so no bed is listed for two guests, whatever the file holds.
 A log has to match the pages that its edit read. A guest and a bed are only linked while both are
-free.
+free. A search that meets a host who's over their limit reports damage, and nothing is saved.
 
 `check` tests that the records are sound. It looks for a chain by a walk of its own, from the free
 beds, so it doesn't rely on the search.
 
 ## What's only tested
 - The edits, keeping the waiting list, reusing records, the name index and all that's printed.
+  That includes welcomes, and who loses a bed to a limit.
   Random edits and batches are compared with a model that tries every placement and every chain. It
-  says who is housed, by which chain, and what each group's lines hold. A camp of 20,000 guests is
-  checked by a separate script.
+  says who is housed, by which chain, and what each group's lines hold. Camps of 20,000 guests, with
+  hosts and without, are checked by separate scripts.
 - Reading a batch. Random lines are tried with any mix of line ends, and random batches with `begin`
   and `end` are cut at every byte.
 - That the search ends, that it accepts every sound store, that it tries the waiting guests in order,
-  and that its chains are the shortest.
+  that its chains are the shortest, and how it breaks ties.
 - That the changed pages get from memory to a commit, and that the next command reads them back,
   even from a file that an earlier version wrote.
+- That a camp with hosts has a new format's mark. That the version before hosts refuses it was tried
+  by hand.
 - Recovery. A simulated disk tries kills, power cuts and failures at each file operation, and the
   built program is killed during a chain of 10,000 moves.
 - That the lock is held to the end, so that commands which run at once take turns and none sees half

@@ -41,3 +41,28 @@ placements camp remove-bed barn 2> err || code=$?
 [ "$code" = 1 ]
 echo "placements: Ada is confirmed in barn: release them first" | diff - err
 placements camp check > /dev/null
+
+{
+  placements camp batch <<'END'
+add-bed cot
+add-bed loft
+add-guest Eva
+add-host Sven cot loft
+limit Sven 1
+welcome Sven Dag Eva
+END
+  placements camp add-bed tent Dag
+} > out
+
+diff - out <<'END'
+Dag gets cot.
+3 guests compete for 2 beds.
+  Waiting: Eva
+  Housed: Dag, Cleo
+  Beds: cot, attic
+  Confirmed for others: barn
+  Full hosts: Sven
+Dag moves from cot to tent.
+Eva gets cot.
+Nobody is waiting.
+END
