@@ -1,13 +1,10 @@
 # Notes
 
 ## Open questions
-- **When two guests could each leave a full host, do their own pairings break the tie?** They're
-  taken not to, since pairings have only ever been ranked within one guest's list. Chains of one
-  length are compared a move at a time, from the waiting guest on: first by the mover's pairing, and
-  then by the leaver's bed. So the one in the later bed leaves, even for their last choice.
-- **May the version before hosts finish an interrupted edit in a camp that has hosts?** It's taken
-  that it may. It writes just what this version logged, prints those moves, and then refuses its own
-  edit. The only way to stop it would be a log that it reports as damaged.
+- **What should `move` do with a free bed at a full host?** The ticket says that the guest goes to a
+  free bed, and lists no refusal for this. But that would break the limit (rule 11), and making room
+  would break rule 14 or 15. So it's refused, with exit 1, if none of the ticket's four refusals
+  applies. A trade, or a move between one host's beds, adds no guest there, and is allowed.
 
 ## Rules that must always hold
 1. No bed has two guests, and no guest has two beds or a bed that isn't acceptable.
@@ -27,7 +24,10 @@
 10. A release unconfirms the guest that it names and nobody else, in a camp of any size.
 11. No host ever has more guests than their limit, even after a kill.
 12. No host command moves or unhouses a confirmed guest.
-13. The version before hosts can't make an edit in a camp that has any.
+13. The version before hosts can't make an edit of its own in a camp that has any.
+14. Nobody who had a bed before a `move` is without one after it.
+15. A `move` changes the bed of nobody but the named guest and whoever had the named bed.
+16. A trade happens for both guests or for neither, even after a kill.
 
 ## Other rules
 - A name is one line of text, of any length, with no space at either end. Case doesn't count, nor
@@ -40,6 +40,9 @@
 - A new guest joins the end of the waiting list. One who loses a bed through an edit goes to the
   front, but doesn't take a bed from anyone who would then have none.
 - A guest is housed by the shortest chain. Among those, the pairings that were allowed first win.
+- Chains of one length are compared a move at a time, from the waiting guest on: first by the
+  mover's pairing, and then by the leaver's bed. So of two guests who could each leave a full host,
+  the one in the later bed leaves, even for their last choice.
 - What an edit does directly is printed first, and then its chain, from the free bed back.
 - An edit holds the camp until its moves are printed, so that they come out in the edits' order.
 - Every edit prints the groups that are still short of beds, even if someone moved.
@@ -55,6 +58,8 @@
   pairings from the host's welcomes.
 - A batch searches once, after its last line, and reports each guest once, starting with those who
   left the camp. It skips blank lines and those that begin with #. One bad line refuses all of it.
+- In a batch, `move` goes by the limits at its line too. A trade's named guest is printed before the
+  other, though that may not hold if an earlier line or a chain moves either of them.
 - `begin` and `end` count only alone on a line, in lower case and without quotes.
 - All of a batch has to be UTF-8, even a comment after `end`.
 - Commands that only read show an interrupted edit as finished, and write nothing. The next edit
@@ -67,3 +72,5 @@
   can't read today's logs, though it can read the pages.
 - The version before hosts refuses a camp that has any as another version's format, even to read it.
   It opens the camp again once the last host is removed.
+- That version may still finish an interrupted edit in such a camp. It writes just what was logged,
+  prints those moves, and then refuses its own edit.
