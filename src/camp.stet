@@ -15,6 +15,8 @@ pub type Refusal =
   | name_is_taken(Index, Name)
   | not_acceptable(guest: Name, bed: Name)
   | confirmed(guest: Name, bed: Name)
+  | has_no_bed(guest: Name)
+  | host_is_full(host: Name, limit: Limit)
   | has_other_host(bed: Name, host: Name)
   | too_many_confirmed(host: Name, confirmed: Int, limit: Limit)
   | not_an_edit

@@ -16,6 +16,7 @@ pub type Command =
   | remove_bed(bed: Name)  // remove a bed
   | confirm(guest: Name, bed: Name)  // fix a guest in a bed, so that no chain moves them
   | release(guest: Name)  // let chains move a confirmed guest again
+  | move(guest: Name, bed: Name)  // move a guest to a bed, or trade with whoever has it
   | add_host(host: Name, beds: List<Name>)  // add a host, with these beds and no limit
   | host_beds(host: Name, beds: SomeNames)  // give a host more beds
   | remove_host(host: Name)  // remove a host, and all of their beds
@@ -77,6 +78,7 @@ pub fn apply(edit camp: Camp, command: Command) {
     :remove_bed(bed) => camp.remove_bed(camp.find_bed(bed))
     :confirm(guest, bed) => camp.confirm(camp.find_guest(guest), camp.find_bed(bed))
     :release(guest) => camp.release(camp.find_guest(guest))
+    :move(guest, bed) => camp.move(camp.find_guest(guest), camp.find_bed(bed))
     :add_host(host, beds) => camp.add_host(host, beds.map(bed => camp.find_bed(bed)))
     :host_beds(host, beds) =>
       camp.host_beds(camp.find_host(host), beds.map(bed => camp.find_bed(bed)))

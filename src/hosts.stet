@@ -205,6 +205,15 @@ fn Camp.keep_limit(edit self, host: Host) {
   fail Refusal.too_many_confirmed(@host_name(host), @guest_count(host), limit)
 }
 
+// Fails unless the host can take one more guest.
+fn Camp.check_room(edit self, host: Host) {
+  claim only_read(old @records, @records)
+
+  if @limit_of(host) is some(limit) and @guest_count(host) >= limit {
+    fail Refusal.host_is_full(@host_name(host), limit)
+  }
+}
+
 fn Camp.give_bed(edit self, host: Host, bed: Bed) {
   claim if succeeds { keeps_confirmed(old self, self) }
 

@@ -91,10 +91,7 @@ pub fn Camp.waiting(edit self) -> List<Guest> {
 pub fn Camp.confirm(edit self, guest: Guest, bed: Bed) {
   claim if succeeds { keeps_confirmed(old self, self) }
 
-  if not @beds_for(guest).has(bed) {
-    fail Refusal.not_acceptable(@guest_name(guest), @bed_name(bed))
-  }
-
+  @check_acceptable(guest, bed)
   if @bed_of(guest) != bed {
     @pick_up(guest)
     if @holder_of(bed) is some(holder) { @displace(holder.guest) }
@@ -110,6 +107,41 @@ pub fn Camp.release(edit self, guest: Guest) {
   claim if succeeds { releases_only(old self, self, guest) }
 
   if @bed_of(guest) is some(bed) { @records.set(Id(bed), :bed_is_confirmed, 0) }
+}
+
+// Gives a housed guest another bed. Whoever has it gets theirs in return.
+pub fn Camp.move(edit self, guest: Guest, bed: Bed) {
+  claim if succeeds { keeps_confirmed(old self, self) }
+
+  from = @bed_of(guest) else fail Refusal.has_no_bed(@guest_name(guest))
+  if from == bed { return }
+  @check_unconfirmed(guest, from)
+  if @holder_of(bed) is some(holder) {
+    @check_unconfirmed(holder.guest, bed)
+    @check_acceptable(guest, bed)
+    @check_acceptable(holder.guest, from)
+    @pick_up(guest)
+    @pick_up(holder.guest)
+    @link(holder.guest, from)
+  } else {
+    @check_acceptable(guest, bed)
+    if @host_of(bed) is some(host) and @host_of(from) != host { @check_room(host) }
+    @pick_up(guest)
+  }
+
+  @link(guest, bed)
+}
+
+fn Camp.check_acceptable(edit self, guest: Guest, bed: Bed) {
+  claim only_read(old @records, @records)
+
+  if not @beds_for(guest).has(bed) {
+    fail Refusal.not_acceptable(@guest_name(guest), @bed_name(bed))
+  }
+}
+
+fn Camp.check_unconfirmed(edit self, guest: Guest, bed: Bed) {
+  if @is_confirmed(bed) { fail Refusal.confirmed(@guest_name(guest), @bed_name(bed)) }
 }
 
 // Returns none if the guest has ended up where they began.
@@ -185,7 +217,7 @@ fn Camp.link(edit self, guest: Guest, bed: Bed) {
 
 // No placement ends in any other way, so this protects the confirmed ones from every edit.
 fn Camp.unlink(edit self, guest: Guest, bed: Bed) {
-  if @is_confirmed(bed) { fail Refusal.confirmed(@guest_name(guest), @bed_name(bed)) }
+  @check_unconfirmed(guest, bed)
   @records.set_link(Id(guest), :guest_bed, none)
   @records.set_link(Id(bed), :bed_guest, none)
   @adjust_guest_count(bed, -1)

@@ -116,6 +116,8 @@ pub fn refusal_text(refusal: Refusal) -> Text {
     :name_is_taken(index, name) => "there's already a {index.noun} named {name}"
     :not_acceptable(guest, bed) => "{bed} isn't acceptable for {guest}: allow it first"
     :confirmed(guest, bed) => "{guest} is confirmed in {bed}: release them first"
+    :has_no_bed(guest) => "{guest} is waiting, and has no bed to move from"
+    :host_is_full(host, limit) => "{host} is full, with a limit of {limit}: raise it first"
     :has_other_host(bed, host) => "{bed} already belongs to {host}"
     :too_many_confirmed(host, confirmed, limit) =>
       "{host} would have {confirmed} confirmed, and a limit of {limit}: release someone first"
