@@ -26,6 +26,8 @@ pub type Camp {
   // The bed that each guest had, if this edit has taken it away. It's kept by name, since its
   // record may be gone.
   origins: Map<Guest, Name?> = Map(),
+  // The trades between guests who hadn't moved yet in this edit, so nobody is in two of them.
+  trades: List<Trade> = [],
   // The removed guests who had a bed.
   departures: List<Move> = [],
   // How many guests a host has, once they've been counted. `link`, `unlink` and `give_bed` keep

@@ -34,7 +34,7 @@ pub fn Camp.carry_out(edit self, chains: Plan) -> List<Move> {
   claim if succeeds { has_placements_of(@records, chains) }
   claim only_moved(old @records, @records, chains)
 
-  displaced = @origins.keys().filter(guest => not chains.moved.has(guest))
+  displaced = @picked_up().filter(guest => not chains.moved.has(guest))
   @flip_links(chains)
 
   var moves = replace(edit @departures, [])
@@ -45,6 +45,7 @@ pub fn Camp.carry_out(edit self, chains: Plan) -> List<Move> {
   }
 
   @origins.clear()
+  @trades.clear()
   moves
 }
 

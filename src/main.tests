@@ -910,14 +910,14 @@ test "a camp has a new format's mark just while it has hosts" with scenarios {
   })
 }
 
-test "every edit and batch keeps the rules in a camp with hosts" (seed: Int) with scenarios {
-  set_time_limit(120s)
+// Makes the edits that `choose` gives, singly and in batches, and compares each with the model.
+fn compare_with_model(seed: Int, choose: fn(Model, edit random.Rng) -> Edit) {
   with_camp([], () => {
     var rng = random.new(seed), camp = Model {}
     for round in 0..25 {
       var lines = List<Text>()
       for _ in 0..if round % 5 == 0 { 30 } else { 1 } {
-        change = camp.random_edit_with_hosts(edit rng)
+        change = choose(camp, edit rng)
         var next = copy camp
         if next.apply(change) {
           lines.push(change.line())
@@ -934,6 +934,11 @@ test "every edit and batch keeps the rules in a camp with hosts" (seed: Int) wit
       _ = output("check")
     }
   })
+}
+
+test "every edit and batch keeps the rules in a camp with hosts" (seed: Int) with scenarios {
+  set_time_limit(120s)
+  compare_with_model(seed, (camp, edit rng) => camp.random_edit_with_hosts(edit rng))
 }
 
 // Random edits seldom fill a host who has a free bed and a choice of leavers, so this aims at that.
@@ -1122,5 +1127,25 @@ test "a full host's guests can change beds or trade, but nobody can join them" w
     expect output("batch", "add-bed loft Bo\nmove Bo loft\nmove Cleo attic")
       == "Bo moves from cot to loft.\nCleo moves from tent to attic.\nNobody is waiting.\n"
     expect output("hosts") == "Sven\t1\t1\tattic, cot\t\n"
+  })
+}
+
+test "a batch prints a trade's named guest first, even if an earlier mover leaves" with scenarios {
+  with_camp(three_housed + ["allow Cleo cot"], () => {
+    expect output("batch", "move Cleo cot\nmove Bo attic\nremove-guest Cleo").lines() == [
+      "Cleo leaves tent.",
+      "Bo moves from barn to attic.",
+      "Ada moves from attic to barn.",
+      "Nobody is waiting.",
+    ]
+  })
+}
+
+test "moves keep the rules among other edits, with hosts or without" (seed: Int, has_hosts: Bool)
+    with scenarios {
+  set_time_limit(120s)
+  compare_with_model(seed, (camp, edit rng) => {
+    if rng.below(3) == 0 and camp.random_move(edit rng) is some(move) { return move }
+    if has_hosts { camp.random_edit_with_hosts(edit rng) } else { camp.random_edit(edit rng) }
   })
 }

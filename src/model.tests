@@ -12,6 +12,7 @@ pub type Edit =
   | remove_bed(Text)
   | confirm(Text, Text)
   | release(Text)
+  | move(Text, Text)
   | add_host(Text, List<Text>)
   | host_beds(Text, List<Text>)
   | remove_host(Text)
@@ -29,6 +30,7 @@ pub fn Edit.line(self) -> Text {
     :remove_bed(bed) => "remove-bed {bed}"
     :confirm(guest, bed) => "confirm {guest} {bed}"
     :release(guest) => "release {guest}"
+    :move(guest, bed) => "move {guest} {bed}"
     :add_host(host, beds) => "add-host {host} {beds.join(" ")}"
     :host_beds(host, beds) => "host-beds {host} {beds.join(" ")}"
     :remove_host(host) => "remove-host {host}"
@@ -56,6 +58,8 @@ pub data Model {
   placed: Map<Text, Text> = Map(),
   // The guests whose own bed an edit has taken since the last report.
   displaced: Set<Text> = Set(),
+  // And those whom a `move` has given another.
+  asked_to_move: Set<Text> = Set(),
 }
 
 // Chooses among seven guests and five beds, so that edits often meet.
@@ -101,6 +105,13 @@ pub fn Model.random_edit_with_hosts(self, edit rng: random.Rng) -> Edit {
   }
 }
 
+// Usually asks for a bed that a housed guest accepts and doesn't have, so that many succeed.
+pub fn Model.random_move(self, edit rng: random.Rng) -> Edit? {
+  wishes = @pairings.filter(((g, b)) => @expected.get(g) is some(own) and own != b)
+  if rng.below(5) > 0 and rng.choice(wishes) is some((guest, bed)) { return :move(guest, bed) }
+  :move(try rng.choice(@guests.keys()), try rng.choice(@beds.keys()))
+}
+
 // Returns false if the edit has to be refused.
 pub fn Model.apply(edit self, change: Edit) -> Bool {
   match change {
@@ -133,6 +144,19 @@ pub fn Model.apply(edit self, change: Edit) -> Bool {
       @displaced.extend(@placed.filter((g, b) => g == guest or b == bed).keys())
     }
     :release(guest) => @confirmed.retain((g, _) => g != guest)
+    :move(guest, bed) => {
+      from = copy (@expected.get(guest) else return false)
+      if from == bed { return true }
+      var arrivals: List<(Text, Text)> = [(guest, bed)]
+      if @sleeper_in(bed) is some(other) { arrivals.push((other, from)) }
+      for (mover, to) in arrivals {
+        if @confirmed.has(mover) or not @pairings.has((mover, to)) { return false }
+        @expected[mover] = to
+        @asked_to_move.add(mover)
+      }
+
+      return @keeps_limits(@expected.values())
+    }
     :add_host(host, beds) => {
       @hosts[host] = Host {}
       return @apply(:host_beds(host, beds))
@@ -190,6 +214,7 @@ fn Model.keeps_limits(self, taken: [Text]) -> Bool { @hosts.all((_, host) => hos
 fn Model.send_to_front(edit self, guest: Str) {
   _ = @expected.swap_remove(guest)
   @waiting.insert(0, guest)
+  if @asked_to_move.has(guest) { @displaced.add(guest) }  // `placed` doesn't have this bed yet.
 }
 
 fn Model.sleeper_in(self, bed: Str) -> Text? {
@@ -279,8 +304,12 @@ pub fn Model.follow(edit self, output: Str) {
   expect @placed.size == @confirmed.size + @most_housed(free_to_move, @confirmed.values())
 
   // Nobody is moved for nothing.
-  if @displaced.is_empty() and @placed.size == before.size { expect @placed == before }
+  if @displaced.is_empty() and @placed.size == before.size {
+    expect before.all((guest, bed) => @placed.get(guest) == bed or @asked_to_move.has(guest))
+  }
+
   @displaced.clear()
+  @asked_to_move.clear()
   @check_groups(lines)
 }
 

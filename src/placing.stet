@@ -6,6 +6,8 @@ part of camp
 pub data Move { guest: Name, from: Name?, to: Destination }
 pub type Destination = bed(Name) | waiting_list | gone
 
+data Trade { named: Guest, other: Guest }
+
 spec fn has_holder(stored: Records, bed: Bed, held: Holder?) -> Bool {
   if held is some(holder) {
     Id(holder.guest) != root
@@ -120,6 +122,10 @@ pub fn Camp.move(edit self, guest: Guest, bed: Bed) {
     @check_unconfirmed(holder.guest, bed)
     @check_acceptable(guest, bed)
     @check_acceptable(holder.guest, from)
+    if not @origins.has(guest) and not @origins.has(holder.guest) {
+      @trades.push(Trade { named: guest, other: holder.guest })
+    }
+
     @pick_up(guest)
     @pick_up(holder.guest)
     @link(holder.guest, from)
@@ -142,6 +148,19 @@ fn Camp.check_acceptable(edit self, guest: Guest, bed: Bed) {
 
 fn Camp.check_unconfirmed(edit self, guest: Guest, bed: Bed) {
   if @is_confirmed(bed) { fail Refusal.confirmed(@guest_name(guest), @bed_name(bed)) }
+}
+
+// The guests whom the edit itself has picked up, in the order to report them. Removing a guest
+// reorders `origins`, so each trade's named guest is put back ahead of the other.
+fn Camp.picked_up(self) -> List<Guest> {
+  var guests = @origins.keys()
+  for trade in @trades {
+    named = @origins.position(trade.named) else continue
+    other = @origins.position(trade.other) else continue
+    if other < named { guests.swap(other, named) }
+  }
+
+  guests
 }
 
 // Returns none if the guest has ended up where they began.
