@@ -1149,3 +1149,68 @@ test "moves keep the rules among other edits, with hosts or without" (seed: Int,
     if has_hosts { camp.random_edit_with_hosts(edit rng) } else { camp.random_edit(edit rng) }
   })
 }
+
+// Each housed guest's bed, as `guests` lists it.
+fn placements() -> Map<Text, Text> {
+  rows = output("guests").lines().map(line => line.split('\t').map(cell => copy cell))
+  Map.of(rows, row => (copy row[0], copy row[2])).filter((_, bed) => not bed.is_empty())
+}
+
+// There are more guests than places, so each move is followed by a real search.
+test "a move unhouses nobody, and moves no third guest" (seed: Int) with scenarios {
+  set_time_limit(120s)
+  with_camp([], () => {
+    var rng = random.new(seed), beds = List.filled_by(6, n => "b{n}")
+    var lines = beds.map(bed => "add-bed {bed}") + ["add-host Sven b0 b1 b2", "limit Sven 2"]
+    for n in 0..7 {
+      rng.shuffle(edit beds)
+      lines.push("add-guest g{n} {beds.first_items(4).join(" ")}")
+    }
+
+    _ = output("batch", lines.join("\n"))
+    for _ in 0..15 {
+      (named, bed) = ("g{rng.below(7)}", "b{rng.below(6)}")
+      before = placements()
+      outcome = run_command("camp move {named} {bed}")
+      after = placements()
+      expect after.keys() == before.keys()
+      expect before.all((guest, own) => after[guest] == own or guest == named or own == bed)
+      expect outcome.exit_code == if after.get(named) == bed { 0 } else { 1 }
+      _ = output("check")
+    }
+  })
+}
+
+// These two are on different pages, and each accepts the other's bed.
+const far_traders = "allow g0 b23\nallow g23 b0"
+
+test "whatever fails, a trade happens for both guests or for neither" with scenarios {
+  set_time_limit(120s)
+  with_long_row(() => {
+    _ = output("batch", far_traders)
+    check_all_or_nothing("camp move g0 b23", reads: state_reads)
+  })
+}
+
+test "a trade and another command act as if one ran after the other" with scenarios {
+  set_time_limit(120s)
+  other = each("guests", "move g23 b0", "move g23 b24", "confirm g23 b23")
+  with_long_row(() => {
+    _ = output("batch", far_traders)
+    check_concurrent("camp move g0 b23", "camp {other}", reads: ["camp guests", "camp check"])
+  })
+}
+
+test "a trade that nobody saw is printed by the next edit, and isn't undone by a retry"
+    with scenarios {
+  with_camp(three_housed, () => {
+    interrupt("move Bo attic")
+    expect output("move Bo attic").lines() == [
+      "Finished an earlier edit that was interrupted.",
+      "Bo moves from barn to attic.",
+      "Ada moves from attic to barn.",
+      "",
+      "Nobody is waiting.",
+    ]
+  })
+}

@@ -37,7 +37,6 @@ def check(confirmed):
     }
 
     # This is a flow, so it's the largest if no chain leads from a waiting guest to a host with room.
-    host_of = {bed: host for host, beds in beds_at.items() for bed in beds}
     reached = [guest for guest in accepts if guest not in bed_of]
     assert reached
     seen = set(reached) | confirmed.keys()
@@ -63,6 +62,7 @@ beds_at = {host: [f"{host}-{n}" for n in range(3)] for host in homes}
 beds_at["hall"] = [f"hall-{n}" for n in range(HALL_BEDS)]
 limits = {host: rng.choice([1, 2, 2, 3]) for host in homes} | {"hall": HALL_BEDS // 2}
 all_beds = [bed for beds in beds_at.values() for bed in beds]
+host_of = {bed: host for host, beds in beds_at.items() for bed in beds}
 accepts = {f"g{n}": rng.sample(all_beds, 3) for n in range(GUESTS)}
 run("init")
 run("batch", lines=(
@@ -84,4 +84,22 @@ run("batch", lines=(
 ))
 for host, guest in welcomes:
     accepts[guest] += [bed for bed in beds_at[host] if bed not in accepts[guest]]
-check(confirmed)
+bed_of = check(confirmed)
+
+# Every unconfirmed guest asks for each of their beds in turn, and gets it if the rules allow.
+guest_in = {bed: guest for guest, bed in bed_of.items()}
+moves = []
+for guest in sorted(bed_of.keys() - confirmed.keys()):
+    for wanted in accepts[guest]:
+        own, other, host = bed_of[guest], guest_in.get(wanted), host_of[wanted]
+        if other and (other in confirmed or own not in accepts[other]):
+            continue
+        if sum(bed in guest_in for bed in beds_at[host] if bed not in (own, wanted)) == limits[host]:
+            continue
+        del guest_in[own]
+        bed_of[guest], guest_in[wanted] = wanted, guest
+        if other:
+            bed_of[other], guest_in[own] = own, other
+        moves.append(f"move {guest} {wanted}")
+assert " moves from " in run("batch", lines=moves)
+assert check(confirmed) == bed_of
