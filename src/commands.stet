@@ -2,7 +2,9 @@
 import cli
 import shlex
 import unicode
-import ./camp { Camp, Limit, Refusal, keeps_confirmed, releases_only }
+import ./camp {
+  Camp, Limit, Refusal, has_moved, keeps_confirmed, keeps_housed, moves_only, releases_only,
+}
 import ./names { Name }
 import ./report
 
@@ -66,6 +68,19 @@ pub fn apply(edit camp: Camp, command: Command) {
   claim if succeeds and command is :release(name) {
     any Camp.find_guest(_, asked) returned guest {
       asked == name and releases_only(old camp, camp, guest)
+    }
+  }
+
+  // A move unhouses nobody, and changes just the placements that its names lead to.
+  claim if succeeds and command is :move(_, _) { keeps_housed(old camp, camp) }
+  claim if succeeds and command is :move(guest_name, bed_name) {
+    any Camp.find_guest(_, asked_guest) returned guest {
+      any Camp.find_bed(_, asked_bed) returned bed {
+        asked_guest == guest_name
+          and asked_bed == bed_name
+          and has_moved(old camp, camp, guest, bed)
+          and moves_only(old camp, camp, guest, bed)
+      }
     }
   }
 

@@ -47,6 +47,38 @@ pub spec fn releases_only(before: Camp, after: Camp, guest: Guest) -> Bool {
     and only_set(before.records, after.records, bed, :bed_is_confirmed)
 }
 
+// Whether each guest who had a bed still has one.
+pub spec fn keeps_housed(before: Camp, after: Camp) -> Bool {
+  every guest: Guest {
+    if Id(guest) != root and is_housed(before.records, guest) { is_housed(after.records, guest) }
+  }
+}
+
+spec fn is_housed(stored: Records, guest: Guest) -> Bool {
+  stored.known(Id(guest), :guest_bed) is some(bed) and are_linked(stored, guest, Bed(bed))
+}
+
+// Whether this guest has this bed now, and their old one has whoever had this, or else nobody.
+pub spec fn has_moved(before: Camp, after: Camp, guest: Guest, bed: Bed) -> Bool {
+  are_linked(after.records, guest, bed)
+    and if before.records.known(Id(guest), :guest_bed) is some(from)
+        and before.records.known(Id(bed), :bed_guest) is some(other) {
+          after.records.known(from, :bed_guest) == other
+            and (other == root or after.records.known(other, :guest_bed) == from)
+        }
+}
+
+// Whether nothing in any record has changed but this guest's placement and this bed's.
+pub spec fn moves_only(before: Camp, after: Camp, guest: Guest, bed: Bed) -> Bool {
+  every id: Id {
+    every field: Field {
+      is_kept(before.records, after.records, id, field)
+        or (field is :guest_bed and (id == Id(guest) or before.records.known(id, field) == Id(bed)))
+        or (field is :bed_guest and (id == Id(bed) or before.records.known(id, field) == Id(guest)))
+    }
+  }
+}
+
 spec fn has_waiting_list(stored: Records, guests: [Guest]) -> Bool {
   Ring.waiting_list.lists(stored, root, guests.map(guest => Id(guest)))
 }
@@ -114,28 +146,81 @@ pub fn Camp.release(edit self, guest: Guest) {
 // Gives a housed guest another bed. Whoever has it gets theirs in return.
 pub fn Camp.move(edit self, guest: Guest, bed: Bed) {
   claim if succeeds { keeps_confirmed(old self, self) }
+  claim if succeeds { keeps_housed(old self, self) }
+  claim if succeeds { has_moved(old self, self, guest, bed) }
+  claim if succeeds { moves_only(old self, self, guest, bed) }
 
   from = @bed_of(guest) else fail Refusal.has_no_bed(@guest_name(guest))
   if from == bed { return }
-  @check_unconfirmed(guest, from)
-  if @holder_of(bed) is some(holder) {
-    @check_unconfirmed(holder.guest, bed)
-    @check_acceptable(guest, bed)
-    @check_acceptable(holder.guest, from)
-    if not @origins.has(guest) and not @origins.has(holder.guest) {
-      @trades.push(Trade { named: guest, other: holder.guest })
-    }
-
-    @pick_up(guest)
-    @pick_up(holder.guest)
-    @link(holder.guest, from)
+  @check_move(guest, from, bed)
+  holder = @holder_of(bed)
+  spec checked = self
+  prove only_read(old @records, checked.records) and are_linked(checked.records, guest, from)
+  if holder is some(other) {
+    @trade(guest, from, other.guest, bed)
   } else {
-    @check_acceptable(guest, bed)
-    if @host_of(bed) is some(host) and @host_of(from) != host { @check_room(host) }
     @pick_up(guest)
+    @link(guest, bed)
   }
 
-  @link(guest, bed)
+  prove keeps_confirmed(checked, self)
+  prove has_moved(checked, self, guest, bed)
+  prove moves_only(checked, self, guest, bed)
+  prove keeps_housed(checked, self)
+}
+
+// Fails with the first reason why this guest can't go from one bed to the other.
+fn Camp.check_move(edit self, guest: Guest, from: Bed, to: Bed) {
+  claim only_read(old @records, @records)
+
+  @check_unconfirmed(guest, from)
+  if @holder_of(to) is some(holder) {
+    @check_unconfirmed(holder.guest, to)
+    @check_acceptable(guest, to)
+    @check_acceptable(holder.guest, from)
+  } else {
+    @check_acceptable(guest, to)
+    if @host_of(to) is some(host) and @host_of(from) != host { @check_room(host) }
+  }
+}
+
+fn Camp.trade(edit self, named: Guest, from: Bed, other: Guest, to: Bed) {
+  proved require are_linked(@records, named, from) and are_linked(@records, other, to)
+  proved require from != to and Id(from) != root and Id(to) != root
+  claim if succeeds {
+    are_linked(@records, named, to) and are_linked(@records, other, from)
+  }
+
+  claim if succeeds { keeps_confirmed(old self, self) }
+  claim if succeeds { only_traded(old @records, @records, named, from, other, to) }
+
+  if not @origins.has(named) and not @origins.has(other) { @trades.push(Trade { named, other }) }
+  @pick_up(named)
+  prove are_linked(@records, other, to)
+  prove only_traded(old @records, @records, named, from, other, to)
+  @pick_up(other)
+  prove only_traded(old @records, @records, named, from, other, to)
+  @link(named, to)
+  prove only_traded(old @records, @records, named, from, other, to)
+  @link(other, from)
+}
+
+// Whether nothing has changed but the links between these two guests and these two beds.
+spec fn only_traded(
+  before: Records,
+  after: Records,
+  named: Guest,
+  from: Bed,
+  other: Guest,
+  to: Bed,
+) -> Bool {
+  every id: Id {
+    every field: Field {
+      is_kept(before, after, id, field)
+        or (field is :guest_bed and (id == Id(named) or id == Id(other)))
+        or (field is :bed_guest and (id == Id(from) or id == Id(to)))
+    }
+  }
 }
 
 fn Camp.check_acceptable(edit self, guest: Guest, bed: Bed) {
@@ -147,6 +232,9 @@ fn Camp.check_acceptable(edit self, guest: Guest, bed: Bed) {
 }
 
 fn Camp.check_unconfirmed(edit self, guest: Guest, bed: Bed) {
+  claim if succeeds { @records.known(Id(bed), :bed_is_confirmed) == 0 }
+  claim only_read(old @records, @records)
+
   if @is_confirmed(bed) { fail Refusal.confirmed(@guest_name(guest), @bed_name(bed)) }
 }
 
@@ -200,7 +288,13 @@ fn Camp.pick_up(edit self, guest: Guest) {
   }
 
   claim if succeeds and (old @records).known(Id(guest), :guest_bed) is some(had) and had != root {
-    @records.known(had, :bed_guest) == root
+    @records.known(had, :bed_guest) == root and every id: Id {
+      every field: Field {
+        is_kept(old @records, @records, id, field)
+          or (field is :guest_bed and id == Id(guest))
+          or (field is :bed_guest and id == had)
+      }
+    }
   }
 
   bed = @bed_of(guest)
