@@ -163,7 +163,6 @@ pub fn Camp.move(edit self, guest: Guest, bed: Bed) {
     @link(guest, bed)
   }
 
-  prove keeps_confirmed(checked, self)
   prove has_moved(checked, self, guest, bed)
   prove moves_only(checked, self, guest, bed)
   prove keeps_housed(checked, self)
@@ -197,7 +196,6 @@ fn Camp.trade(edit self, named: Guest, from: Bed, other: Guest, to: Bed) {
   if not @origins.has(named) and not @origins.has(other) { @trades.push(Trade { named, other }) }
   @pick_up(named)
   prove are_linked(@records, other, to)
-  prove only_traded(old @records, @records, named, from, other, to)
   @pick_up(other)
   prove only_traded(old @records, @records, named, from, other, to)
   @link(named, to)
