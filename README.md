@@ -44,6 +44,7 @@ Each follows `placements FOLDER`.
 | `allow GUEST BED...`, `forbid GUEST BED...` | Adds or removes pairings |
 | `confirm GUEST BED` | Fixes a guest in an acceptable bed, so that no chain moves them |
 | `release GUEST` | Lets chains move that guest again |
+| `move GUEST BED` | Moves a guest to a free bed, or has them trade with the guest who's in it |
 | `add-host HOST [BED...]`, `host-beds HOST BED...` | Adds a host with no limit, or gives one more beds |
 | `remove-host HOST` | Removes each of their beds, and then the host |
 | `welcome HOST GUEST...` | Allows each guest all of the host's beds, and any that the host is given later |
@@ -93,6 +94,32 @@ batch, that happens at that line. If the confirmed guests alone are too many, th
 
 `allow` and `forbid` never change a welcome, and welcoming someone again changes nothing. Removing a
 guest ends their welcomes, and removing a bed takes it from its host.
+
+## Moves and trades
+    $ placements camp batch <<'END'
+    allow Eva tent
+    move Eva tent
+    END
+    Eva moves from cot to tent.
+    Dag moves from tent to cot.
+    Nobody is waiting.
+    $ placements camp move Dag loft
+    Dag moves from cot to loft.
+    Nobody is waiting.
+
+A `move` confirms nobody, so a later chain may move them again. It leaves the pairings and the
+waiting list as they are. If the guest is in that bed already, even confirmed, it changes nothing.
+
+It's refused for the first of these that applies. If one is true of both guests, the message is about
+the named one.
+1. The guest or the bed is unknown.
+2. The guest is waiting.
+3. Either guest is confirmed.
+4. Either guest would get a bed that isn't acceptable for them.
+5. The bed is free, but its host is full, and the guest isn't staying there already.
+
+In a batch, `move` goes by the placements at its line, so a guest who was only just added has no bed
+yet. A guest who ends where they began isn't reported.
 
 ## Batches
 Make a batch's first line `begin` and its last `end`. If its writer then stops early, the batch is
@@ -157,6 +184,10 @@ Of the edits, in the pages that had been read:
   host command.
 - `release` unconfirms the guest that it finds for the name, and changes nothing else in any record.
   Finding the right guest for a name is only tested.
+- A `move` that succeeds leaves the guest that it finds in the bed that it finds. Their old bed gets
+  whoever had that one, or else is free. Nothing else in any record changes, and everyone who had a
+  bed still has one. When it's refused, and that the search after a lone `move` moves nobody, are
+  only tested.
 - A record that's in use is never given out for a new one.
 
 Of the files:
@@ -179,7 +210,7 @@ Of the files:
 The proofs don't say that any other edit does what it was asked, that an edit is saved at all, or
 that it leaves sound records for the search: that the waiting list is just the guests with no bed,
 that each placement is linked both ways and rests on a pairing, and that each host lists all of
-their beds. That `limit`, `host-beds` and `confirm` keep the limits is only tested.
+their beds. That `limit`, `host-beds`, `confirm` and `move` keep the limits is only tested.
 
 ## What's checked as it runs
 Each page and log that's read has its checksum tested, and each record its kind. Each placement
@@ -204,8 +235,8 @@ beds, so it doesn't rely on the search.
   even from a file that an earlier version wrote.
 - That a camp with hosts has a new format's mark. That the version before hosts refuses it was tried
   by hand.
-- Recovery. A simulated disk tries kills, power cuts and failures at each file operation, and the
-  built program is killed during a chain of 10,000 moves.
+- Recovery. A simulated disk tries kills, power cuts and failures at each file operation, of a
+  trade too, and the built program is killed during a chain of 10,000 moves.
 - That the lock is held to the end, so that commands which run at once take turns and none sees half
   of a chain.
 - That an edit's log stays until its moves are printed, and that a power cut doesn't undo an edit

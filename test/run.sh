@@ -66,3 +66,19 @@ Dag moves from cot to tent.
 Eva gets cot.
 Nobody is waiting.
 END
+
+{
+  placements camp batch <<'END'
+allow Eva tent
+move Eva tent
+END
+  placements camp move Dag loft
+} > out
+
+diff - out <<'END'
+Eva moves from cot to tent.
+Dag moves from tent to cot.
+Nobody is waiting.
+Dag moves from cot to loft.
+Nobody is waiting.
+END
