@@ -161,62 +161,70 @@ A camp with no hosts has the same files as before. Earlier versions refuse one t
   for 20,000, and 3 minutes for 100,000. With 49,000 hosts of three beds each, 100,000 take 10 s.
 
 ## What's proved
-Whenever the search returns a plan:
-- It began with the whole waiting list in the records. It has all the pairings of each guest that it
-  asked about, and the guest that the records have in each of those beds. Where such a bed's host
-  has a limit, it has that limit, all of that host's beds and the guest in each.
-- In the plan, no bed has two guests, no guest has two beds, and a guest is only moved to an
-  acceptable bed.
+The search for chains, whenever it finishes:
+- It starts from the whole waiting list, and goes by the pairings, placements and limits that the
+  records hold.
+- It gives no bed two guests and no guest two beds, and only moves a guest to an acceptable bed.
 - It never moves a confirmed guest, and never leaves a guest who had a bed without one.
-- Any other placement that keeps to the records' pairings, confirmations and limits leaves out at
-  least as many guests as the plan leaves on the waiting list.
+- No other placement that keeps to the pairings, confirmations and limits leaves fewer guests
+  without a bed.
 
-Whenever a plan has been carried out:
-- It was a finished search of the records as they were just then.
-- Each guest who moves is linked both ways with their new bed, and each bed that the search read has
-  the plan's guest, or nobody if the plan leaves it free.
-- Each host to whom it moved a guest is within their limit, counting the beds that the host lists.
-- No pairing, confirmation, host or welcome, and nobody else's placement, has changed in the pages
-  that had been read.
+Making a search's moves:
+- The records haven't changed since the search.
+- Each guest who moves is linked both ways with their new bed. Each bed that the search looked at
+  has the guest that it chose, or is free if it chose none.
+- Each host to whom a guest moves is within their limit.
+- No pairing, confirmation, host or welcome changes, and nobody else's placement.
 
-Of the edits, in the pages that had been read:
+Each edit, up to the search that follows it:
 - No edit but `release` takes a confirmed bed from its guest, or unconfirms it. That covers every
   host command.
-- `release` unconfirms the guest that it finds for the name, and changes nothing else in any record.
-  Finding the right guest for a name is only tested.
-- A `move` that succeeds leaves the guest that it finds in the bed that it finds. Their old bed gets
-  whoever had that one, or else is free. Nothing else in any record changes, and everyone who had a
-  bed still has one. When it's refused, and that the search after a lone `move` moves nobody, are
-  only tested.
+- `release` unconfirms its guest, and changes nothing else.
+- A `move` that succeeds puts its guest in its bed. Their old bed gets whoever had that one, or else
+  is free. Nothing else changes, and everyone who had a bed still has one.
 - A record that's in use is never given out for a new one.
 
-Of the files:
-- Once a camp is made, only a commit changes them. Each commit either finishes a log that it found,
-  or saves the changes as they were just after a plan was carried out. So no edit is saved without a
-  search.
-- A commit writes no page until the log of those changes is saved, and doesn't remove the log until
-  each of them is written in its place and synced. It cuts off no page that it wrote or that was
-  there before the edit.
-- A field reads back as it was set, and setting it changes no other. A page in memory that changes
-  is among the changes. A page or a log decodes to what was encoded.
-- A command takes the folder's lock before it opens the pages or reads the log, and an edit takes
-  the kind that keeps everyone else out.
-- No command reads its input after it asks for the lock, so a batch that's still being typed holds
-  nobody up.
-- Listings and groups aren't printed until the code that holds the lock has returned, and no command
-  takes the lock twice. That the lock is free by then, so that one that's left open in a pager holds
-  nobody up, is only tested.
+Saving:
+- After `init`, the files only change to save an edit or to finish an interrupted one. No edit is
+  saved until a search has run and its moves are made.
+- No page is written until the log of those changes is saved. The log isn't removed until each page
+  in it is written in its place and synced.
+- Saving cuts off no page that it wrote, and never cuts the file below the length that the log says
+  it had before the edit. That the log has that length right is only tested.
+- A record's field reads back as it was set, and setting it changes no other. A page in memory that
+  changes is among those to be saved. A page or a log decodes to what was encoded.
 
-The proofs don't say that any other edit does what it was asked, that an edit is saved at all, or
-that it leaves sound records for the search: that the waiting list is just the guests with no bed,
-that each placement is linked both ways and rests on a pairing, and that each host lists all of
-their beds. That `limit`, `host-beds`, `confirm` and `move` keep the limits is only tested.
+Taking turns:
+- Each command but `init` takes the folder's lock before it opens the pages or reads the log, and an
+  edit takes the kind that keeps everyone else out. That `init` takes its turn is only tested.
+- No command takes the lock twice, or reads its input after asking for it. So a batch that's still
+  being typed holds nobody up.
+- Listings and groups aren't printed until the code that holds the lock has returned. That the lock
+  is free by then, so that a listing left open in a pager holds nobody up, is only tested.
+
+These parts of the rules above are only tested:
+- **Pages that aren't in memory yet.** Where a proof says that something is kept or unchanged, it
+  covers the pages that had been read before that step began. For an edit that's run alone, that's
+  just the file's first page.
+- **Names and batches.** The proofs are about the guest and the bed that are found for a name, and
+  about one edit at a time. They don't say that the right ones are found, or that a batch makes just
+  the edits on its lines.
+- **The rest of an edit.** They don't say that any edit but `release` and `move` does what it was
+  asked, which edits are refused, or that an edit is saved at all. Nor do they say that `limit`,
+  `host-beds`, `confirm` and `move` keep the limits, or that the search after a lone `move` moves
+  nobody.
+- **Sound records.** The search relies on the edits to keep these true: the waiting list is just the
+  guests with no bed, each placement is linked both ways and is acceptable, and each host lists all
+  of their beds.
 
 ## What's checked as it runs
 Each page and log that's read has its checksum tested, and each record its kind. Each placement
 that's read has to be linked both ways, so no bed is listed for two guests, whatever the file holds.
-A log has to match the pages that its edit read. A guest and a bed are only linked while both are
-free. A search that meets a host who's over their limit reports damage, and nothing is saved.
+A guest and a bed are only linked while both are free. A search that meets a host who's over their
+limit reports damage, and nothing is saved.
+
+A log has to match the pages that its edit read. That doesn't catch every other copy of the pages:
+see the bug in REVIEWS.md.
 
 `check` tests that the records are sound. It looks for a chain by a walk of its own, from the free
 beds, so it doesn't rely on the search.
