@@ -59,3 +59,67 @@ Each was tried. The documents name the first six as gaps.
   were empty, cut short or too long, a folder and a file reached through a link, and nested camps.
 - Names with `#`, `$`, quotes, a leading dash, combining accents and emoji, and one of 4 MB.
 - 100,000 guests loaded (3 s) and removed (1 s), and 2,000 guests with 3 million pairings (4 s).
+
+## 2027-01-08, of 9a078c6
+A second review of the same code, which looked where the first didn't. One new bug was found. The
+bug above is still open.
+
+### Bug: a running edit is written over a camp that has replaced its own, and loses its data
+A backup is restored to an empty folder, as README.md advises, while someone's batch is running:
+
+    placements camp init
+    placements camp add-bed attic
+    placements camp add-guest Ada attic
+    cp -r camp backup
+    placements camp remove-guest Ada                            # by mistake
+    for i in $(seq 100000); do echo "add-bed b$i"; echo "add-guest g$i b$i"; done >list
+    placements camp batch <list >/dev/null &
+    while flock -n camp true; do sleep 0.01; done; sleep 0.1    # until the batch is under way
+    mv camp old; cp -r backup camp
+    placements camp add-bed barn
+    placements camp add-guest Bo barn
+    placements camp confirm Bo barn                             # exits 0
+    wait $!
+    placements camp guests | grep -v '^g'
+    placements camp check
+
+**Right answer:** `camp` still has Ada in attic, and Bo confirmed in barn. The batch may fail, or be
+saved in `old`, whose pages it read. NOTES.md's rule 7 says that a log is never written over pages
+that it wasn't made from, and rules 2 and 5 that a confirmation or a finished edit is never lost.
+
+**What it did,** three times out of three: the batch exits 0, and `old` has none of it. Ada, Bo and
+barn are gone from `camp`, and `check` says that it's sound, with 100,000 guests and 0 confirmed.
+
+The same happens in other ways:
+- With `cp backup/pages camp/` during the batch, the restored guest is lost.
+- If `camp` is a link, and `ln -sfn` points it at another camp during the batch, that other camp is
+  overwritten. It lost all of its 1,000 guests, one of them confirmed, and `check` passed.
+- One small edit does it too, if it's held up. In a camp of 200 guests like those above, g1 and g150
+  were removed after the backup. `add-guest X b150` was paused for a second after its first read of a
+  page (by strace), and the backup was restored meanwhile. It exited 0. Then `guests` listed one guest
+  and exited 0, and `check` exited 4.
+
+### For the owner to decide
+- **Welcoming everyone at many hosts is slow.** With 2,000 guests and 500 hosts of four beds, a batch
+  of one `welcome` for each host took 75 s, and with half as many of each, 9 s. The same pairings by
+  `allow` took 6 s. README.md names the gap, but its advice to put a guest's beds on one line can't be
+  followed, since a `welcome` names one host.
+- **When two chains move one guest, the moves can't always be made in the order printed.** Ada is in
+  a, and accepts a, b and c. Bo is in c, and accepts c and d. A batch of `add-guest X a` and
+  `add-guest Y b` prints `Ada moves from a to c.` two lines before `Bo moves from c to d.` The
+  placements are right. A lone `unwelcome` of two guests can do it too.
+- **The log isn't as private as the pages.** After `chmod 600 camp/pages`, an interrupted edit left a
+  log that anyone could read, with copies of the pages that it changed.
+
+### What else was tried, with no bug found
+- 4,600 runs of the built program with one real fault each: an error or a signal at each of its file
+  calls, or a limit on file size. They covered a chain, a trade and a batch, with a leftover log and
+  without. Each edit happened whole or not at all, its moves were printed by it or by the next edit,
+  and no stray file outlasted that.
+- The order of the moves in 55,000 random edits, by making them one at a time as printed.
+- Builds of the first version (87d7280) and the one before hosts (7d19abb), taking turns with today's
+  on one camp, with interrupted edits, and as its only host came and went.
+- Batches with UTF-16, two byte order marks, NUL, no-break spaces, a comment after an edit, a continued
+  line and `--help`. Odd limits, and folders named `.`, `help`, or with `..` or bytes that aren't UTF-8.
+- Pairings that force long or wide searches: 100,000 guests who each accept ten neighbouring beds
+  (6 s), and 3,000 guests with 7 million pairings, of whom 1,000 need a chain (22 s).
