@@ -1,10 +1,7 @@
 # Notes
 
 ## Open questions
-- **What should `move` do with a free bed at a full host?** The ticket says that the guest goes to a
-  free bed, and lists no refusal for this. But that would break the limit (rule 11), and making room
-  would break rule 14 or 15. So it's refused, with exit 1, if none of the ticket's four refusals
-  applies. A trade, or a move between one host's beds, adds no guest there, and is allowed.
+None.
 
 ## Rules that must always hold
 1. No bed has two guests, and no guest has two beds or a bed that isn't acceptable.
@@ -58,6 +55,8 @@
   pairings from the host's welcomes.
 - A batch searches once, after its last line, and reports each guest once, starting with those who
   left the camp. It skips blank lines and those that begin with #. One bad line refuses all of it.
+- A `move` to a free bed at another, full host is refused. A trade, or a move between one host's
+  beds, adds no guest there, and is allowed.
 - In a batch, `move` goes by the limits at its line too. A trade's named guest is printed before the
   other, though that may not hold if an earlier line or a chain moves either of them.
 - `begin` and `end` count only alone on a line, in lower case and without quotes.
