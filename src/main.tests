@@ -578,8 +578,8 @@ test "whichever write is lost, nothing panics, and no bed or guest is placed twi
 }
 
 // Runs an edit whose output nobody reads, so that its log stays behind.
-fn interrupt(command: Str) {
-  process = start_command("camp {command}")
+fn interrupt(command: Str, input: Str = "") {
+  process = start_command("camp {command}", piped_input: input.bytes)
   process.close_output()
   _ = process.wait_for_exit(1m)
 }
@@ -593,11 +593,7 @@ test "a log that was left behind isn't written over a restored backup" with scen
 
     outcome = run_command("camp add-bed sofa")
     is_untouched = saved_pages() == backup
-    expect is_untouched
-      and outcome == CommandResult {
-        exit_code: 4,
-        stderr: "placements: camp is damaged: the log belongs to another copy of the pages\n",
-      }
+    expect is_untouched and outcome == foreign_log
   })
 }
 
@@ -628,6 +624,40 @@ test "a log is finished on its own pages, and leaves any other copy sound" (seed
         _ = output("check")
       }
     }
+  })
+}
+
+const foreign_log = CommandResult {
+  exit_code: 4,
+  stderr: "placements: camp is damaged: the log belongs to another copy of the pages\n",
+}
+
+// Copies the pages and any log, as `cp from/* to/` does.
+fn copy_files(from: Str, to: Str) {
+  for name in ["log", "pages"] {
+    if read_file_bytes("{from}/{name}") is some(contents) { write_file("{to}/{name}", contents) }
+  }
+}
+
+fn files_in(folder: Str) -> List<List<u8>?> {
+  ["log", "pages"].map(name => read_file_bytes("{folder}/{name}"))
+}
+
+test "a log that was left behind isn't written over newer work in a page that it added"
+    with scenarios {
+  batch = List.filled_by(40, n => "add-bed b{n + 1}\nadd-guest g{n + 1} b{n + 1}\n").join("")
+  with_camp([], () => {
+    interrupt("batch", "{batch}add-bed spare g40")
+    copy_files("camp", "copy")
+    expect run_command("copy confirm g40 b40").exit_code == 0
+    copy_files("copy", "camp")
+
+    before = files_in("camp")
+    for command in ["guests", "check", "add-guest X b40"] {
+      expect run_command("camp {command}") == foreign_log
+    }
+
+    expect files_in("camp") == before
   })
 }
 
