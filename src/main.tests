@@ -2,7 +2,7 @@
 import random
 import tasks
 import server/scenarios {
-  CommandResult, check_all_or_nothing, check_concurrent, read_file_bytes, run_command,
+  CommandResult, check_all_or_nothing, check_concurrent, read_file_bytes, remove_file, run_command,
   set_disk_fault, start_command, write_file,
 }
 import ./model { Edit, Model }
@@ -658,6 +658,61 @@ test "a log that was left behind isn't written over newer work in a page that it
     }
 
     expect files_in("camp") == before
+  })
+}
+
+// There are few guests and beds to choose from, so that one edit often undoes another.
+fn random_small_edit(edit rng: random.Rng, guests: [Text]) -> Text {
+  guest = guests[rng.below(guests.size)]
+  match rng.below(8) {
+    0..=2 => "confirm {guest} {guest.replace("g", "b")}"
+    3..=5 => "release {guest}"
+    6 => "forbid {guest} b24"
+    else => "allow {guest} b24"
+  }
+}
+
+test "a log is refused if any work was done since in a copy, and otherwise is finished" (seed: Int)
+    with scenarios {
+  set_time_limit(120s)
+  with_long_row(() => {
+    var rng = random.new(seed), guests: List<Text> = ["g{rng.below(24)}"]
+    for round in 0..4 {
+      var batch = random_small_edit(edit rng, guests)
+      if rng.below(3) == 0 {  // This guest and their bed are in a new page.
+        guests = ["g{100 + round}"]
+        batch = "add-bed {round}{"y".repeat(3100)}\nadd-bed b{100 + round}\n"
+          + "add-guest {guests[0]} b{100 + round}"
+      }
+
+      before = saved_pages()
+      interrupt("batch", batch)
+      log = read_file_bytes("camp/log") else continue  // That edit changed nothing.
+      after = saved_pages()
+      if rng.below(2) == 0 { write_file("camp/pages", before) }  // It was killed sooner.
+
+      copy_files("camp", "copy")
+      var listing = output("guests"), has_newer_work = false
+      expect run_command("copy batch").exit_code == 0
+      for _ in 0..rng.below(4) {
+        expect run_command("copy {random_small_edit(edit rng, guests)}").exit_code == 0
+        if replace(edit listing, run_command("copy guests").stdout) != listing {
+          has_newer_work = true
+        }
+      }
+
+      copy_files("copy", "camp")
+      if has_newer_work {
+        restored = saved_pages()
+        for command in ["guests", "batch"] { expect run_command("camp {command}") == foreign_log }
+        expect saved_pages() == restored and read_file_bytes("camp/log") == log
+        remove_file("camp/log")
+      } else {
+        expect output("batch").starts_with("Finished") and saved_pages() == after
+      }
+
+      expect output("guests") == listing
+    }
   })
 }
 
