@@ -51,8 +51,7 @@ pub fn Pages.open(take file: io.File) -> Pages {
 
 // Reads the file as it will be once these changes are written, however many of them already are.
 pub fn Pages.open_with(take file: io.File, take changes: Changes) -> Pages {
-  var count = changes.old_count
-  while changes.bodies.has(count) { count += 1 }
+  count = changes.new_count()
   Pages { file, old_count: count, count, cache: changes.bodies }
 }
 
@@ -111,16 +110,25 @@ pub fn Pages.changes(self) -> Changes {
   }
 }
 
-// Whether these changes were made from this file: each page that the edit read is as it found it,
-// or as it left it. One that's torn or missing can't say, and is written again or reported later.
+// Whether these changes were made from this file: each page that the edit read or added is as it
+// found it, or as it left it. One that's torn or missing can't say, and is written again or
+// reported later.
 pub fn Changes.belong_to(self, file: io.File) -> Bool {
-  for number, found in @basis {
+  if file.size() > offset_of(@new_count()) { return false }
+
+  for number in @basis.keys() + @bodies.keys().filter(number => number >= @old_count) {
     page = file.read_exact(offset_of(number), page_size) else continue
     body = unseal(number, page) else continue
-    if checksum(number, body) != found and @bodies.get(number) != body { return false }
+    if @basis.get(number) != checksum(number, body) and @bodies.get(number) != body { return false }
   }
 
   true
+}
+
+fn Changes.new_count(self) -> u32 {
+  var count = @old_count
+  while @bodies.has(count) { count += 1 }
+  count
 }
 
 // A crash may leave any part of this done, and it's then safe to call it again.

@@ -54,3 +54,18 @@ test "a page that's in the wrong place, zeroed or cut short is noticed" {
   expect pages.word(2, 0) fails Damaged { what: "page 2 has the wrong checksum" }
   expect pages.word(3, 0) fails Damaged { what: "page 3 is missing" }
 }
+
+test "changes don't belong to a file whose new pages are others, or that has more" {
+  write_two_pages()
+  var pages = reopen()
+  pages.set_word(pages.add(), 0, 12)
+  changes = pages.changes()
+  expect changes.belong_to(io.open("pages"))
+  write_in_place(io.open_to_write("pages"), changes)
+  expect changes.belong_to(io.open("pages"))
+
+  var later = reopen()
+  later.set_word(if each(false, true) { later.add() } else { 2 }, 0, 13)
+  write_in_place(io.open_to_write("pages"), later.changes())
+  expect not changes.belong_to(io.open("pages"))
+}
