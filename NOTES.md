@@ -67,8 +67,9 @@ None.
 - In a list, a name that has a comma or begins with an apostrophe is quoted as in a shell.
 - Removed records are wiped and used again, and the file never shrinks. It holds up to 2^32 - 1.
 - Damage is reported, and not repaired. A folder that has a log and no pages counts as damaged.
-- A log from the first version is finished without asking which pages it was made from. That version
-  can't read today's logs, though it can read the pages.
+- A log is refused once its pages have had any other edit, even one that only undid the log's.
+- A log from the first version doesn't say what its edit read, so only the pages that it added are
+  compared. That version can't read today's logs, though it can read the pages.
 - The version before hosts refuses a camp that has any as another version's format, even to read it.
   It opens the camp again once the last host is removed.
 - That version may still finish an interrupted edit in such a camp. It writes just what was logged,

@@ -140,14 +140,16 @@ src/records.stet gives the records' layout. A command reads only the pages that 
 An edit first saves FOLDER/log, which holds its moves and the pages that they change. It then writes
 those pages in place, prints the moves and removes the log. A log that's left behind is part of the
 data, so back up the whole folder while no edit runs, and restore it to an empty one. A log beside
-pages that it wasn't made from is reported as damage. Commands that run at once take turns.
+pages that it wasn't made from is reported as damage, and nothing is written. To tell, each edit
+stamps the first page with a hash of all the edits so far. If you copied whole pages in on purpose,
+remove that log. Commands that run at once take turns.
 
 With 5,000 guests and 100,000 pairings, the file is 4 MB and loading it takes 0.4 s. An edit takes
 about 4 ms, or 50 ms if the whole camp is one group that's short of beds. With 100,000 guests and a
 million pairings, those are 50 MB, 10 s, 10 ms and 2 s. Each `allow`, `forbid`, `welcome` or
 `unwelcome` reads all of its guests' pairings, so in a large batch, put a guest's beds on one line.
 
-A camp with no hosts has the same files as before. Earlier versions refuse one that has hosts.
+A camp with no hosts has the same format as before. Earlier versions refuse one that has hosts.
 
 ## Limits
 - An edit holds the camp until its moves are printed. If there are more of them than a pipe holds
@@ -156,6 +158,9 @@ A camp with no hosts has the same files as before. Earlier versions refuse one t
   leaves one. Commands notice it only where a link that they follow breaks, and `check` where any
   does, so one that only lacks a confirmation passes both. The same goes for a whole page that's
   copied from the same place in another camp's file.
+- Nothing can tell that the pages beside a log were replaced by an exact copy of how they were
+  before its edit, or during it, so that edit is finished. Earlier versions don't stamp their edits.
+  So if one of them undid the logged edit in a copy, that can look the same.
 - Each search that meets a full host goes through all of that host's beds, and so does each edit
   that turns a guest away there. Placing as many guests at once as one such host has beds takes 6 s
   for 20,000, and 3 minutes for 100,000. With 49,000 hosts of three beds each, 100,000 take 10 s.
@@ -223,8 +228,7 @@ that's read has to be linked both ways, so no bed is listed for two guests, what
 A guest and a bed are only linked while both are free. A search that meets a host who's over their
 limit reports damage, and nothing is saved.
 
-A log has to match the pages that its edit read. That doesn't catch every other copy of the pages:
-see the bug in REVIEWS.md.
+A log has to match the first page's stamp, and the pages that its edit read or added.
 
 `check` tests that the records are sound. It looks for a chain by a walk of its own, from the free
 beds, so it doesn't rely on the search.

@@ -27,8 +27,8 @@ spec fn is_plan_for(chains: Plan, camp: Camp) -> Bool {
     }
 }
 
-// Flips the links of the chains that `search` found. Returns everyone whom the edit or its chains
-// have moved, from the bed that they had at first to the one that they have now.
+// Completes the edit, by flipping the links of the chains that `search` found. Returns everyone
+// whom the edit or its chains have moved, from their first bed to the one that they have now.
 pub fn Camp.carry_out(edit self, chains: Plan) -> List<Move> {
   proved require is_plan_for(chains, self)
   claim if succeeds { has_placements_of(@records, chains) }
@@ -46,6 +46,7 @@ pub fn Camp.carry_out(edit self, chains: Plan) -> List<Move> {
 
   @origins.clear()
   @trades.clear()
+  @records.stamp()
   moves
 }
 

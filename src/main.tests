@@ -597,7 +597,7 @@ test "a log that was left behind isn't written over a restored backup" with scen
   })
 }
 
-test "a log is finished on its own pages, and leaves any other copy sound" (seed: Int)
+test "a log is finished on its own pages, and refused by any other copy" (seed: Int)
     with scenarios {
   set_time_limit(120s)
   with_long_row(() => {
@@ -617,11 +617,9 @@ test "a log is finished on its own pages, and leaves any other copy sound" (seed
       exit_codes = ["check", "batch"].map(command => run_command("camp {command}").exit_code)
       if restored == before or restored == after {
         expect exit_codes == [0, 0] and saved_pages() == after
-      } else if exit_codes == [4, 4] {
-        expect saved_pages() == restored and read_file_bytes("camp/log") == log
       } else {
-        expect exit_codes == [0, 0]
-        _ = output("check")
+        expect exit_codes == [4, 4]
+        expect saved_pages() == restored and read_file_bytes("camp/log") == log
       }
     }
   })
@@ -658,6 +656,16 @@ test "a log that was left behind isn't written over newer work in a page that it
     }
 
     expect files_in("camp") == before
+  })
+}
+
+test "a release that was left behind doesn't undo a newer confirmation" with scenarios {
+  with_camp(two_housed + ["confirm Ada attic"], () => {
+    interrupt("release Ada")
+    copy_files("camp", "copy")
+    expect run_command("copy confirm Ada attic").exit_code == 0
+    copy_files("copy", "camp")
+    expect run_command("camp add-guest Cleo attic") == foreign_log
   })
 }
 

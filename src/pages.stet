@@ -3,6 +3,7 @@
 import bytes { Bytes }
 import crc
 import io
+import xxh
 
 pub const page_size = 4096
 pub const body_size = page_size - 4
@@ -96,6 +97,19 @@ pub fn Pages.add(edit self) -> u32 {
   @changed.add(number)
   @count += 1
   number
+}
+
+// A hash of the changed pages, or none if they're all as they were found.
+pub fn Pages.hash_of_changes(self, seed: u32) -> u32? {
+  if @changed.all(number => @basis.get(number) == checksum(number, @cache[number])) { return none }
+
+  var hash = xxh.Xxh32.new(seed)
+  for number in @changed.keys().sorted() {
+    hash.add(number.le_bytes())
+    hash.add(@cache[number])
+  }
+
+  hash.digest()
 }
 
 pub fn Pages.changes(self) -> Changes {

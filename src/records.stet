@@ -11,6 +11,9 @@ const format_mark: u32 = 0x3143_4c50  // "PLC1"
 // A camp has this mark while it has hosts, so that a version that would overfill them refuses it.
 const hosts_format_mark: u32 = 0x3243_4c50  // "PLC2"
 
+// The word after the first page's last record. Earlier versions leave it as it is.
+const stamp_word = records_per_page * words_per_record
+
 // A record's number. Nothing links to the root, so in a link 0 means none.
 pub type Id = u32
 pub const root: Id = 0
@@ -155,6 +158,17 @@ pub fn Records.mark_format(edit self) {
 
 fn Records.needed_mark(edit self) -> u32 {
   if @link(root, :host_index) is none { format_mark } else { hosts_format_mark }
+}
+
+// Call this once an edit is complete. The stamp is a hash of all the edits so far, so a log can
+// tell its own pages from a copy that has had other edits, even ones that undid the log's.
+pub fn Records.stamp(edit self) {
+  claim only_read(old self, self)
+
+  previous = @pages.word(page_of(root), stamp_word)
+  if @pages.hash_of_changes(previous) is some(stamp) {
+    @pages.set_word(page_of(root), stamp_word, stamp)
+  }
 }
 
 pub fn Records.changes(self) -> Changes { @pages.changes() }
