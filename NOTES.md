@@ -13,8 +13,7 @@ None.
 6. Every move is reported, and a group that's reported really has too few beds within the limits.
 7. A damaged page is reported, and never read as placements. The only exception is a page that's
    whole but out of date, which may go unnoticed. A whole page from the same place in another camp's
-   file counts as one. A placement that's linked only one way is reported even then. A log is never
-   written over pages that it wasn't made from.
+   file counts as one. A placement that's linked only one way is reported even then.
 8. A batch gives the same answer whichever of the three line ends it uses.
 9. A batch that opens with `begin`, cut at any byte before its `end` is whole, makes none of its
    edits.
@@ -25,6 +24,8 @@ None.
 14. Nobody who had a bed before a `move` is without one after it.
 15. A `move` changes the bed of nobody but the named guest and whoever had the named bed.
 16. A trade happens for both guests or for neither, even after a kill.
+17. An edit or its log is never written over pages that it wasn't made from. README.md's limits give
+    the cases where nothing can tell.
 
 ## Other rules
 - A name is one line of text, of any length, with no space at either end. Case doesn't count, nor
@@ -67,6 +68,8 @@ None.
 - In a list, a name that has a comma or begins with an apostrophe is quoted as in a shell.
 - Removed records are wiped and used again, and the file never shrinks. It holds up to 2^32 - 1.
 - Damage is reported, and not repaired. A folder that has a log and no pages counts as damaged.
+- A command that only reads may also exit with 3 if the camp is replaced while it runs. Anything
+  that changes the time of the pages, even `touch`, counts as replacing them.
 - A log is refused once its pages have had any other edit, even one that only undid the log's.
 - A log from the first version doesn't say what its edit read, so only the pages that it added are
   compared. That version can't read today's logs, though it can read the pages.

@@ -57,9 +57,9 @@ Each follows `placements FOLDER`.
 | `check` | Reads every page, and checks every link and limit, and that no chain is left to make |
 
 The exit code is 0 even if guests are waiting. It's 1 for a refused edit, 2 for a wrong command or
-folder, 3 if the disk or the output failed, and 4 for damaged files. After 3 or a kill, the edit has
-happened completely or not at all. `guests` shows which, and the next edit prints any moves that
-went unreported.
+folder, 3 if the disk or the output failed or the camp was replaced, and 4 for damaged files. After
+3 or a kill, the edit has happened completely or not at all. `guests` shows which, and the next edit
+prints any moves that went unreported.
 
 ## Hosts
 A bed has one host, or none. A host's limit covers all of their beds, and counts confirmed guests.
@@ -144,6 +144,11 @@ pages that it wasn't made from is reported as damage, and nothing is written. To
 stamps the first page with a hash of all the edits so far. If you copied whole pages in on purpose,
 remove that log. Commands that run at once take turns.
 
+If the camp is replaced while a command runs, by moving its folder, pointing a link elsewhere or
+copying files in, the new camp is left as it is. An edit is either saved in the camp that it read,
+or fails and says that the camp was replaced. That exits with 3, or with 4 if its pages were half
+written. Its log then stays, so restore the backup again, to an empty folder.
+
 With 5,000 guests and 100,000 pairings, the file is 4 MB and loading it takes 0.4 s. An edit takes
 about 4 ms, or 50 ms if the whole camp is one group that's short of beds. With 100,000 guests and a
 million pairings, those are 50 MB, 10 s, 10 ms and 2 s. Each `allow`, `forbid`, `welcome` or
@@ -158,6 +163,12 @@ A camp with no hosts has the same format as before. Earlier versions refuse one 
   leaves one. Commands notice it only where a link that they follow breaks, and `check` where any
   does, so one that only lacks a confirmation passes both. The same goes for a whole page that's
   copied from the same place in another camp's file.
+- `cp` takes no lock, and nothing can tell that files were copied in between an edit's last look at
+  them and the write that follows it. Just before its first write, the edit is then written over
+  them unnoticed. Before a later one, one page is, and it exits with 4. A log that's copied in just
+  as the edit removes its own is lost. Restoring to a new folder has none of these risks.
+- A copy over the pages is noticed by the file's size and time, and by the pages that the edit read.
+  If it keeps the size and the time, a listing can't tell.
 - Nothing can tell that the pages beside a log were replaced by an exact copy of how they were
   before its edit, or during it, so that edit is finished. Earlier versions don't stamp their edits.
   So if one of them undid the logged edit in a copy, that can look the same.
@@ -192,8 +203,10 @@ Each edit, up to the search that follows it:
 Saving:
 - After `init`, the files only change to save an edit or to finish an interrupted one. No edit is
   saved until a search has run and its moves are made.
-- No page is written until the log of those changes is saved. The log isn't removed until each page
-  in it is written in its place and synced.
+- No page is written until the log of those changes is saved, or synced if an earlier run left it.
+  The log isn't removed until each page in it is written in its place and synced, unless the edit
+  that saved it gives up before it writes any, or because their file has been deleted.
+- An edit only saves or removes a log in the folder that it has open.
 - Saving cuts off no page that it wrote, and never cuts the file below the length that the log says
   it had before the edit. That the log has that length right is only tested.
 - A record's field reads back as it was set, and setting it changes no other. A page in memory that
@@ -228,7 +241,9 @@ that's read has to be linked both ways, so no bed is listed for two guests, what
 A guest and a bed are only linked while both are free. A search that meets a host who's over their
 limit reports damage, and nothing is saved.
 
-A log has to match the first page's stamp, and the pages that its edit read or added.
+A log has to match the first page's stamp, and the pages that its edit read or added. It's proved
+that no page is written until its edit has passed that check, and a check that the camp hasn't been
+replaced. That those two checks are right is only tested.
 
 `check` tests that the records are sound. It looks for a chain by a walk of its own, from the free
 beds, so it doesn't rely on the search.
@@ -254,3 +269,5 @@ beds, so it doesn't rely on the search.
 - That an edit's log stays until its moves are printed, and that a power cut doesn't undo an edit
   that a reader has shown.
 - Noticing damage, lost writes and a log from another copy of the pages.
+- Leaving a restored camp alone. The camp is replaced before each file operation of an edit and of a
+  listing, and while the built program is in a batch of 100,000 guests.

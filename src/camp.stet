@@ -4,7 +4,7 @@ part audit, chains, hosts, placing
 
 import io
 import ./names { Index, Name }
-import ./pages { Changes, Damaged, Pages }
+import ./pages { Changes, Damaged, Pages, Replaced }
 import ./plan { Bed, Guest, Holder, Home, Host, Plan }
 import ./records { Field, Id, Records, is_kept, only_read, only_set, root }
 import ./rings { Ring }

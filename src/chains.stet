@@ -183,12 +183,15 @@ Camp is plan.Store {
   spec fn is_unlimited(self, bed: Bed) -> Bool { is_unlimited(@records, bed) }
   spec fn is_unchanged_since(self, earlier: Camp) -> Bool { only_read(earlier.records, @records) }
 
-  fn read_pairings(edit self, guest: Guest) -> List<Bed> fails Damaged | io.Error {
+  fn read_pairings(edit self, guest: Guest) -> List<Bed> fails Damaged | Replaced | io.Error {
     @beds_for(guest)
   }
 
-  fn read_holder(edit self, bed: Bed) -> Holder? fails Damaged | io.Error { @holder_of(bed) }
-  fn read_home(edit self, bed: Bed) -> Home? fails Damaged | io.Error { @home_of(bed) }
+  fn read_holder(edit self, bed: Bed) -> Holder? fails Damaged | Replaced | io.Error {
+    @holder_of(bed)
+  }
+
+  fn read_home(edit self, bed: Bed) -> Home? fails Damaged | Replaced | io.Error { @home_of(bed) }
 }
 
 proof fn reads_keep_pairings(before: Records, after: Records, guest: Guest, beds: [Bed]) {

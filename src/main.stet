@@ -6,14 +6,21 @@ import io
 import system
 import ./camp { Camp, Refusal }
 import ./commands { Command }
-import ./pages { Damaged }
+import ./pages { Damaged, Replaced }
 import ./records
 import ./report
 import ./shortage
 import ./store
 
 // Once a camp has been made, its files are only changed by a commit, which logs the edit first.
-claim never uses files except [files.read, io.lock, io.sync_parent, store.create, store.commit]
+claim never uses files except [
+  files.read,
+  io.Folder.open_to_edit,
+  io.Folder.lock,
+  io.Folder.sync,
+  store.create,
+  store.commit,
+]
 
 // The files are only opened by the three functions that take the lock. `read_page` reads a file
 // that one of them has opened.
@@ -21,21 +28,24 @@ claim never uses files except [store.create, store.view, store.change, pages.rea
 
 // Every edit is followed by a search. A commit either finishes a log that was found, or saves the
 // camp just as `carry_out` left it, with the report of its moves.
-claim before store.commit(_, entry, _) {
-  (any store.read_log(_) returned some(logged) { identical(entry, logged) })
-    or any Camp.carry_out(settled, _) returned moves {
+claim before store.commit(_, entry, origin, _) {
+  match origin {
+    :interrupted_run => any store.read_log(_) returned some(logged) { identical(entry, logged) }
+    :this_run => any Camp.carry_out(settled, _) returned moves {
       identical(entry.changes, settled.changes()) and entry.report == report.moves_text(moves)
     }
+  }
 }
 
 // No input is read once the lock has been asked for, so a slow writer holds nobody up.
-claim before io.read_stdin(_) { not io.lock called }
+claim before io.read_stdin(_) { has_not_locked() }
 claim never uses Stdin except [io.read_stdin]
 
 // Nor does a slow reader, unless it's of an edit's moves. All else is printed once the function
 // that held the lock has returned.
 claim before print_unlocked(_) { store.view returned _ or store.change returned _ }
-claim before io.lock(_, _, _) { not io.lock called }
+claim before io.lock(_, _, _) { has_not_locked() }
+claim before io.Folder.lock(_, _, _) { has_not_locked() }
 
 claim before print_report(_, text) {
   (any store.read_log(_) returned some(logged) { text == logged.report })
@@ -43,6 +53,8 @@ claim before print_report(_, text) {
 }
 
 claim never uses Stdout except [print_unlocked, print_report, cli.read, cli.report]
+
+spec fn has_not_locked() -> Bool { not io.lock called and not io.Folder.lock called }
 
 // Places a camp's guests in spare beds, and houses as many as the acceptable pairings allow.
 data Options {
@@ -140,6 +152,8 @@ fn main() -> u8 {
       store.Unfinished(unfinished) =>
         complain(:failed, "{unfinished.cause}: if the edit was logged, the next one will finish it")
       OutputLost(lost) => complain(:failed, "the output was lost: {lost.cause}")
+      Replaced(_) =>
+        complain(:failed, "{folder} was replaced while this command ran, so it made no edit")
       Damaged(damage) => complain(:damaged, "{folder} is damaged: {damage.what}")
     }
   }

@@ -15,6 +15,9 @@ pub type WordIndex = Int where 0 <= it < body_size / 4
 // The files don't hold what this program wrote.
 pub data Damaged { what: Text }
 
+// Someone who took no lock has put other pages in the place of those that were being read.
+pub data Replaced {}
+
 pub data Changes {
   old_count: u32,
   // The new contents of every page that an edit has changed. Those from `old_count` on are new.
@@ -27,6 +30,8 @@ pub Changes is Bytes
 
 pub type Pages {
   file: io.File,
+  // The file's identity, size and time when it was opened.
+  pub readonly found: io.Stat,
   old_count: u32,
   pub readonly count: u32,
   cache: Map<u32, Body> = Map(),
@@ -46,14 +51,16 @@ pub spec fn Pages.known(self, number: u32, at: WordIndex) -> u32? {
 }
 
 pub fn Pages.open(take file: io.File) -> Pages {
-  count = u32.of(file.size().ceil_div(page_size)) else fail Damaged { what: "the file is too long" }
-  Pages { file, old_count: count, count }
+  found = file.stat()
+  count = u32.of(found.size.ceil_div(page_size)) else fail Damaged { what: "the file is too long" }
+  Pages { file, found, old_count: count, count }
 }
 
 // Reads the file as it will be once these changes are written, however many of them already are.
 pub fn Pages.open_with(take file: io.File, take changes: Changes) -> Pages {
   count = changes.new_count()
-  Pages { file, old_count: count, count, cache: changes.bodies }
+  found = file.stat()
+  Pages { file, found, old_count: count, count, cache: changes.bodies }
 }
 
 // Returns the 32-bit word at this position in a page.
@@ -65,7 +72,9 @@ pub fn Pages.word(edit self, number: u32, at: WordIndex) -> u32 {
     }
   }
 
-  @cache.get_or_insert_by(number, () => read_page(@file, number, edit @basis)).load_le32(4 * at)
+  @cache
+    .get_or_insert_by(number, () => read_page(@file, @found, number, edit @basis))
+    .load_le32(4 * at)
 }
 
 pub fn Pages.set_word(edit self, number: u32, at: WordIndex, word: u32) {
@@ -145,8 +154,9 @@ fn Changes.new_count(self) -> u32 {
   count
 }
 
-// A crash may leave any part of this done, and it's then safe to call it again.
-pub fn write_in_place(file: io.File, changes: Changes) {
+// A crash may leave any part of this done, and it's then safe to call it again. `found` describes
+// the file as it is now, and is kept up to date.
+pub fn write_in_place(file: io.File, edit found: io.Stat, changes: Changes) {
   // Each page is written in its own place, with its checksum.
   claim if succeeds {
     every number, body in changes.bodies { was_written(number, body) }
@@ -164,14 +174,24 @@ pub fn write_in_place(file: io.File, changes: Changes) {
   // Pages that an earlier try added are cut off first. If their sync failed, the file system may
   // never save them, even when they're written again.
   old_size = offset_of(changes.old_count)
-  if file.size() < old_size {
+  if found.size < old_size {
     fail Damaged { what: "the file is shorter than the log says" }
   }
 
-  if file.size() > old_size { file.resize(old_size) }
+  if found.size > old_size { file.resize(old_size) }
 
-  for number, body in changes.bodies { file.write_at(offset_of(number), seal(number, body)) }
-  file.sync()
+  for number, body in changes.bodies {
+    file.write_at(offset_of(number), seal(number, body))
+    found = file.stat()
+
+    // The file's time can't show a copy that's made between two writes, but that undoes the first.
+    first = changes.bodies.key_at(0)
+    if file.read_exact(offset_of(first), page_size) != seal(first, changes.bodies[first]) {
+      fail Damaged { what: "its pages were replaced while an edit was being written to them" }
+    }
+  }
+
+  file.sync() catch io.Error { reason: :missing, .. } { fail Replaced {} }  // It has no name left.
 }
 
 spec fn was_written(number: u32, body: Body) -> Bool {
@@ -201,9 +221,10 @@ fn checksum(number: u32, body: [u8]) -> u32 { crc.crc32c(crc.crc32c(0, number.le
 fn offset_of(number: u32) -> Int { Int(number) * page_size }
 
 // Notes the page's checksum in `basis`.
-fn read_page(file: io.File, number: u32, edit basis: Map<u32, u32>) -> Body {
-  page = file.read_exact(offset_of(number), page_size)
-    else fail Damaged { what: "page {number} is missing" }
+fn read_page(file: io.File, found: io.Stat, number: u32, edit basis: Map<u32, u32>) -> Body {
+  bytes_read = file.read_exact(offset_of(number), page_size)
+  if file.stat() != found { fail Replaced {} }
+  page = bytes_read else fail Damaged { what: "page {number} is missing" }
   body = unseal(number, page) else fail Damaged { what: "page {number} has the wrong checksum" }
   basis[number] = page.load_le32(body_size)
   body

@@ -1,4 +1,5 @@
 import system { FakeDisk }
+import ./fixtures { write }
 
 with Fs, Disk, FileInfo, FileControl = FakeDisk.new()
 
@@ -8,7 +9,7 @@ fn reopen() -> Pages { Pages.open(io.open_to_write("pages")) }
 fn write_two_pages() {
   var pages = reopen()
   for mark in [u32(10), 11] { pages.set_word(pages.add(), 0, mark) }
-  write_in_place(io.open_to_write("pages"), pages.changes())
+  write(pages.changes())
 }
 
 test "only the pages that changed are written, and they read back" {
@@ -22,7 +23,7 @@ test "only the pages that changed are written, and they read back" {
   var before = reopen()
   expect before.word(1, 0) == 11
 
-  write_in_place(io.open_to_write("pages"), pages.changes())
+  write(pages.changes())
   var after = reopen()
   expect after.word(0, 0) == 10 and after.word(1, 0) == 12
 }
@@ -61,11 +62,11 @@ test "changes don't belong to a file whose new pages are others, or that has mor
   pages.set_word(pages.add(), 0, 12)
   changes = pages.changes()
   expect changes.belong_to(io.open("pages"))
-  write_in_place(io.open_to_write("pages"), changes)
+  write(changes)
   expect changes.belong_to(io.open("pages"))
 
   var later = reopen()
   later.set_word(if each(false, true) { later.add() } else { 2 }, 0, 13)
-  write_in_place(io.open_to_write("pages"), later.changes())
+  write(later.changes())
   expect not changes.belong_to(io.open("pages"))
 }

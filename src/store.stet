@@ -2,10 +2,13 @@
 //
 // An edit happens at the moment when its log gets its name. The pages are only written after that,
 // so whatever a crash leaves of them, the log has all that's needed to finish.
+//
+// Whoever restores a backup takes no lock, so a name may lead to another camp at any moment. The
+// log is only reached through the open folder, and the pages are compared with how they were found.
 import bytes { Bytes }
 import crc
 import io
-import ./pages { Body, Changes, Damaged, Pages }
+import ./pages { Body, Changes, Damaged, Pages, Replaced }
 
 // One edit and its chains: the pages with their links flipped, and the report of who moved.
 pub data Entry { changes: Changes, report: Text }
@@ -19,8 +22,13 @@ pub data Unfinished { cause: io.Error }
 // Says whether a report is of this run's edit, or of one that an earlier run didn't finish.
 pub type Origin = this_run | interrupted_run
 
+// A camp that this command has locked. `found` describes its pages, as it found them or left them.
+type Held { path: Path, folder: io.Folder, lock: io.Lock, found: io.Stat }
+
+const log_name = "log"
+
 fn pages_path(folder: Path) -> Path { "{folder}/pages" }
-fn log_path(folder: Path) -> Path { "{folder}/log" }
+fn log_path(folder: Path) -> Path { "{folder}/{log_name}" }
 fn lock_path(folder: Path) -> Path { "{folder}/" }
 
 pub fn create(folder: Path, first_page: Body) {
@@ -40,15 +48,12 @@ pub fn view<T: Owned, E>(folder: Path, look: fn(take Pages) -> T fails E) -> T {
   claim before io.open(_) { has_locked(folder, shared: true) }
   claim before read_log(_) { has_locked(folder, shared: true) }
 
-  _lock = lock(folder, shared: true)
-  file = io.open(pages_path(folder))
-  if read_log(folder) is some(entry) {
-    // Its run may have ended before its name was durable, and what's shown mustn't be taken back.
-    io.sync_parent(log_path(folder))
-    look(Pages.open_with(file, entry.changes))
-  } else {
-    look(Pages.open(file))
-  }
+  held = hold(folder, shared: true)
+  interrupted = read_log(held)
+
+  // Its run may have ended before its name was durable, and what's shown mustn't be taken back.
+  if interrupted is not none { held.folder.sync() }
+  look(open_pages(held, interrupted?.changes))
 }
 
 // Finishes any interrupted edit, and then commits the one that `make` returns. If `make` fails,
@@ -61,63 +66,148 @@ pub fn change<E>(
   // Nothing is read or written before the lock is taken, and it's one that keeps everyone out.
   claim before io.open(_) { has_locked(folder, shared: false) }
   claim before read_log(_) { has_locked(folder, shared: false) }
-  claim before commit(_, _, _) { has_locked(folder, shared: false) }
+  claim before commit(_, _, _, _) { has_locked(folder, shared: false) }
 
-  _lock = lock(folder, shared: false)
+  var held = hold(folder, shared: false)
+  if read_log(held) is some(interrupted) { commit(edit held, interrupted, :interrupted_run, tell) }
 
-  // The log is saved afresh, since the run that wrote it may not have made it durable.
-  if read_log(folder) is some(interrupted) {
-    commit(folder, interrupted, report => tell(:interrupted_run, report))
-  }
-
-  entry = make(Pages.open(io.open(pages_path(folder))))
-  if not entry.changes.bodies.is_empty() {
-    commit(folder, entry, report => tell(:this_run, report))
-  }
+  entry = make(open_pages(held, none))
+  if not entry.changes.bodies.is_empty() { commit(edit held, entry, :this_run, tell) }
 }
 
-fn commit<E>(folder: Path, entry: Entry, tell: fn(Str) fails E) {
-  // No page is written until the log of those very changes has been saved, and the log isn't
-  // removed until the pages have been written and synced.
-  claim before pages.write_in_place(_, changes) {
-    identical(changes, entry.changes) and any io.save(path, log, is_durable) returned _ {
-      path == log_path(folder) and is_durable and log == encode(entry)
+fn commit<E>(edit held: Held, entry: Entry, origin: Origin, tell: fn(Origin, Str) fails E) {
+  // No page is written until the log of those very changes has been saved, or synced if an earlier
+  // run saved it.
+  claim before pages.write_in_place(_, _, changes) {
+    identical(changes, entry.changes) and match origin {
+      :this_run => any io.Folder.save_new(_, name, log, _, is_durable) returned _ {
+        name == log_name and is_durable and log == encode(entry)
+      }
+      :interrupted_run => any io.Folder.sync_all(_, names) returned _ {
+        names.has(log_name) and names.has("")
+      }
     }
   } except [tell]
 
-  claim before io.remove(_, _) {
-    pages.write_in_place returned _ and io.File.sync returned _
+  // Nor unless the file has just been found to be the one that they were made from.
+  claim before pages.write_in_place(file, _, changes) {
+    last Held.is_in_place(_, _) returned true
+      and any Changes.belong_to(asked, compared) returned true {
+        identical(asked, changes) and identical(compared, file)
+      }
   } except [tell]
 
-  // There's no other way to the files, and each call has the right one.
-  claim never uses files except [io.open_to_write, io.save, pages.write_in_place, io.remove, tell]
-  claim before io.open_to_write(path, _, _) { path == pages_path(folder) } except [tell]
-  claim before io.save(path, _, _) { path == log_path(folder) } except [tell]
-  claim before io.remove(path, _) { path == log_path(folder) } except [tell]
+  // The log isn't removed until the pages have been written and synced, unless it's this run's and
+  // either none of them has been, or their file is gone.
+  claim before io.Folder.remove(_, _, _) {
+    (pages.write_in_place returned _ and io.File.sync returned _)
+      or (origin is :this_run
+        and (not pages.write_in_place called
+          or io.File.sync failed io.Error { reason: :missing, .. }))
+  } except [tell]
+
+  // There's no other way to change the files, and each call has the right one.
+  claim never uses files except [
+    files.read,
+    io.open_to_write,
+    io.Folder.save_new,
+    io.Folder.sync_all,
+    pages.write_in_place,
+    io.Folder.remove,
+    tell,
+  ]
+  claim before io.open_to_write(path, _, _) { path == pages_path(old held.path) } except [tell]
+  claim before io.Folder.save_new(folder, name, _, _, _) {
+    identical(folder, old held.folder) and name == log_name
+  } except [tell]
+
+  claim before io.Folder.remove(folder, name, _) {
+    identical(folder, old held.folder) and name == log_name
+  } except [tell]
 
   // Opening the file first means that nobody logs an edit who isn't allowed to finish it.
-  file = io.open_to_write(pages_path(folder), create: false)
-  io.save(log_path(folder), encode(entry)) catch cause { fail Unfinished { cause } }
-  pages.write_in_place(file, entry.changes) catch io.Error(cause) { fail Unfinished { cause } }
+  file = io.open_to_write(pages_path(held.path), create: false)
+  if not held.is_in_place(file.stat()) { fail Replaced {} }
+
+  {
+    match origin {
+      :this_run => save_log(held, entry)
+      :interrupted_run => held.folder.sync_all([log_name, ""])  // Its own run may not have.
+    }
+
+    // That may have taken a while. The contents show a copy that the disk's clock didn't.
+    if not (entry.changes.belong_to(file) and held.is_in_place(file.stat())) { fail Replaced {} }
+    pages.write_in_place(file, edit held.found, entry.changes)
+  } catch failure {
+    match failure {
+      io.Error(cause) => fail Unfinished { cause }
+      Damaged(damage) => fail damage
+      Replaced(replaced) => {
+        if origin is :this_run { remove_log(held, entry, durable: true) }
+        fail replaced
+      }
+    }
+  }
 
   // The log stays until the report is out, so that a kill can't hide who moved.
-  tell(entry.report)
+  tell(origin, entry.report)
+
+  // A backup may have this very log, and still need it.
+  if origin is :interrupted_run and not held.is_in_place(file.stat()) { fail Replaced {} }
 
   // A power cut may bring this log back, but not once the next has replaced it. Until then it's
   // harmless to apply it again.
-  io.remove(log_path(folder), durable: false) catch cause { fail Unfinished { cause } }
+  remove_log(held, entry, durable: false) catch cause { fail Unfinished { cause } }
+}
+
+// Any other log has come with a backup, so these two leave it alone.
+fn save_log(held: Held, entry: Entry) {
+  log = encode(entry)
+  held.folder.save_new(log_name, log) catch io.Error { reason: :exists, .. } { fail Replaced {} }
+}
+
+fn remove_log(held: Held, entry: Entry, durable: Bool) {
+  if log_bytes(held) is some(log) and decode(log) == entry { held.folder.remove(log_name, durable) }
 }
 
 fn has_camp(folder: Path) -> Bool { io.exists(pages_path(folder)) or io.exists(log_path(folder)) }
 
-fn lock(folder: Path, shared: Bool) -> io.Lock {
-  if not has_camp(folder) { fail FolderProblem.has_no_camp }
-  if not io.exists(pages_path(folder)) { fail Damaged { what: "its pages are gone" } }
-  io.lock(lock_path(folder), shared: shared)
+fn hold(path: Path, shared: Bool) -> Held {
+  if not has_camp(path) { fail FolderProblem.has_no_camp }
+  if not io.exists(pages_path(path)) { fail Damaged { what: "its pages are gone" } }
+  folder = if shared { io.Folder.open_to_read(path) } else { io.Folder.open_to_edit(path) }
+  lock = folder.lock(shared: shared)
+  Held { path, folder, lock, found: io.open(pages_path(path)).stat() }
 }
 
 spec fn has_locked(folder: Path, shared: Bool) -> Bool {
-  any io.lock(path, _, is_shared) returned _ { path == lock_path(folder) and is_shared == shared }
+  any io.Folder.lock(locked, _, is_shared) returned _ {
+    is_shared == shared
+      and ((any io.Folder.open_to_read(path) returned opened {
+        path == folder and identical(opened, locked)
+      })
+        or any io.Folder.open_to_edit(path) returned opened {
+          path == folder and identical(opened, locked)
+        })
+  }
+}
+
+// Whether a file that was opened by name is the camp's pages, which nobody else has written to, and
+// whether the camp's name still leads to them.
+fn Held.is_in_place(self, opened: io.Stat) -> Bool {
+  opened == @found
+    and io.stat(@path) is some(named)
+    and @folder.stat() is some(locked)
+    and named.is_same_file(locked)
+    and io.stat(pages_path(@path)) == @found
+}
+
+// Opens the pages, as they'll be once any logged changes are written.
+fn open_pages(held: Held, take logged: Changes?) -> Pages {
+  file = io.open(pages_path(held.path))
+  opened = if logged is some(changes) { Pages.open_with(file, changes) } else { Pages.open(file) }
+  if not held.is_in_place(opened.found) { fail Replaced {} }
+  opened
 }
 
 fn encode(entry: Entry) -> List<u8> {
@@ -136,12 +226,17 @@ fn decode(log: [u8]) -> Entry? {
 
 // A log appears whole or not at all, so a bad one is damaged and not torn. It can't be ignored,
 // since the pages may be half written.
-fn read_log(folder: Path) -> Entry? {
-  log = io.read(log_path(folder)) catch io.Error { reason: :missing, .. } { return none }
-  entry = decode(log) else fail Damaged { what: "the log can't be read" }
-  if not entry.changes.belong_to(io.open(pages_path(folder))) {
+fn read_log(held: Held) -> Entry? {
+  entry = decode(try log_bytes(held)) else fail Damaged { what: "the log can't be read" }
+  file = io.open(pages_path(held.path))
+  if not entry.changes.belong_to(file) {
+    if not held.is_in_place(file.stat()) { fail Replaced {} }
     fail Damaged { what: "the log belongs to another copy of the pages" }
   }
 
   entry
+}
+
+fn log_bytes(held: Held) -> List<u8>? {
+  held.folder.read(log_name) catch io.Error { reason: :missing, .. } { return none }
 }

@@ -1,3 +1,4 @@
+import file_details
 import system { FakeDisk }
 
 with Fs, Disk, FileInfo, FileControl = FakeDisk.new()
@@ -210,4 +211,31 @@ test "a log isn't applied to a file that has lost pages, or to a new camp" {
 
   io.remove(pages_path(camp))
   expect start_with_two_pages() fails FolderProblem.already_has_camp
+}
+
+test "pages that are copied in with the same size and time aren't written over" {
+  start_with_two_pages()
+  nines = List.filled(pages.body_size, u8(9))
+  backup = pages.seal(0, nines) + pages.seal(1, nines)
+  expect change(
+    camp,
+    (_, _) => {},
+    (take opened) => {
+      var file = opened
+      file.set_word(0, 0, 7)
+      io.open_to_write(pages_path(camp)).write_at(0, backup)
+      file_details.set_times(pages_path(camp), file.found.modified, file.found.modified)
+      expect io.stat(pages_path(camp)) == file.found
+      Entry { changes: file.changes(), report: "" }
+    },
+  ) fails Replaced {}
+
+  expect io.list_names(camp) == ["pages"] and Fs.files["camp/pages"] == backup
+}
+
+test "the pages may be a link to another file in the folder" {
+  start_with_two_pages()
+  io.rename("camp/pages", "camp/monday")
+  file_details.make_symlink("monday", "camp/pages")
+  expect stamp(3) == [(:this_run, "stamped 3")] and stamped() == 3
 }
