@@ -1470,3 +1470,12 @@ test "a trade that nobody saw is printed by the next edit, and isn't undone by a
     ]
   })
 }
+
+test "a guest who ends in another host's bed of the same name is reported" with scenarios {
+  with_camp(["add-bed cot", "add-guest Dag cot", "add-bed sofa", "add-guest Cleo"], () => {
+    _ = output("batch", "add-host Sven sofa\nadd-host Karin\nwelcome Sven Cleo\nwelcome Karin Cleo")
+    batch = "remove-host Sven\nadd-bed sofa\nhost-beds Karin sofa\nremove-bed cot\nadd-bed COT Dag"
+    expect output("batch", batch)
+      == "Cleo moves from sofa (Sven) to sofa (Karin).\nNobody is waiting.\n"
+  })
+}
