@@ -1479,3 +1479,56 @@ test "a guest who ends in another host's bed of the same name is reported" with 
       == "Cleo moves from sofa (Sven) to sofa (Karin).\nNobody is waiting.\n"
   })
 }
+
+test "a bed that's replaced is reported just if the hosts' names differ, case aside"
+    with scenarios {
+  (old_host, new_host) = (each("", "Sven"), each("", "Sven", "SVEN", "Karin"))
+  new_bed = each("sofa", "SOFA")
+  with_camp(["add-bed sofa", "add-bed cot", "add-guest Cleo sofa cot"], () => {
+    // The host may come in this very batch, even after Cleo has been away and come back.
+    var batch = each("", "move Cleo cot\nmove Cleo sofa\n") + "remove-bed cot\n"
+    batch.add(
+      if old_host == "" { "remove-bed sofa\n" } else { "add-host Sven sofa\nremove-host Sven\n" }
+    )
+    batch.add("add-bed {new_bed} Cleo\n")
+    if new_host != "" { batch.add("add-host {new_host} {new_bed}\n") }
+    batch.add(each("", "confirm Cleo sofa"))
+
+    from = if old_host == "" { "no host" } else { old_host }
+    to = if new_host == "" { "no host" } else { new_host }
+    line = "Cleo moves from sofa ({from}) to {new_bed} ({to}).\n"
+    expect output("batch", batch)
+      == "{if from.lower_ascii() == to.lower_ascii() { "" } else { line }}Nobody is waiting.\n"
+  })
+}
+
+test "a guest who comes back to the same bed isn't reported, though it has gained a host"
+    with scenarios {
+  with_camp(three_housed, () => {
+    expect output("batch", "move Ada cot\nadd-host Sven attic\nmove Ada attic")
+      == "Nobody is waiting.\n"
+  })
+}
+
+test "the old host is the one that the bed had when the guest left it" with scenarios {
+  with_camp(three_housed, () => {
+    batch = "move Ada cot\nadd-host Sven attic\nremove-bed attic\nadd-bed attic Ada\n"
+      + "host-beds Sven attic\nmove Ada attic"
+    expect output("batch", batch)
+      == "Ada moves from attic (no host) to attic (Sven).\nNobody is waiting.\n"
+  })
+}
+
+// Random edits seldom put a guest in a new bed with their old one's name, so this aims at that.
+test "every guest who ends in another bed or house is reported" (seed: Int) with scenarios {
+  set_time_limit(120s)
+  compare_with_model(seed, (camp, edit rng) => {
+    for guest, bed in camp.placed {
+      if not camp.beds.has(bed) and camp.guests.has(guest) { return :add_bed(bed, [guest]) }
+    }
+
+    if rng.below(6) == 0 and rng.choice(camp.beds.keys()) is some(bed) { return :remove_bed(bed) }
+    if rng.below(6) == 0 and camp.random_move(edit rng) is some(move) { return move }
+    camp.random_edit_with_hosts(edit rng)
+  })
+}

@@ -60,6 +60,10 @@ pub data Model {
   displaced: Set<Text> = Set(),
   // And those whom a `move` has given another.
   asked_to_move: Set<Text> = Set(),
+  // The guests and beds that have been removed since then, though their names may be back.
+  removed: Set<Text> = Set(),
+  // The host that each guest's reported bed had when they were last in it.
+  last_hosts: Map<Text, Text> = Map(),
 }
 
 // Chooses among seven guests and five beds, so that edits often meet.
@@ -114,6 +118,7 @@ pub fn Model.random_move(self, edit rng: random.Rng) -> Edit? {
 
 // Returns false if the edit has to be refused.
 pub fn Model.apply(edit self, change: Edit) -> Bool {
+  @note_hosts()
   match change {
     :add_guest(guest, beds) => {
       @guests.add(guest)
@@ -128,11 +133,13 @@ pub fn Model.apply(edit self, change: Edit) -> Bool {
     :forbid(guest, beds) => @pairings.retain(((g, b)) => g != guest or not beds.has(b))
     :remove_guest(guest) => {
       @guests.retain(g => g != guest)
+      @removed.add(guest)
       for host in @hosts.keys() { @hosts[host].welcome.retain(g => g != guest) }
       @pairings.retain(((g, _)) => g != guest)
     }
     :remove_bed(bed) => {
       @beds.retain(b => b != bed)
+      @removed.add(bed)
       @pairings.retain(((_, b)) => b != bed)
       if @host_of(bed) is some(host) { @hosts[host].beds.retain(b => b != bed) }
     }
@@ -186,6 +193,7 @@ pub fn Model.apply(edit self, change: Edit) -> Bool {
     :limit(host, limit) => @hosts[host].limit = limit
   }
 
+  @note_hosts()
   for guest, _ in @expected.filter((g, b) => not @pairings.has((g, b))) { @send_to_front(guest) }
   for _, host in copy @hosts {
     for bed in reverse host.beds {
@@ -202,6 +210,14 @@ pub fn Model.apply(edit self, change: Edit) -> Bool {
   @displaced.extend(@placed.filter((g, b) => not @pairings.has((g, b))).keys())
   @confirmed.all((g, b) => @pairings.has((g, b))) and @keeps_limits(@confirmed.values())
 }
+
+fn Model.note_hosts(edit self) {
+  for guest, bed in @placed {
+    if @expected.get(guest) == bed and not @removed.has(bed) { @last_hosts[guest] = @house_of(bed) }
+  }
+}
+
+fn Model.house_of(self, bed: Str) -> Text { @host_of(bed) else "no host" }
 
 // Whether the host is within their limit when just these beds are taken.
 fn Host.takes(self, taken: [Text]) -> Bool {
@@ -292,6 +308,19 @@ pub fn Model.follow(edit self, output: Str) {
   in_chains = @house_waiting()
   expect @placed == @expected
 
+  // A new bed with the old one's name is reported just if its host is another.
+  var other_houses = List<Text>()
+  for guest, was in @last_hosts {
+    bed = before[guest]
+    if @removed.has(guest) { continue }
+    if @placed.get(guest) == bed and @removed.has(bed) and @house_of(bed) != was {
+      other_houses.push("{guest} moves from {bed} ({was}) to {bed} ({@house_of(bed)}).")
+    }
+  }
+
+  expect lines.filter(line => line.contains("(")).map(line => copy line).sorted()
+    == other_houses.sorted()
+
   // The chains come last. They leave out a guest who has ended up where they began.
   chain_lines = in_chains.filter(guest => reported.has(guest))
   expect reported.last_items(chain_lines.size) == chain_lines
@@ -310,6 +339,8 @@ pub fn Model.follow(edit self, output: Str) {
 
   @displaced.clear()
   @asked_to_move.clear()
+  @last_hosts.clear()
+  @removed.clear()
   @check_groups(lines)
 }
 
@@ -322,6 +353,7 @@ fn Model.follow_moves(edit self, lines: [Str]) -> List<Text> {
       [guest, "gets", to] => expect @placed.put(guest, to) is none
       [guest, "moves", "from", from, "to", to] =>
         expect @placed.put(guest, to) == from and from != to
+      [guest, "moves", "from", from, ..] => expect @placed.get(guest) == from
       [guest, "loses", from, ..] => expect @placed.swap_remove(guest) == from.trim_suffix(",")
       [guest, "leaves", from] => {
         expect @placed.swap_remove(guest) == from and reported.is_empty()
