@@ -10,7 +10,8 @@ None.
 4. A chain never leaves a guest who had a bed without one.
 5. After a kill, a power cut or a failing disk, an edit and its chain have happened completely or
    not at all. One that was reported as done, or that any command has shown, is never lost.
-6. Every move is reported, and a group that's reported really has too few beds within the limits.
+6. Every guest who ends up in another bed or house is reported, and a group that's reported really
+   has too few beds within the limits.
 7. A damaged page is reported, and never read as placements. The only exception is a page that's
    whole but out of date, which may go unnoticed. A whole page from the same place in another camp's
    file counts as one. A placement that's linked only one way is reported even then.
@@ -60,6 +61,8 @@ None.
   beds, adds no guest there, and is allowed.
 - In a batch, `move` goes by the limits at its line too. A trade's named guest is printed before the
   other, though that may not hold if an earlier line or a chain moves either of them.
+- A guest who ends in the very bed that they began in isn't reported, even if it has gained a host.
+  If they left a replaced bed more than once in a batch, its host is the one it had the last time.
 - `begin` and `end` count only alone on a line, in lower case and without quotes.
 - All of a batch has to be UTF-8, even a comment after `end`.
 - Commands that only read show an interrupted edit as finished, and write nothing. The next edit

@@ -133,6 +133,10 @@ with 2 and that line's number. A guest or a bed may still be named `begin` or `e
 LF, CR LF and a bare CR each end one line, in any mix, and nothing else does. The last line needs no
 line end.
 
+A batch may remove a guest's bed, and leave them in a new one with the same name, case aside. That's
+reported only if the hosts' names differ: `Cleo moves from sofa (Sven) to sofa (Karin).` A bed that
+has none is shown with `(no host)`. The old host is the one that the bed had when the guest left it.
+
 ## The files
 FOLDER/pages has 4,096-byte pages, each with 127 records and a checksum. The table `Field` in
 src/records.stet gives the records' layout. A command reads only the pages that it needs.

@@ -23,9 +23,10 @@ pub type Refusal =
 
 pub type Camp {
   records: Records,
-  // The bed that each guest had, if this edit has taken it away. It's kept by name, since its
-  // record may be gone.
-  origins: Map<Guest, Name?> = Map(),
+  // The bed that each guest had, if this edit has taken it away.
+  origins: Map<Guest, Origin?> = Map(),
+  // A new bed may have the record of one of these, and its name too.
+  removed_beds: Set<Bed> = Set(),
   // The trades between guests who hadn't moved yet in this edit, so nobody is in two of them.
   trades: List<Trade> = [],
   // The removed guests who had a bed.
@@ -152,7 +153,7 @@ pub fn Camp.remove_guest(edit self, guest: Guest) {
   id = Id(guest)
   for pairing in Ring.of_guest.members(edit @records, id) { @remove_pairing(pairing) }
   if @origins.swap_remove(guest) is some(some(from)) {
-    @departures.push(Move { guest: @guest_name(guest), from, to: :gone })
+    @departures.push(Move { guest: @guest_name(guest), from: from.name, to: :gone })
   }
 
   prove keeps_confirmed(old self, self)
@@ -176,6 +177,7 @@ pub fn Camp.remove_bed(edit self, bed: Bed) {
   }
 
   @records.free(id, :bed)
+  @removed_beds.add(bed)
 }
 
 fn Camp.add_name(edit self, index: Index, name: Name, owner: Id) -> Id {

@@ -45,6 +45,7 @@ pub fn Camp.carry_out(edit self, chains: Plan) -> List<Move> {
   }
 
   @origins.clear()
+  @removed_beds.clear()
   @trades.clear()
   @records.stamp()
   moves

@@ -53,6 +53,12 @@ fn Camp.host_of(edit self, bed: Bed) -> Host? {
   Host(try @records.link(Id(bed), :bed_host))
 }
 
+fn Camp.host_name_of(edit self, bed: Bed) -> Name? {
+  claim only_read(old @records, @records)
+
+  @host_name(try @host_of(bed))
+}
+
 // The host's beds, in the order they were given.
 pub fn Camp.beds_at(edit self, host: Host) -> List<Bed> {
   claim if succeeds { has_beds(@records, host, result) }

@@ -15,6 +15,11 @@ fn is_name(text: Str) -> Bool {
     and not text.chars.any(char => char.is_unsafe_to_print())
 }
 
+// Case doesn't count. Two missing names are the same too.
+pub fn are_same(one: Str?, other: Str?) -> Bool {
+  one.map(name => unicode.name_key(name)) == other.map(name => unicode.name_key(name))
+}
+
 pub table Index | noun: Str | top: Field {
   guests        | "guest"   | :guest_index
   beds          | "bed"     | :bed_index

@@ -4,7 +4,15 @@ part of camp
 
 // A guest whose bed isn't the one that they had before the edit.
 pub data Move { guest: Name, from: Name?, to: Destination }
-pub type Destination = bed(Name) | waiting_list | gone
+
+pub type Destination =
+  | bed(Name)
+  | namesake(bed: Name, old_host: Name?, new_host: Name?)  // a new bed with the old one's name
+  | waiting_list
+  | gone
+
+// A bed as it was when its guest last left it. The names are kept, since the records may be gone.
+data Origin { bed: Bed, name: Name, host: Name? }
 
 data Trade { named: Guest, other: Guest }
 
@@ -249,18 +257,32 @@ fn Camp.picked_up(self) -> List<Guest> {
   guests
 }
 
-// Returns none if the guest has ended up where they began.
+// Returns none if the guest has ended up where they began, or in a new bed that has the same name
+// and host.
 fn Camp.move_of(edit self, guest: Guest) -> Move? {
   claim only_read(old @records, @records)
 
-  from = copy @origins[guest]
-  now = @bed_of(guest).map(bed => @bed_name(bed))
-  if now == from { return none }
-  Move {
-    guest: @guest_name(guest),
-    from,
-    to: if now is some(bed) { :bed(bed) } else { :waiting_list },
+  origin = copy @origins[guest]
+  now = @bed_of(guest)
+  if @is_back(guest, now) { return none }
+
+  var to = Destination.waiting_list
+  if now is some(bed) {
+    name = @bed_name(bed)
+    to = :bed(name)
+    if origin is some(left) and names.are_same(left.name, name) {
+      host = @host_name_of(bed)
+      if names.are_same(left.host, host) { return none }
+      to = :namesake(name, left.host, host)
+    }
   }
+
+  Move { guest: @guest_name(guest), from: origin?.name, to }
+}
+
+// Whether this is the very bed that a guest had before they were picked up, or they had none.
+fn Camp.is_back(self, guest: Guest, bed: Bed?) -> Bool {
+  @origins[guest]?.bed == bed and not (bed is some(same) and @removed_beds.has(same))
 }
 
 // A guest who loses a bed goes to the front of the waiting list.
@@ -296,12 +318,19 @@ fn Camp.pick_up(edit self, guest: Guest) {
   }
 
   bed = @bed_of(guest)
-  if not @origins.has(guest) { @origins[guest] = bed.map(had => @bed_name(had)) }
+  @note_origin(guest, bed)
   if bed is some(had) {
     @unlink(guest, had)
   } else {
     Ring.waiting_list.remove(edit @records, root, Id(guest))
   }
+}
+
+fn Camp.note_origin(edit self, guest: Guest, had: Bed?) {
+  claim only_read(old @records, @records)
+
+  if @origins.has(guest) and not @is_back(guest, had) { return }
+  @origins[guest] = had.map(bed => Origin { bed, name: @bed_name(bed), host: @host_name_of(bed) })
 }
 
 fn Camp.link(edit self, guest: Guest, bed: Bed) {

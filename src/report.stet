@@ -58,12 +58,16 @@ pub fn moves_text(moves: [Move]) -> Text { moves.map(move => "{move_text(move)}\
 fn move_text(move: Move) -> Text {
   match (move.from, move.to) {
     (some(from), :bed(to)) => "{move.guest} moves from {from} to {to}."
+    (some(from), :namesake(to, old_host, new_host)) =>
+      "{move.guest} moves from {from} ({host_text(old_host)}) to {to} ({host_text(new_host)})."
     (none, :bed(to)) => "{move.guest} gets {to}."
     (some(from), :waiting_list) => "{move.guest} loses {from}, and has no bed."
     (some(from), :gone) => "{move.guest} leaves {from}."
-    (none, :waiting_list | :gone) => panic("a move changes a guest's bed")
+    (none, :namesake(_, _, _) | :waiting_list | :gone) => panic("a move changes a guest's bed")
   }
 }
+
+fn host_text(host: Str?) -> Str { host else "no host" }
 
 pub fn shortage_text(edit camp: Camp, groups: [Group]) -> Text {
   if groups.is_empty() { return "Nobody is waiting.\n" }
