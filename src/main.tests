@@ -1532,3 +1532,28 @@ test "every guest who ends in another bed or house is reported" (seed: Int) with
     camp.random_edit_with_hosts(edit rng)
   })
 }
+
+test "a guest isn't sent to a bed until its earlier guest has been sent out of it" with scenarios {
+  with_camp([], () => {
+    beds = ["a", "b", "c", "d", "p", "q", "r", "s", "tent"].map(bed => "add-bed {bed}\n").join("")
+    guests = ["Ada a b c", "Bo c d", "Pia p tent", "Quinn q p", "Rut r q", "Sam s r"]
+    _ = output("batch", beds + guests.map(guest => "add-guest {guest}\n").join(""))
+    expect output("batch", "add-guest X a\nadd-guest Y b\n")
+      == "Bo moves from c to d.\nAda moves from a to c.\nX gets a.\nY gets b.\nNobody is waiting.\n"
+
+    batch = "move Pia tent\nmove Quinn p\nmove Rut q\nmove Sam r\nremove-guest Pia\n"
+    expect output("batch", batch).lines() == [
+      "Pia leaves p.",
+      "Quinn moves from q to p.",
+      "Rut moves from r to q.",
+      "Sam moves from s to r.",
+      "Nobody is waiting.",
+    ]
+    expect output("confirm Ada a").lines() == [
+      "X loses a, and has no bed.",
+      "Ada moves from c to a.",
+      "X is waiting, and has no bed to compete for.",
+      "  Confirmed for others: a",
+    ]
+  })
+}
