@@ -321,9 +321,18 @@ pub fn Model.follow(edit self, output: Str) {
   expect lines.filter(line => line.contains("(")).map(line => copy line).sorted()
     == other_houses.sorted()
 
-  // The chains come last. They leave out a guest who has ended up where they began.
+  // Made as they're printed, the moves never put two guests in one bed, except in a ring.
+  for at, guest in reported {
+    if @follows(guest, before) is some(earlier) and not @is_in_ring(guest, before) {
+      expect not reported[at..].has(earlier)
+    }
+  }
+
+  // Apart from the lines that this holds back, the chains come last. They leave out a guest who has
+  // ended up where they began.
   chain_lines = in_chains.filter(guest => reported.has(guest))
-  expect reported.last_items(chain_lines.size) == chain_lines
+  direct_lines = reported.filter(guest => not in_chains.has(guest))
+  expect reported == @held_back(direct_lines + chain_lines, before)
 
   expect Set.of(@placed.values()).size == @placed.size
   expect @placed.all((guest, bed) => @pairings.has((guest, bed)))
@@ -342,6 +351,44 @@ pub fn Model.follow(edit self, output: Str) {
   @last_hosts.clear()
   @removed.clear()
   @check_groups(lines)
+}
+
+// Whoever had this guest's bed before, unless they've left the camp, which is always printed first.
+fn Model.follows(self, guest: Str, before: Map<Text, Text>) -> Text? {
+  bed = try @placed.get(guest)
+  before.filter((g, b) => b == bed and not @removed.has(g)).keys().first()
+}
+
+fn Model.is_in_ring(self, guest: Str, before: Map<Text, Text>) -> Bool {
+  var next: Text = guest
+  for _ in @guests {
+    next = @follows(next, before) else return false
+    if next == guest { return true }
+  }
+
+  false
+}
+
+// A line is held back while its bed's earlier guest has one to come, and goes straight after
+// theirs.
+fn Model.held_back(self, guests: [Text], before: Map<Text, Text>) -> List<Text> {
+  var printed = List<Text>(), held = List<Text>()
+  for guest in guests {
+    if @follows(guest, before) is some(earlier)
+        and guests.has(earlier)
+        and not printed.has(earlier)
+        and not @is_in_ring(guest, before) {
+      held.push(guest)
+      continue
+    }
+
+    printed.push(guest)
+    while held.first_where(other => @follows(other, before) == printed.last()) is some(next) {
+      printed.push(next)
+    }
+  }
+
+  printed
 }
 
 // Returns the guests who were said to move, in order, apart from those who left the camp.
