@@ -27,6 +27,7 @@ None.
 16. A trade happens for both guests or for neither, even after a kill.
 17. An edit or its log is never written over pages that it wasn't made from. README.md's limits give
     the cases where nothing can tell.
+18. Except in a ring, making the moves as printed never puts two guests in one bed.
 
 ## Other rules
 - A name is one line of text, of any length, with no space at either end. Case doesn't count, nor
@@ -42,7 +43,10 @@ None.
 - Chains of one length are compared a move at a time, from the waiting guest on: first by the
   mover's pairing, and then by the leaver's bed. So of two guests who could each leave a full host,
   the one in the later bed leaves, even for their last choice.
-- What an edit does directly is printed first, and then its chain, from the free bed back.
+- Apart from the lines that are held back, what an edit does directly is printed first, and then its
+  chain, from the free bed back.
+- Holding a line back goes by the beds' names, case aside. So whoever gets a new bed is printed
+  after the guest of a removed one that had its name.
 - An edit holds the camp until its moves are printed, so that they come out in the edits' order.
 - Every edit prints the groups that are still short of beds, even if someone moved.
 - Guests are in one group if they compete for beds with each other, directly or through others.

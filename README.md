@@ -61,6 +61,10 @@ folder, 3 if the disk or the output failed or the camp was replaced, and 4 for d
 3 or a kill, the edit has happened completely or not at all. `guests` shows which, and the next edit
 prints any moves that went unreported.
 
+Moves can be made in the order printed. A line is held back while its bed's earlier guest has a line
+still to come, and is printed straight after theirs. Guests who go round in a ring, as in a trade,
+aren't held back, and limits don't affect the order.
+
 ## Hosts
 A bed has one host, or none. A host's limit covers all of their beds, and counts confirmed guests.
 

@@ -4,6 +4,7 @@ part audit, chains, hosts, placing
 
 import io
 import ./names { Index, Name }
+import ./order
 import ./pages { Changes, Damaged, Pages, Replaced }
 import ./plan { Bed, Guest, Holder, Home, Host, Plan }
 import ./records { Field, Id, Records, is_kept, only_read, only_set, root }

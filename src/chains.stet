@@ -48,7 +48,7 @@ pub fn Camp.carry_out(edit self, chains: Plan) -> List<Move> {
   @removed_beds.clear()
   @trades.clear()
   @records.stamp()
-  moves
+  order.followable(moves)
 }
 
 fn Camp.flip_links(edit self, chains: Plan) {

@@ -328,7 +328,7 @@ test "a guest can be confirmed in any acceptable bed, and whoever had it is reho
   with_camp(two_housed, () => {
     expect refusal("confirm Ada cabin") == "cabin isn't acceptable for Ada: allow it first"
     expect output("confirm Ada barn")
-      == "Ada moves from attic to barn.\nBo moves from barn to cabin.\nNobody is waiting.\n"
+      == "Bo moves from barn to cabin.\nAda moves from attic to barn.\nNobody is waiting.\n"
   })
 }
 
@@ -337,7 +337,7 @@ test "a guest whom a confirmation displaces is first in line for the next bed" w
     ["add-bed attic", "add-guest Cleo", "add-guest Ada attic", "add-guest Bo attic"],
     () => {
       expect output("confirm Bo attic")
-        .starts_with("Bo gets attic.\nAda loses attic, and has no bed.\n")
+        .starts_with("Ada loses attic, and has no bed.\nBo gets attic.\n")
       expect output("add-bed barn Cleo Ada").starts_with("Ada gets barn.\n2 guests")
     },
   )
