@@ -1557,3 +1557,10 @@ test "a guest isn't sent to a bed until its earlier guest has been sent out of i
     ]
   })
 }
+
+test "one person can't be added again with a no-break space" with scenarios {
+  with_camp(["add-bed tent", "add-guest 'Anna Berg'"], () => {
+    expect refusal("add-guest 'Anna\u{a0}Berg' tent").contains("retype")
+    expect refusal("batch", "allow 'Anna Berg' tent\nadd-bed \"big  tent\"\n").contains("retype")
+  })
+}
