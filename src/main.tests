@@ -1564,3 +1564,36 @@ test "one person can't be added again with a no-break space" with scenarios {
     expect refusal("batch", "allow 'Anna Berg' tent\nadd-bed \"big  tent\"\n").contains("retype")
   })
 }
+
+test "no name is added with a character that can't be seen, however it's given" with scenarios {
+  unseen = each("\u{a0}", "\u{202f}", "\u{ad}", "\u{200b}", "  ", "   ")
+  with_camp([], () => {
+    for command in ["add-guest", "add-bed", "add-host"] {
+      for name in ["A{unseen}B", "Åsa von{unseen}Berg"] {
+        expect refusal("{command} '{name}'").contains("retype")
+        reason = refusal("batch", "add-bed cot\n{command} '{name}'")
+        expect reason.starts_with("line 2: ") and reason.contains("retype")
+      }
+
+      // Other look-alikes are two names.
+      for name in ["A B C", "A-B", "O'Neil", "O’Neil"] { _ = output("{command} \"{name}\"") }
+    }
+  })
+}
+
+// An earlier version accepted these names. Don't write this file again.
+const pasted_names: [u8] = embed "golden/pasted-names.pages"
+
+test "such names keep working in a camp that has them" with scenarios {
+  (guest, bed, host) = ("Anna\u{a0}Berg", "big  tent", "Sv\u{ad}en")
+  with_camp([], () => {
+    write_file("camp/pages", pasted_names)
+    _ = output("add-guest Bo '{bed}'")
+    _ = output("add-bed cot '{guest}'")
+    _ = output("batch", "welcome '{host}' '{guest}'\nconfirm '{guest}' cot\nrelease '{guest}'")
+    expect output("hosts") == "{host}\t1\tnone\t{bed}\t{guest}\n"
+    _ = output("check")
+    expect output("remove-guest '{guest}'") == "{guest} leaves cot.\nNobody is waiting.\n"
+    expect output("remove-host '{host}'").starts_with("Bo loses {bed}, and has no bed.\n")
+  })
+}
