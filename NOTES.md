@@ -1,7 +1,9 @@
 # Notes
 
 ## Open questions
-None.
+- **Should a no-break space at either end of a name exit with 1 too?** The ticket refuses names that
+  have one with 1 and "retype". But text with any space at either end has never been a name, in any
+  command. So that's still a wrong command line: it exits with 2, and says "no space at either end".
 
 ## Rules that must always hold
 1. No bed has two guests, and no guest has two beds or a bed that isn't acceptable.
@@ -32,6 +34,7 @@ None.
 ## Other rules
 - A name is one line of text, of any length, with no space at either end. Case doesn't count, nor
   how an accent was typed, but the accent does. A guest, a bed and a host may share a name.
+- Adding a name that has to be retyped is refused for that, even if the camp has it already.
 - A confirmed placement is released before anything that it rests on is removed. Until then,
   removing its guest, its bed, its host or its pairing is refused, even by `unwelcome`.
 - `confirm` may displace an unconfirmed guest, who is moved or has to wait. The pairing has to be

@@ -65,6 +65,12 @@ Moves can be made in the order printed. A line is held back while its bed's earl
 still to come, and is printed straight after theirs. Guests who go round in a ring, as in a trade,
 aren't held back, and limits don't affect the order.
 
+## Names
+Adding a guest, a bed or a host is refused if the name has a no-break space (U+00A0 or U+202F), a
+soft hyphen, a zero-width space (U+200B) or two spaces in a row. Pasted text often does, so retype
+it. Such names that are in a camp already keep working. Other look-alikes, such as O'Neil and
+O’Neil, are two names.
+
 ## Hosts
 A bed has one host, or none. A host's limit covers all of their beds, and counts confirmed guests.
 

@@ -14,6 +14,7 @@ import ./rings { Ring }
 pub type Refusal =
   | unknown(Index, Name)
   | name_is_taken(Index, Name)
+  | needs_retyping(Index, Name)
   | not_acceptable(guest: Name, bed: Name)
   | confirmed(guest: Name, bed: Name)
   | has_no_bed(guest: Name)
@@ -182,6 +183,7 @@ pub fn Camp.remove_bed(edit self, bed: Bed) {
 }
 
 fn Camp.add_name(edit self, index: Index, name: Name, owner: Id) -> Id {
+  if names.needs_retyping(name) { fail Refusal.needs_retyping(index, name) }
   index.add(edit @records, name, owner) else fail Refusal.name_is_taken(index, name)
 }
 

@@ -15,6 +15,13 @@ fn is_name(text: Str) -> Bool {
     and not text.chars.any(char => char.is_unsafe_to_print())
 }
 
+// No-break spaces, a soft hyphen, a zero-width space, and two spaces in a row.
+const unseen: [Str; 5] = ["\u{a0}", "\u{202f}", "\u{ad}", "\u{200b}", "  "]
+
+// Whether a name would pass for another. It can't be added, but an earlier version may have done
+// so.
+pub fn needs_retyping(name: Name) -> Bool { unseen.any(part => name.contains(part)) }
+
 // Case doesn't count. Two missing names are the same too.
 pub fn are_same(one: Str?, other: Str?) -> Bool {
   one.map(name => unicode.name_key(name)) == other.map(name => unicode.name_key(name))

@@ -118,6 +118,8 @@ pub fn refusal_text(refusal: Refusal) -> Text {
   match refusal {
     :unknown(index, name) => "there's no {index.noun} named {name}"
     :name_is_taken(index, name) => "there's already a {index.noun} named {name}"
+    :needs_retyping(index, name) =>
+      "the {index.noun}'s name {name} has a hidden character or a double space: retype it"
     :not_acceptable(guest, bed) => "{bed} isn't acceptable for {guest}: allow it first"
     :confirmed(guest, bed) => "{guest} is confirmed in {bed}: release them first"
     :has_no_bed(guest) => "{guest} is waiting, and has no bed to move from"
