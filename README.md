@@ -177,10 +177,10 @@ A camp with no hosts has the same format as before. Earlier versions refuse one 
   leaves one. Commands notice it only where a link that they follow breaks, and `check` where any
   does, so one that only lacks a confirmation passes both. The same goes for a whole page that's
   copied from the same place in another camp's file.
-- `cp` takes no lock, and nothing can tell that files were copied in between an edit's last look at
-  them and the write that follows it. Just before its first write, the edit is then written over
-  them unnoticed. Before a later one, one page is, and it exits with 4. A log that's copied in just
-  as the edit removes its own is lost. Restoring to a new folder has none of these risks.
+- `cp` takes no lock, and an edit can't look at a file and write to it in one step. If pages are
+  copied in between its last look and its first write, it's written over them unnoticed. If that
+  happens before a later write, one page is overwritten, and it exits with 4. A log that's copied in
+  just as the edit removes its own is lost. Restoring to a new folder has none of these risks.
 - A copy over the pages is noticed by the file's size and time, and by the pages that the edit read.
   If it keeps the size and the time, a listing can't tell.
 - Nothing can tell that the pages beside a log were replaced by an exact copy of how they were
@@ -268,6 +268,9 @@ beds, so it doesn't rely on the search.
   Random edits and batches are compared with a model that tries every placement and every chain. It
   says who is housed, by which chain, and what each group's lines hold. Camps of 20,000 guests, with
   hosts and without, are checked by separate scripts.
+- The order of the moves, and the line for a change of host. The model makes the moves one at a time
+  as printed, and knows each guest's house.
+- Which names have to be retyped.
 - Reading a batch. Random lines are tried with any mix of line ends, and random batches with `begin`
   and `end` are cut at every byte.
 - That the search ends, that it accepts every sound store, that it tries the waiting guests in order,
