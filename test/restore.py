@@ -22,6 +22,11 @@ def is_locked():
     return subprocess.run(["flock", "-n", "camp", "true"]).returncode != 0
 
 
+def ticks_used(process):
+    """Its processor time, which shows that it has got on even if the machine is busy."""
+    return int(pathlib.Path(f"/proc/{process.pid}/stat").read_text().rpartition(")")[2].split()[11])
+
+
 pathlib.Path("list").write_text(
     "".join(f"add-bed b{n}\nadd-guest g{n} b{n}\n" for n in range(GUESTS))
 )
@@ -42,7 +47,10 @@ for setup, restore in [
     ) as batch:
         while not is_locked():
             assert batch.poll() is None
-        time.sleep(0.1)
+        under_way = ticks_used(batch) + 5
+        while ticks_used(batch) < under_way:
+            assert batch.poll() is None
+            time.sleep(0.005)
         batch.send_signal(signal.SIGSTOP)  # So it can't finish first, however slow the rest is.
         try:
             shell(restore)
