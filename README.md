@@ -132,6 +132,9 @@ In a batch, `move` goes by the placements at its line, so a guest who was only j
 yet. A guest who ends where they began isn't reported.
 
 ## Batches
+A batch makes many edits as one change, and one bad line refuses all of it. It searches for chains
+once, after its last line, and reports each guest once, from their first bed to their last.
+
 Make a batch's first line `begin` and its last `end`. If its writer then stops early, the batch is
 refused as cut short, with exit code 2, and nothing is applied. A batch with neither word can't tell
 if it was cut short, so it's applied as far as it came, even if that's half of a name.
@@ -189,6 +192,10 @@ A camp with no hosts has the same format as before. Earlier versions refuse one 
 - Each search that meets a full host goes through all of that host's beds, and so does each edit
   that turns a guest away there. Placing as many guests at once as one such host has beds takes 6 s
   for 20,000, and 3 minutes for 100,000. With 49,000 hosts of three beds each, 100,000 take 10 s.
+- Welcoming everyone at many hosts is slow: it takes over a minute for 2,000 guests at 500 hosts.
+  The advice to put a guest's beds on one line can't be followed with `welcome`, which names one host.
+- A leftover log doesn't take the pages' permissions, so it's the folder that has to be private.
+- In a batch, forbidding a guest's own bed and then allowing it again can move them.
 
 ## What's proved
 The search for chains, whenever it finishes:
