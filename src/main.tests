@@ -1597,3 +1597,103 @@ test "such names keep working in a camp that has them" with scenarios {
     expect output("remove-host '{host}'").starts_with("Bo loses {bed}, and has no bed.\n")
   })
 }
+
+test "a name that has a comma is quoted in each list, and not in a column of its own"
+    with scenarios {
+  with_camp([], () => {
+    batch = """
+      add-bed attic
+      add-bed barn
+      add-bed cot
+      add-bed 'Storgatan 4, loft'
+      add-bed tent
+      add-guest Ada attic barn
+      add-guest bo barn attic
+      add-guest Cleo cot tent
+      add-guest Dag 'Storgatan 4, loft'
+      confirm dag 'storgatan 4, loft'
+      add-guest Eva attic 'Storgatan 4, loft'
+      """
+    group = """
+      3 guests compete for 2 beds.
+        Waiting: Eva
+        Housed: Ada, bo
+        Beds: attic, barn
+        Confirmed for others: 'Storgatan 4, loft'
+
+      """
+    expect output("batch", batch)
+      == "Dag gets Storgatan 4, loft.\nAda gets attic.\nbo gets barn.\nCleo gets cot.\n{group}"
+    expect output("guests").lines() == [
+      "Ada\tplaced\tattic\tattic, barn",
+      "bo\tplaced\tbarn\tbarn, attic",
+      "Cleo\tplaced\tcot\tcot, tent",
+      "Dag\tconfirmed\tStorgatan 4, loft\t'Storgatan 4, loft'",
+      "Eva\twaiting\t\tattic, 'Storgatan 4, loft'",
+    ]
+    expect output("beds").lines() == [
+      "attic\tplaced\tAda\tAda, bo, Eva",
+      "barn\tplaced\tbo\tAda, bo",
+      "cot\tplaced\tCleo\tCleo",
+      "Storgatan 4, loft\tconfirmed\tDag\tDag, Eva",
+      "tent\tfree\t\tCleo",
+    ]
+    expect output("waiting") == group
+
+    later = "move Cleo tent\nmove Bo attic\nremove-guest Cleo\nallow Eva cot\n"
+    expect output("batch", later).lines() == [
+      "Cleo leaves cot.",
+      "bo moves from barn to attic.",
+      "Ada moves from attic to barn.",
+      "Eva gets cot.",
+      "Nobody is waiting.",
+    ]
+    expect output("check").lines() == [
+      "The camp is sound.",
+      "  Guests: 4, with 4 housed and 1 confirmed",
+      "  Beds: 5",
+      "  Pairings: 8",
+    ]
+  })
+}
+
+test "a no-break space at either end of a name exits with 2" with scenarios {
+  with_camp(["add-bed tent"], () => {
+    for name in ["Anna\u{a0}", "\u{a0}Anna"] {
+      expect refusal("add-guest '{name}' tent", exit_code: 2).contains("either end")
+    }
+  })
+}
+
+// Runs a batch where A to E are in a to e, and each accepts those beds and the free v to z. Expects
+// its lines to be about these guests, in this order.
+fn expect_order(batch: Str, guests: Str) {
+  beds = "a b c d e v w x y z"
+  setup = beds.words().map(bed => "add-bed {bed}")
+    + "A B C D E".words().map(guest => "add-guest {guest} {beds}")
+  with_camp([], () => {
+    _ = output("batch", setup.join("\n"))
+    moves = output("batch", batch).trim_suffix("Nobody is waiting.\n")
+    expect moves.lines().map(line => line.cut(' ').0).join(" ") == guests
+  })
+}
+
+test "when a batch removes a guest who had moved, the latest mover takes their turn"
+    with scenarios {
+  expect_order("move A v\nmove B w\nmove C x\nmove D y\nremove-guest A\nmove E z", "A D B C E")
+}
+
+test "a guest who's added in place of a removed trader is ordered as that trader was"
+    with scenarios {
+  batch = "move A b\nmove C v\nmove D w\nremove-guest A\nadd-guest F x\n"
+  (last_line, guests) = each(("confirm F x", "A D F C B"), ("# A chain houses F.", "A D B C F"))
+  expect_order(batch + last_line, guests)
+}
+
+test "forbidding a guest's own bed in a batch can move them, though it's allowed again"
+    with scenarios {
+  with_camp(two_housed, () => {
+    expect output("batch", "forbid Bo barn\nallow Bo barn")
+      == "Bo moves from barn to cabin.\nNobody is waiting.\n"
+  })
+}
