@@ -10,9 +10,12 @@ import server/scenarios {
 }
 import ./model { Edit, Model }
 
+// Runs a scene on a machine that has no camp yet.
+fn with_machine(scene: fn()) { scenarios.run(main, autostart: false, scene) }
+
 // Runs a scene on a machine where these commands have been run on a new camp.
 fn with_camp(commands: [Str], scene: fn()) {
-  scenarios.run(main, autostart: false, () => {
+  with_machine(() => {
     _ = output("init")
     for command in commands { _ = output(command) }
     scene()
@@ -28,12 +31,23 @@ fn output(command: Str, input: Str = "") -> Text {
 
 // Runs a command that has to be refused without changing the file, and returns the reason.
 fn refusal(command: Str, input: Str = "", exit_code: Int = 1) -> Text {
-  before = read_file_bytes("camp/pages")
+  before = saved_pages()
   outcome = run_command("camp {command}", input: input)
   expect outcome.exit_code == exit_code and outcome.stdout == ""
-  expect read_file_bytes("camp/pages") == before and read_file_bytes("camp/log") is none
+  expect saved_pages() == before and saved_log() is none
   outcome.stderr.trim_prefix("placements: ").trim_suffix("\n")
 }
+
+// Runs an edit whose output nobody reads, so that its log stays behind. Returns its exit code.
+fn interrupt(command: Str, input: Str = "") -> Int? {
+  process = start_command("camp {command}", piped_input: input.bytes)
+  process.close_output()
+  process.wait_for_exit(1m)
+}
+
+fn saved_pages() -> List<u8> { read_file_bytes("camp/pages") else panic("init made it") }
+
+fn saved_log() -> List<u8>? { read_file_bytes("camp/log") }
 
 test "guests, beds and pairings are listed by name" with scenarios {
   with_camp(["add-bed barn", "add-guest bo barn barn", "add-guest Ada"], () => {
@@ -80,7 +94,7 @@ test "a camp that has only its log is damaged, and a file is a wrong folder" wit
 }
 
 test "whichever files a folder has, commands ask for init just when it would work" with scenarios {
-  scenarios.run(main, autostart: false, () => {
+  with_machine(() => {
     for (name, contents) in [("pages", first_format), ("log", first_log)] {
       if each(false, true) {
         write_file("camp/{name}", contents[..each(0, contents.size)])
@@ -94,7 +108,7 @@ test "whichever files a folder has, commands ask for init just when it would wor
 
 test "a damaged page exits with 4" with scenarios {
   with_camp(["add-guest Ada"], () => {
-    var file = read_file_bytes("camp/pages") else panic("init made it")
+    var file = saved_pages()
     file[100] ^= 1
     write_file("camp/pages", file)
     expect run_command(each("camp guests", "camp check", "camp add-bed attic")) == CommandResult {
@@ -230,7 +244,7 @@ test "a removed guest's name is wiped, and their records are used again" with sc
       _ = output("remove-guest {long_name}")
     }
 
-    file = read_file_bytes("camp/pages") else panic("init made it")
+    file = saved_pages()
     expect file.size == pages.page_size and not file.contains("Cleo")
   })
 }
@@ -424,7 +438,7 @@ test "a batch that's cut at any byte before its end makes none of its edits" (se
     before = saved_pages()
     for size in 0..batch.size {
       outcome = run_command("camp batch", input: batch.bytes[..size])
-      expect saved_pages() == before and read_file_bytes("camp/log") is none
+      expect saved_pages() == before and saved_log() is none
       if size >= opening.size {
         expect outcome == CommandResult {
           exit_code: 2,
@@ -506,8 +520,6 @@ fn with_long_row(scene: fn()) {
   })
 }
 
-fn saved_pages() -> List<u8> { read_file_bytes("camp/pages") else panic("init made it") }
-
 // Puts one page back as it was in an earlier file, as if a write to it had been lost.
 fn revert_page(number: Int, earlier: [u8]) {
   var file = saved_pages()
@@ -580,18 +592,11 @@ test "whichever write is lost, nothing panics, and no bed or guest is placed twi
   })
 }
 
-// Runs an edit whose output nobody reads, so that its log stays behind.
-fn interrupt(command: Str, input: Str = "") {
-  process = start_command("camp {command}", piped_input: input.bytes)
-  process.close_output()
-  _ = process.wait_for_exit(1m)
-}
-
 test "a log that was left behind isn't written over a restored backup" with scenarios {
   with_long_row(() => {
     backup = saved_pages()
     _ = output("remove-bed b0")
-    interrupt("remove-guest g0")
+    _ = interrupt("remove-guest g0")
     write_file("camp/pages", backup)
 
     outcome = run_command("camp add-bed sofa")
@@ -611,8 +616,8 @@ test "a log is finished on its own pages, and refused by any other copy" (seed: 
     }
 
     before = saved_pages()
-    interrupt(random_row_edit(edit rng))
-    log = read_file_bytes("camp/log") else return  // That edit was refused, or changed nothing.
+    _ = interrupt(random_row_edit(edit rng))
+    log = saved_log() else return  // That edit was refused, or changed nothing.
     after = saved_pages()
     for restored in copies + [before, after] {
       write_file("camp/pages", restored)
@@ -622,7 +627,7 @@ test "a log is finished on its own pages, and refused by any other copy" (seed: 
         expect exit_codes == [0, 0] and saved_pages() == after
       } else {
         expect exit_codes == [4, 4]
-        expect saved_pages() == restored and read_file_bytes("camp/log") == log
+        expect saved_pages() == restored and saved_log() == log
       }
     }
   })
@@ -656,7 +661,7 @@ test "a log that was left behind isn't written over newer work in a page that it
     with scenarios {
   batch = List.filled_by(40, n => "add-bed b{n + 1}\nadd-guest g{n + 1} b{n + 1}\n").join("")
   with_camp([], () => {
-    interrupt("batch", "{batch}add-bed spare g40")
+    _ = interrupt("batch", "{batch}add-bed spare g40")
     files_in("camp").write_to("copy")
     expect run_command("copy confirm g40 b40").exit_code == 0
     files_in("copy").write_to("camp")
@@ -672,7 +677,7 @@ test "a log that was left behind isn't written over newer work in a page that it
 
 test "a release that was left behind doesn't undo a newer confirmation" with scenarios {
   with_camp(two_housed + ["confirm Ada attic"], () => {
-    interrupt("release Ada")
+    _ = interrupt("release Ada")
     files_in("camp").write_to("copy")
     expect run_command("copy confirm Ada attic").exit_code == 0
     files_in("copy").write_to("camp")
@@ -705,8 +710,8 @@ test "a log is refused if any work was done since in a copy, and otherwise is fi
       }
 
       before = saved_pages()
-      interrupt("batch", batch)
-      log = read_file_bytes("camp/log") else continue  // That edit changed nothing.
+      _ = interrupt("batch", batch)
+      log = saved_log() else continue  // That edit changed nothing.
       after = saved_pages()
       if rng.below(2) == 0 { write_file("camp/pages", before) }  // It was killed sooner.
 
@@ -724,7 +729,7 @@ test "a log is refused if any work was done since in a copy, and otherwise is fi
       if has_newer_work {
         restored = saved_pages()
         for command in ["guests", "batch"] { expect run_command("camp {command}") == foreign_log }
-        expect saved_pages() == restored and read_file_bytes("camp/log") == log
+        expect saved_pages() == restored and saved_log() == log
         remove_file("camp/log")
       } else {
         expect output("batch").starts_with("Finished") and saved_pages() == after
@@ -783,8 +788,8 @@ fn files_after(command: Str, leaves_log: Bool) -> Files {
     return files_in("camp")
   }
 
-  interrupt(command)
-  log = read_file_bytes("camp/log")
+  _ = interrupt(command)
+  log = saved_log()
   remove_file("camp/log")
   Files { log, pages: before }
 }
@@ -888,6 +893,7 @@ fn file_operations(command: Str, files: Files, restore: Restore) -> Int {
 }
 
 const state_reads: List<Text> = ["camp guests", "camp beds", "camp waiting", "camp check"]
+const host_reads: List<Text> = ["camp guests", "camp hosts", "camp check"]
 
 test "whatever fails, a chain across several pages happens completely or not at all"
     with scenarios {
@@ -909,7 +915,7 @@ test "whatever fails, a batch happens completely or not at all" with scenarios {
 }
 
 test "whatever fails, init makes a whole camp or none" with scenarios {
-  scenarios.run(main, autostart: false, () => check_all_or_nothing("camp init", reads: state_reads))
+  with_machine(() => check_all_or_nothing("camp init", reads: state_reads))
 }
 
 test "a full disk stops edits, and not reads" with scenarios {
@@ -925,7 +931,7 @@ test "a full disk stops edits, and not reads" with scenarios {
 
 test "an interrupted edit can be read on a full disk" with scenarios {
   with_camp(two_housed, () => {
-    interrupt("add-guest Cleo attic")
+    _ = interrupt("add-guest Cleo attic")
     set_disk_fault(:full, optional: true)  // A read should never run into it.
     expect output("guests").contains("Cleo\tplaced\tattic")
   })
@@ -933,9 +939,7 @@ test "an interrupted edit can be read on a full disk" with scenarios {
 
 test "moves that nobody saw are printed by the next edit" with scenarios {
   with_camp(two_housed, () => {
-    process = start_command("camp add-guest Cleo attic")
-    process.close_output()
-    expect process.wait_for_exit(1m) == 3
+    expect interrupt("add-guest Cleo attic") == 3
     expect output("confirm Cleo attic")
       == "Finished an earlier edit that was interrupted.\n{chain_for_cleo}\nNobody is waiting.\n"
   })
@@ -985,7 +989,7 @@ test "a batch that's still being typed holds nobody up" with scenarios {
 }
 
 test "of two inits at once, just one makes the camp" with scenarios {
-  scenarios.run(main, autostart: false, () => check_concurrent("camp init", "camp init"))
+  with_machine(() => check_concurrent("camp init", "camp init"))
 }
 
 test "of three guests who arrive at once, just one gets the last bed" with scenarios {
@@ -1230,7 +1234,7 @@ test "whatever fails, an edit at a full host happens completely or not at all" w
   command = each("add-guest Cleo cot", "limit Sven 0")
   with_long_row(() => {
     _ = output("batch", full_host)
-    check_all_or_nothing("camp {command}", reads: ["camp guests", "camp hosts", "camp check"])
+    check_all_or_nothing("camp {command}", reads: host_reads)
   })
 }
 
@@ -1240,7 +1244,7 @@ test "whatever fails, a camp gets its first host completely or not at all" with 
     check_all_or_nothing(
       "camp batch",
       input: "add-host Sven attic barn\nwelcome Sven Bo\nlimit Sven 1",
-      reads: ["camp guests", "camp hosts", "camp check"],
+      reads: host_reads,
     )
   })
 }
@@ -1460,7 +1464,7 @@ test "a trade and another command act as if one ran after the other" with scenar
 test "a trade that nobody saw is printed by the next edit, and isn't undone by a retry"
     with scenarios {
   with_camp(three_housed, () => {
-    interrupt("move Bo attic")
+    _ = interrupt("move Bo attic")
     expect output("move Bo attic").lines() == [
       "Finished an earlier edit that was interrupted.",
       "Bo moves from barn to attic.",
