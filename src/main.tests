@@ -465,45 +465,12 @@ test "check counts what a sound camp holds" with scenarios {
 
 test "every edit keeps the rules, and reports what it did" (seed: Int) with scenarios {
   set_time_limit(120s)
-  with_camp([], () => {
-    var rng = random.new(seed), camp = Model {}
-    for _ in 0..30 {
-      change = camp.random_edit(edit rng)
-      var next = copy camp
-      if next.apply(change) {
-        next.follow(output(change.line()))
-        camp = next
-      } else {
-        _ = refusal(change.line())
-      }
-
-      expect output("guests") == camp.guest_table() and output("beds") == camp.bed_table()
-    }
-
-    _ = output("check")
-  })
+  compare_with_model(seed, :single_edits, (camp, edit rng) => camp.random_edit(edit rng))
 }
 
 test "every batch keeps the rules, and reports what it did" (seed: Int) with scenarios {
   set_time_limit(120s)
-  with_camp([], () => {
-    var rng = random.new(seed), camp = Model {}
-    for _ in 0..8 {
-      var batch = ""
-      for _ in 0..rng.below(25) {
-        change = camp.random_edit(edit rng)
-        var next = copy camp
-        if next.apply(change) {
-          batch.add("{change.line()}\n")
-          camp = next
-        }
-      }
-
-      camp.follow(output("batch", batch))
-      expect output("guests") == camp.guest_table() and output("beds") == camp.bed_table()
-      _ = output("check")
-    }
-  })
+  compare_with_model(seed, :batches, (camp, edit rng) => camp.random_edit(edit rng))
 }
 
 // Makes a camp where g0 to g23 are in b0 to b23, each could move one bed along, and b24 is free.
@@ -1170,25 +1137,49 @@ test "a camp has a new format's mark just while it has hosts" with scenarios {
   })
 }
 
-// Makes the edits that `choose` gives, singly and in batches, and compares each with the model.
-fn compare_with_model(seed: Int, choose: fn(Model, edit random.Rng) -> Edit) {
+// How the edits are given to the program. Each round is one edit or one batch.
+table Pace     | rounds: Int {
+  single_edits | 30
+  batches      | 8
+  mixed        | 25
+}
+
+// Returns none if this round is one edit on the command line.
+fn Pace.batch_size(self, round: Int, edit rng: random.Rng) -> Int? {
+  match self {
+    :single_edits => none
+    :batches => rng.below(25)
+    :mixed => if round % 5 == 0 { 30 } else { none }
+  }
+}
+
+// Makes the edits that `choose` gives, and compares each refusal, report and listing with the
+// model.
+fn compare_with_model(seed: Int, pace: Pace, choose: fn(Model, edit random.Rng) -> Edit) {
   with_camp([], () => {
     var rng = random.new(seed), camp = Model {}
-    for round in 0..25 {
+    for round in 0..pace.rounds {
+      batch_size = pace.batch_size(round, edit rng)
       var lines = List<Text>()
-      for _ in 0..if round % 5 == 0 { 30 } else { 1 } {
+      for _ in 0..(batch_size else 1) {
         change = choose(camp, edit rng)
         var next = copy camp
         if next.apply(change) {
           lines.push(change.line())
           camp = next
         } else {
+          if batch_size is none { _ = refusal(change.line()) }
           reason = refusal("batch", (lines + [change.line()]).join("\n"))
           expect reason.starts_with("line {lines.size + 1}: ")
         }
       }
 
-      camp.follow(if lines is [line] { output(line) } else { output("batch", lines.join("\n")) })
+      if batch_size is none and lines is [line] {
+        camp.follow(output(line))
+      } else {
+        camp.follow(output("batch", lines.join("\n")))
+      }
+
       expect output("guests") == camp.guest_table() and output("beds") == camp.bed_table()
       expect output("hosts") == camp.host_table()
       _ = output("check")
@@ -1198,7 +1189,7 @@ fn compare_with_model(seed: Int, choose: fn(Model, edit random.Rng) -> Edit) {
 
 test "every edit and batch keeps the rules in a camp with hosts" (seed: Int) with scenarios {
   set_time_limit(120s)
-  compare_with_model(seed, (camp, edit rng) => camp.random_edit_with_hosts(edit rng))
+  compare_with_model(seed, :mixed, (camp, edit rng) => camp.random_edit_with_hosts(edit rng))
 }
 
 // Random edits seldom fill a host who has a free bed and a choice of leavers, so this aims at that.
@@ -1404,7 +1395,7 @@ test "a batch prints a trade's named guest first, even if an earlier mover leave
 test "moves keep the rules among other edits, with hosts or without" (seed: Int, has_hosts: Bool)
     with scenarios {
   set_time_limit(120s)
-  compare_with_model(seed, (camp, edit rng) => {
+  compare_with_model(seed, :mixed, (camp, edit rng) => {
     if rng.below(3) == 0 and camp.random_move(edit rng) is some(move) { return move }
     if has_hosts { camp.random_edit_with_hosts(edit rng) } else { camp.random_edit(edit rng) }
   })
@@ -1526,7 +1517,7 @@ test "the old host is the one that the bed had when the guest left it" with scen
 // Random edits seldom put a guest in a new bed with their old one's name, so this aims at that.
 test "every guest who ends in another bed or house is reported" (seed: Int) with scenarios {
   set_time_limit(120s)
-  compare_with_model(seed, (camp, edit rng) => {
+  compare_with_model(seed, :mixed, (camp, edit rng) => {
     for guest, bed in camp.placed {
       if not camp.beds.has(bed) and camp.guests.has(guest) { return :add_bed(bed, [guest]) }
     }
