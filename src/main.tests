@@ -1,15 +1,11 @@
 // The helpers and sample camps that the tests in scenes/ share. Those run the real main on a
 // simulated machine.
 import random
-import tasks
-import server/scenarios {
-  CommandResult, check_all_or_nothing, check_concurrent, read_file_bytes, run_command,
-  set_disk_fault, start_command, write_file,
-}
+import server/scenarios { CommandResult, read_file_bytes, run_command, start_command, write_file }
 import ./model { Edit, Model }
 
 // Runs a scene on a machine that has no camp yet.
-fn with_machine(scene: fn()) { scenarios.run(main, autostart: false, scene) }
+pub fn with_machine(scene: fn()) { scenarios.run(main, autostart: false, scene) }
 
 // Runs a scene on a machine where these commands have been run on a new camp.
 pub fn with_camp(commands: [Str], scene: fn()) {
@@ -158,7 +154,7 @@ pub const two_housed: List<Str> = [
   "add-guest Bo barn cabin",
 ]
 
-const chain_for_cleo =
+pub const chain_for_cleo =
   "Bo moves from barn to cabin.\nAda moves from attic to barn.\nCleo gets attic.\n"
 
 test "a new guest is housed by a chain of moves" with scenarios {
@@ -557,115 +553,7 @@ test "whichever write is lost, nothing panics, and no bed or guest is placed twi
   })
 }
 
-const state_reads: List<Text> = ["camp guests", "camp beds", "camp waiting", "camp check"]
-
-const host_reads: List<Text> = ["camp guests", "camp hosts", "camp check"]
-
-test "whatever fails, a chain across several pages happens completely or not at all"
-    with scenarios {
-  set_time_limit(120s)
-  growing = "add-guest {"Cleo".repeat(700)} b0"  // This name needs a new page.
-  command = each(growing, "remove-bed b0", "confirm g0 b1")
-  with_long_row(() => check_all_or_nothing("camp {command}", reads: state_reads))
-}
-
-test "whatever fails, a batch happens completely or not at all" with scenarios {
-  set_time_limit(120s)
-  with_camp(two_housed, () => {
-    check_all_or_nothing(
-      "camp batch",
-      input: "add-guest Cleo attic\nconfirm Bo cabin",
-      reads: state_reads,
-    )
-  })
-}
-
-test "whatever fails, init makes a whole camp or none" with scenarios {
-  with_machine(() => check_all_or_nothing("camp init", reads: state_reads))
-}
-
-test "a full disk stops edits, and not reads" with scenarios {
-  with_camp(two_housed, () => {
-    before = output("guests")
-    set_disk_fault(:full)
-    expect run_command("camp add-guest Cleo attic").exit_code == 3
-    expect output("guests") == before
-    set_disk_fault(:ok)
-    expect output("add-guest Cleo attic").starts_with(chain_for_cleo)
-  })
-}
-
-test "an interrupted edit can be read on a full disk" with scenarios {
-  with_camp(two_housed, () => {
-    _ = interrupt("add-guest Cleo attic")
-    set_disk_fault(:full, optional: true)  // A read should never run into it.
-    expect output("guests").contains("Cleo\tplaced\tattic")
-  })
-}
-
-test "moves that nobody saw are printed by the next edit" with scenarios {
-  with_camp(two_housed, () => {
-    expect interrupt("add-guest Cleo attic") == 3
-    expect output("confirm Cleo attic")
-      == "Finished an earlier edit that was interrupted.\n{chain_for_cleo}\nNobody is waiting.\n"
-  })
-}
-
-table Concurrent | arguments: Str {
-  add_cleo       | "camp add-guest Cleo attic"
-  add_dag        | "camp add-guest Dag cabin"
-  confirm        | "camp confirm Bo barn"
-  remove         | "camp remove-bed barn"
-  check          | "camp check"
-}
-
-test "two commands at once act as if one ran after the other" (
-  first: Concurrent,
-  second: Concurrent,
-) with scenarios {
-  set_time_limit(120s)
-  with_camp(
-    two_housed,
-    () => check_concurrent(first.arguments, second.arguments, reads: state_reads),
-  )
-}
-
-// The chain spans several pages, so a reader that had no lock could see just some of its moves.
-test "a command that reads never sees half of a chain" with scenarios {
-  set_time_limit(120s)
-  reader = each(state_reads)
-  (first, second) = each((reader, "camp remove-bed b0"), ("camp remove-bed b0", reader))
-  with_long_row(() => check_concurrent(first, second, reads: ["camp guests"]))
-}
-
-test "a batch that's still being typed holds nobody up" with scenarios {
-  with_camp([], () => {
-    batch = "begin\nadd-guest Ada shed\nend\n"
-    typed = each(0, 10, batch.size)
-    typist = start_command("camp batch")
-    typist.type_text(batch[..typed])
-    expect typist.wait_for_exit(1s) is none
-    expect start_command("camp add-bed shed").wait_for_exit(1s) == 0
-
-    typist.type_text(batch[typed..])
-    typist.close_input()
-    expect typist.wait_for_exit(1s) == 0
-    expect typist.stdout() == "Ada gets shed.\nNobody is waiting.\n"
-  })
-}
-
-test "of two inits at once, just one makes the camp" with scenarios {
-  with_machine(() => check_concurrent("camp init", "camp init"))
-}
-
-test "of three guests who arrive at once, just one gets the last bed" with scenarios {
-  with_camp(two_housed, () => {
-    reports =
-      simulate(only: [], () => tasks.map_index(3, n => output("add-guest g{n} attic cabin")))
-    expect reports.count(text => text.contains(" gets ")) == 1
-    expect output("check").contains("Guests: 5, with 3 housed")
-  })
-}
+pub const state_reads: List<Text> = ["camp guests", "camp beds", "camp waiting", "camp check"]
 
 test "hosts are listed by name, with their beds in the order given" with scenarios {
   with_camp(two_housed + ["add-host Sven cabin CABIN", "add-host ada", "add-bed 'a, b'"], () => {
@@ -917,38 +805,7 @@ test "guests who arrive at full hosts get the model's chains and groups" (seed: 
 }
 
 // Sven is full, with g0 in b0, and has a free cot.
-const full_host = "add-bed cot\nadd-host Sven b0 cot\nlimit Sven 1"
-
-test "whatever fails, an edit at a full host happens completely or not at all" with scenarios {
-  set_time_limit(120s)
-  command = each("add-guest Cleo cot", "limit Sven 0")
-  with_long_row(() => {
-    _ = output("batch", full_host)
-    check_all_or_nothing("camp {command}", reads: host_reads)
-  })
-}
-
-test "whatever fails, a camp gets its first host completely or not at all" with scenarios {
-  set_time_limit(120s)
-  with_camp(two_housed, () => {
-    check_all_or_nothing(
-      "camp batch",
-      input: "add-host Sven attic barn\nwelcome Sven Bo\nlimit Sven 1",
-      reads: host_reads,
-    )
-  })
-}
-
-test "of three guests who arrive at once, just one gets a host's last place" with scenarios {
-  with_camp(
-    ["add-bed b0", "add-bed b1", "add-bed b2", "add-host Sven b0 b1 b2", "limit Sven 1"],
-    () => {
-      reports = simulate(only: [], () => tasks.map_index(3, n => output("add-guest g{n} b{n}")))
-      expect reports.count(text => text.contains(" gets ")) == 1
-      expect output("hosts") == "Sven\t1\t1\tb0, b1, b2\t\n"
-    },
-  )
-}
+pub const full_host = "add-bed cot\nadd-host Sven b0 cot\nlimit Sven 1"
 
 fn random_host_edit(edit rng: random.Rng) -> Text {
   n = rng.below(24)
@@ -1001,7 +858,7 @@ test "a camp that an earlier version saved with hosts reads the same" with scena
 }
 
 // Ada is in the attic, Bo in the barn and Cleo in the tent, and the cot is free.
-const three_housed: List<Str> = [
+pub const three_housed: List<Str> = [
   "add-bed attic",
   "add-bed barn",
   "add-bed cot",
@@ -1132,38 +989,7 @@ test "a move unhouses nobody, and moves no third guest" (seed: Int) with scenari
 }
 
 // These two are on different pages, and each accepts the other's bed.
-const far_traders = "allow g0 b23\nallow g23 b0"
-
-test "whatever fails, a trade happens for both guests or for neither" with scenarios {
-  set_time_limit(120s)
-  with_long_row(() => {
-    _ = output("batch", far_traders)
-    check_all_or_nothing("camp move g0 b23", reads: state_reads)
-  })
-}
-
-test "a trade and another command act as if one ran after the other" with scenarios {
-  set_time_limit(120s)
-  other = each("guests", "move g23 b0", "move g23 b24", "confirm g23 b23")
-  with_long_row(() => {
-    _ = output("batch", far_traders)
-    check_concurrent("camp move g0 b23", "camp {other}", reads: ["camp guests", "camp check"])
-  })
-}
-
-test "a trade that nobody saw is printed by the next edit, and isn't undone by a retry"
-    with scenarios {
-  with_camp(three_housed, () => {
-    _ = interrupt("move Bo attic")
-    expect output("move Bo attic").lines() == [
-      "Finished an earlier edit that was interrupted.",
-      "Bo moves from barn to attic.",
-      "Ada moves from attic to barn.",
-      "",
-      "Nobody is waiting.",
-    ]
-  })
-}
+pub const far_traders = "allow g0 b23\nallow g23 b0"
 
 test "a guest who ends in another host's bed of the same name is reported" with scenarios {
   with_camp(["add-bed cot", "add-guest Dag cot", "add-bed sofa", "add-guest Cleo"], () => {
