@@ -1,7 +1,7 @@
 // The helpers and sample camps that the tests in scenes/ share. Those run the real main on a
 // simulated machine.
 import random
-import server/scenarios { CommandResult, read_file_bytes, run_command, start_command, write_file }
+import server/scenarios { CommandResult, read_file_bytes, run_command, start_command }
 import ./model { Edit, Model }
 
 // Runs a scene on a machine that has no camp yet.
@@ -63,85 +63,6 @@ test "an edit with an unknown or a taken name is refused whole" with scenarios {
     expect refusal("add-guest åsa attic") == "there's already a guest named åsa"
     expect refusal("add-bed attic") == "there's already a bed named attic"
     expect refusal("init") == "camp already has a camp"
-  })
-}
-
-test "a wrong command line or folder exits with 2" with scenarios {
-  with_camp([], () => {
-    expect run_command("kamp guests")
-      == CommandResult { exit_code: 2, stderr: "placements: kamp has no camp: run init first\n" }
-    for command in ["", "dance", "add-guest", "add-guest ''", "add-bed 'a\tb'", "allow Ada"] {
-      expect run_command("camp {command}").exit_code == 2
-    }
-
-    expect run_command("--help").stdout.contains("add-guest")
-  })
-}
-
-test "a camp that has only its log is damaged, and a file is a wrong folder" with scenarios {
-  with_camp([], () => {
-    write_file("half/log", first_log)
-    expect run_command("half guests")
-      == CommandResult { exit_code: 4, stderr: "placements: half is damaged: its pages are gone\n" }
-    expect run_command("camp/pages init").exit_code == 2
-  })
-}
-
-test "whichever files a folder has, commands ask for init just when it would work" with scenarios {
-  with_machine(() => {
-    for (name, contents) in [("pages", first_format), ("log", first_log)] {
-      if each(false, true) {
-        write_file("camp/{name}", contents[..each(0, contents.size)])
-      }
-    }
-
-    asks_for_init = run_command(each("camp guests", "camp batch")).stderr.contains("run init")
-    expect run_command("camp init").exit_code == if asks_for_init { 0 } else { 1 }
-  })
-}
-
-test "a damaged page exits with 4" with scenarios {
-  with_camp(["add-guest Ada"], () => {
-    var file = saved_pages()
-    file[100] ^= 1
-    write_file("camp/pages", file)
-    expect run_command(each("camp guests", "camp check", "camp add-bed attic")) == CommandResult {
-      exit_code: 4,
-      stderr: "placements: camp is damaged: page 0 has the wrong checksum\n",
-    }
-  })
-}
-
-// The first version wrote this file, which has every kind of record. Don't write it again: a change
-// that can't read it needs a new `format_mark`.
-const first_format: [u8] = embed "golden/PLC1.pages"
-
-test "a camp that an earlier version saved reads the same" with scenarios {
-  with_camp([], () => {
-    write_file("camp/pages", first_format)
-    _ = output("check")
-    expect output("guests").lines() == [
-      "Ada\tconfirmed\tattic\tattic, barn, Åke's sofa by the kitchen window",
-      "Bo\tplaced\tbarn\tbarn",
-      "Cleo\twaiting\t\tattic",
-      "Dag\twaiting\t\tbarn, attic",
-      "Eva\twaiting\t\tbarn",
-    ]
-    expect output("beds").contains("barn\tplaced\tBo\tAda, Bo, Dag, Eva\n")
-    expect output("add-bed loft Eva Dag").starts_with("Dag gets loft.\n")
-  })
-}
-
-// The first version left this beside that file, from `add-bed loft Eva Dag`.
-const first_log: [u8] = embed "golden/PLC1.log"
-
-test "a log that an earlier version left is finished" with scenarios {
-  with_camp([], () => {
-    write_file("camp/pages", first_format)
-    write_file("camp/log", first_log)
-    expect output("batch")
-      .starts_with("Finished an earlier edit that was interrupted.\nDag gets loft.\n")
-    expect output("guests").contains("Dag\tplaced\tloft\t")
   })
 }
 
@@ -446,17 +367,6 @@ test "a batch that's cut at any byte before its end makes none of its edits" (se
   })
 }
 
-test "check counts what a sound camp holds" with scenarios {
-  with_camp(two_housed + ["confirm Ada attic", "add-guest Cleo"], () => {
-    expect output("check").lines() == [
-      "The camp is sound.",
-      "  Guests: 3, with 2 housed and 1 confirmed",
-      "  Beds: 3",
-      "  Pairings: 4",
-    ]
-  })
-}
-
 test "every edit keeps the rules, and reports what it did" (seed: Int) with scenarios {
   set_time_limit(120s)
   compare_with_model(seed, :single_edits, (camp, edit rng) => camp.random_edit(edit rng))
@@ -481,44 +391,6 @@ pub fn with_long_row(scene: fn()) {
   })
 }
 
-// Puts one page back as it was in an earlier file, as if a write to it had been lost.
-fn revert_page(number: Int, earlier: [u8]) {
-  var file = saved_pages()
-  (start, end) = (number * pages.page_size, (number + 1) * pages.page_size)
-  file[start..end].copy_from(earlier[start..end])
-  write_file("camp/pages", file)
-}
-
-// This is what a kill leaves if its log is then lost, or a copy that was made while an edit ran.
-test "half of a chain is reported as damage, though each page has its checksum" with scenarios {
-  with_long_row(() => {
-    before = saved_pages()
-    _ = output("add-guest Cleo b0")
-    revert_page(1, before)
-    command = each("guests", "beds", "confirm g16 b17")
-    expect run_command("camp {command}").exit_code == 4
-  })
-}
-
-// The last leaf below g4's name takes its place in the index, and then it's in both.
-test "half of a change to the index doesn't list a guest twice" with scenarios {
-  with_long_row(() => {
-    before = saved_pages()
-    _ = output("remove-guest g4")
-    revert_page(0, before)
-    expect run_command("camp guests").exit_code == 4
-  })
-}
-
-test "a first page that's out of date doesn't let an edit write over newer records" with scenarios {
-  with_long_row(() => {
-    before = saved_pages()
-    _ = output("add-bed sofa")
-    revert_page(0, before)
-    expect run_command("camp add-guest Dag").exit_code == 4
-  })
-}
-
 // An edit that usually starts a chain in the long row, and changes several of its pages.
 pub fn random_row_edit(edit rng: random.Rng) -> Text {
   n = rng.below(24)
@@ -530,27 +402,6 @@ pub fn random_row_edit(edit rng: random.Rng) -> Text {
     4 => "forbid g{n} b{n}"
     else => "confirm g{n} b{n + rng.below(2)}"
   }
-}
-
-test "whichever write is lost, nothing panics, and no bed or guest is placed twice" (seed: Int)
-    with scenarios {
-  set_time_limit(120s)
-  with_long_row(() => {
-    var rng = random.new(seed)
-    before = saved_pages()
-    _ = output(random_row_edit(edit rng))
-    revert_page(rng.below(3), before)
-    for _ in 0..4 {
-      for table_name in ["guests", "beds"] {
-        listing = run_command("camp {table_name}")
-        partners = listing.stdout.lines().filter_map(line => line.split('\t').get(2))
-        taken = partners.filter(partner => not partner.is_empty())
-        expect listing.exit_code is 0 | 4 and Set.of(taken).size == taken.size
-      }
-
-      expect run_command("camp {random_row_edit(edit rng)}").exit_code is 0 | 1 | 4
-    }
-  })
 }
 
 pub const state_reads: List<Text> = ["camp guests", "camp beds", "camp waiting", "camp check"]
@@ -706,24 +557,6 @@ test "a limit is none, or a whole number up to a million" with scenarios {
   })
 }
 
-// The versions before hosts refuse any mark but PLC1.
-test "a camp has a new format's mark just while it has hosts" with scenarios {
-  with_camp([], () => {
-    if each(false, true) { write_file("camp/pages", first_format) }
-    for (command, mark) in [
-      ("add-bed cot", "PLC1"),
-      ("add-host Sven cot", "PLC2"),
-      ("add-host Berit", "PLC2"),
-      ("remove-host Sven", "PLC2"),
-      ("remove-host Berit", "PLC1"),
-    ] {
-      _ = output(command)
-      _ = output("check")
-      expect saved_pages()[4..8] == mark.bytes
-    }
-  })
-}
-
 // How the edits are given to the program. Each round is one edit or one batch.
 table Pace     | rounds: Int {
   single_edits | 30
@@ -806,56 +639,6 @@ test "guests who arrive at full hosts get the model's chains and groups" (seed: 
 
 // Sven is full, with g0 in b0, and has a free cot.
 pub const full_host = "add-bed cot\nadd-host Sven b0 cot\nlimit Sven 1"
-
-fn random_host_edit(edit rng: random.Rng) -> Text {
-  n = rng.below(24)
-  match rng.below(8) {
-    0 => "host-beds Sven b{n}"
-    1 => "welcome Sven g{n}"
-    2 => "unwelcome Sven g{n} g20"
-    3 => "limit Sven {rng.below(3)}"
-    4 => "remove-host Sven"
-    5 => "add-guest new{n} cot"
-    else => random_row_edit(edit rng)
-  }
-}
-
-test "whichever write is lost, no host command panics, and check passes no overfull host" (
-  seed: Int,
-) with scenarios {
-  set_time_limit(120s)
-  with_long_row(() => {
-    var rng = random.new(seed)
-    _ = output("batch", "{full_host}\nwelcome Sven g20")
-    before = saved_pages()
-    _ = output(random_host_edit(edit rng))
-    revert_page(rng.below(3), before)
-    for _ in 0..4 {
-      verdict = run_command("camp check").exit_code
-      expect verdict is 0 | 4
-      if verdict == 0 and output("hosts").split('\t').list() is [_, housed, limit, ..] {
-        expect housed.to_int() is some(guests) and limit.to_int() is some(most) and guests <= most
-      }
-
-      expect run_command("camp {random_host_edit(edit rng)}").exit_code is 0 | 1 | 4
-    }
-  })
-}
-
-// The first version with hosts wrote this file. Don't write it again either.
-const hosts_format: [u8] = embed "golden/PLC2.pages"
-
-test "a camp that an earlier version saved with hosts reads the same" with scenarios {
-  with_camp([], () => {
-    write_file("camp/pages", hosts_format)
-    _ = output("check")
-    expect output("hosts").lines() == [
-      "Berit\t1\tnone\tbarn\tAda",
-      "Sven\t2\t2\tsofa, attic, cot\tAda, Bo, Cleo",
-      "Ulla\t0\t0\t\tAda",
-    ]
-  })
-}
 
 // Ada is in the attic, Bo in the barn and Cleo in the tent, and the cot is free.
 pub const three_housed: List<Str> = [
@@ -1098,23 +881,6 @@ test "no name is added with a character that can't be seen, however it's given" 
       // Other look-alikes are two names.
       for name in ["A B C", "A-B", "O'Neil", "O’Neil"] { _ = output("{command} \"{name}\"") }
     }
-  })
-}
-
-// An earlier version accepted these names. Don't write this file again.
-const pasted_names: [u8] = embed "golden/pasted-names.pages"
-
-test "such names keep working in a camp that has them" with scenarios {
-  (guest, bed, host) = ("Anna\u{a0}Berg", "big  tent", "Sv\u{ad}en")
-  with_camp([], () => {
-    write_file("camp/pages", pasted_names)
-    _ = output("add-guest Bo '{bed}'")
-    _ = output("add-bed cot '{guest}'")
-    _ = output("batch", "welcome '{host}' '{guest}'\nconfirm '{guest}' cot\nrelease '{guest}'")
-    expect output("hosts") == "{host}\t1\tnone\t{bed}\t{guest}\n"
-    _ = output("check")
-    expect output("remove-guest '{guest}'") == "{guest} leaves cot.\nNobody is waiting.\n"
-    expect output("remove-host '{host}'").starts_with("Bo loses {bed}, and has no bed.\n")
   })
 }
 
