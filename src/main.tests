@@ -1,7 +1,7 @@
 // The helpers and sample camps that the tests in scenes/ share. Those run the real main on a
 // simulated machine.
 import random
-import server/scenarios { CommandResult, read_file_bytes, run_command, start_command }
+import server/scenarios { read_file_bytes, run_command, start_command }
 import ./model { Edit, Model }
 
 // Runs a scene on a machine that has no camp yet.
@@ -24,7 +24,7 @@ pub fn output(command: Str, input: Str = "") -> Text {
 }
 
 // Runs a command that has to be refused without changing the file, and returns the reason.
-fn refusal(command: Str, input: Str = "", exit_code: Int = 1) -> Text {
+pub fn refusal(command: Str, input: Str = "", exit_code: Int = 1) -> Text {
   before = saved_pages()
   outcome = run_command("camp {command}", input: input)
   expect outcome.exit_code == exit_code and outcome.stdout == ""
@@ -42,29 +42,6 @@ pub fn interrupt(command: Str, input: Str = "") -> Int? {
 pub fn saved_pages() -> List<u8> { read_file_bytes("camp/pages") else panic("init made it") }
 
 pub fn saved_log() -> List<u8>? { read_file_bytes("camp/log") }
-
-test "guests, beds and pairings are listed by name" with scenarios {
-  with_camp(["add-bed barn", "add-guest bo barn barn", "add-guest Ada"], () => {
-    _ = output("add-bed 'Storgatan 4, attic' ada Bo ADA")
-    _ = output("allow Ada barn 'storgatan 4, attic'")
-    expect output("guests").lines() == [
-      "Ada\tplaced\tStorgatan 4, attic\t'Storgatan 4, attic', barn",
-      "bo\tplaced\tbarn\tbarn, 'Storgatan 4, attic'",
-    ]
-    expect output("beds").lines()
-      == ["barn\tplaced\tbo\tbo, Ada", "Storgatan 4, attic\tplaced\tAda\tAda, bo"]
-  })
-}
-
-test "an edit with an unknown or a taken name is refused whole" with scenarios {
-  with_camp(["add-bed attic", "add-guest Åsa"], () => {
-    expect refusal("add-guest Bo attic barn") == "there's no bed named barn"
-    expect refusal("add-bed barn Åsa Bo") == "there's no guest named Bo"
-    expect refusal("add-guest åsa attic") == "there's already a guest named åsa"
-    expect refusal("add-bed attic") == "there's already a bed named attic"
-    expect refusal("init") == "camp already has a camp"
-  })
-}
 
 // Ada is in the attic and Bo in the barn, and each could move one bed along.
 pub const two_housed: List<Str> = [
@@ -148,19 +125,6 @@ test "a guest who loses a bed is first in line for the next" with scenarios {
   with_camp(["add-bed attic", "add-guest Cleo", "add-guest Ada attic"], () => {
     expect output("remove-bed attic").starts_with("Ada loses attic, and has no bed.\n")
     expect output("add-bed barn Cleo Ada").starts_with("Ada gets barn.\n2 guests")
-  })
-}
-
-test "a removed guest's name is wiped, and their records are used again" with scenarios {
-  with_camp(two_housed, () => {
-    long_name = "Cleo".repeat(600)
-    for _ in 0..3 {
-      _ = output("add-guest {long_name} attic barn cabin")
-      _ = output("remove-guest {long_name}")
-    }
-
-    file = saved_pages()
-    expect file.size == pages.page_size and not file.contains("Cleo")
   })
 }
 
@@ -270,101 +234,6 @@ test "a guest whom a confirmation displaces is first in line for the next bed" w
       expect output("add-bed barn Cleo Ada").starts_with("Ada gets barn.\n2 guests")
     },
   )
-}
-
-test "a batch reports each guest once, from their first bed to their last" with scenarios {
-  with_camp(two_housed, () => {
-    batch = """
-      \u{feff}# Monday's changes
-      add-bed "Åke's sofa" Bo\r
-
-      remove-bed barn
-      add-guest Cleo cabin
-      add-guest Dag attic
-      confirm Dag attic
-      release Dag
-      remove-guest Dag
-      """
-    expect output("batch", batch)
-      == "Bo moves from barn to Åke's sofa.\nCleo gets cabin.\nNobody is waiting.\n"
-  })
-}
-
-test "a batch with a bad line changes nothing" with scenarios {
-  with_camp(two_housed, () => {
-    expect refusal("batch", "remove-bed attic\nallow Bo attic")
-      == "line 2: there's no bed named attic"
-    expect refusal("batch", "remove-bed attic\ninit") == "line 2: a batch can only hold edits"
-
-    before = output("guests")
-    for line in ["dance", "allow Bo", "add-guest O'Brien", "add-bed --help", "add-bed ''"] {
-      outcome = run_command("camp batch", input: "remove-bed attic\n{line}")
-      expect outcome.exit_code == 2 and outcome.stderr.starts_with("placements: line 2: ")
-    }
-
-    expect run_command("camp batch", input: [0xff]).stderr == "placements: line 1: it isn't UTF-8\n"
-    expect output("guests") == before
-  })
-}
-
-test "a bare CR ends a line of a batch" with scenarios {
-  with_camp([], () => {
-    expect output("batch", "# Monday\radd-bed attic\radd-guest Ada attic\r")
-      == "Ada gets attic.\nNobody is waiting.\n"
-    expect refusal("batch", "# Tuesday\r\n\radd-bed loft\nallow Bo loft\r")
-      == "line 4: there's no guest named Bo"
-  })
-}
-
-test "a batch that opens with begin is applied only if it closes with end" with scenarios {
-  with_camp(["add-bed attic", "add-guest Ada attic"], () => {
-    cut = "begin\nadd-bed room1\nadd-bed room12\nadd-guest Bo room1"
-    expect refusal("batch", cut, exit_code: 2) == "the batch was cut short: it has begin and no end"
-
-    whole = "# Wednesday\n begin \nadd-bed room1\nadd-bed room12\nadd-guest Bo room12\n"
-      + "add-bed end\nend\n\n# done"
-    expect output("batch", whole) == "Bo gets room12.\nNobody is waiting.\n"
-    expect refusal("batch", "begin\nremove-guest Bo\nend\nremove-guest Ada\n", exit_code: 2)
-      == "line 4: only blank lines and comments may follow end"
-    expect output("batch", "add-guest begin end") == "begin gets end.\nNobody is waiting.\n"
-  })
-}
-
-// Ends a line in any of the three ways, and may add blank lines, comments and spaces.
-fn random_gap(edit rng: random.Rng) -> Text {
-  line_ends: List<Str> = ["\n", "\r\n", "\r"]
-  skipped: List<Str> = ["", " \t", "# end", "#Å"]
-  var gap = " ".repeat(rng.below(2)) + line_ends[rng.below(3)]
-  while rng.below(3) == 0 { gap.add(skipped[rng.below(4)] + line_ends[rng.below(3)]) }
-  gap + " ".repeat(rng.below(2))
-}
-
-test "a batch that's cut at any byte before its end makes none of its edits" (seed: Int)
-    with scenarios {
-  set_time_limit(120s)
-  with_camp([], () => {
-    var rng = random.new(seed)
-    opening = "{"\u{feff}".repeat(rng.below(2))}{random_gap(edit rng).repeat(rng.below(2))}begin"
-    var batch = opening + random_gap(edit rng)
-    beds = ["end", "begin", "'Å 1'"].filter(_ => rng.below(2) == 0)
-    for bed in beds { batch.add("add-bed {bed}{random_gap(edit rng)}") }
-    batch.add("end")
-
-    before = saved_pages()
-    for size in 0..batch.size {
-      outcome = run_command("camp batch", input: batch.bytes[..size])
-      expect saved_pages() == before and saved_log() is none
-      if size >= opening.size {
-        expect outcome == CommandResult {
-          exit_code: 2,
-          stderr: "placements: the batch was cut short: it has begin and no end\n",
-        }
-      }
-    }
-
-    _ = output("batch", batch + random_gap(edit rng).repeat(rng.below(2)))
-    expect output("beds").lines().size == beds.size
-  })
 }
 
 test "every edit keeps the rules, and reports what it did" (seed: Int) with scenarios {
@@ -861,96 +730,6 @@ test "a guest isn't sent to a bed until its earlier guest has been sent out of i
   })
 }
 
-test "one person can't be added again with a no-break space" with scenarios {
-  with_camp(["add-bed tent", "add-guest 'Anna Berg'"], () => {
-    expect refusal("add-guest 'Anna\u{a0}Berg' tent").contains("retype")
-    expect refusal("batch", "allow 'Anna Berg' tent\nadd-bed \"big  tent\"\n").contains("retype")
-  })
-}
-
-test "no name is added with a character that can't be seen, however it's given" with scenarios {
-  unseen = each("\u{a0}", "\u{202f}", "\u{ad}", "\u{200b}", "  ", "   ")
-  with_camp([], () => {
-    for command in ["add-guest", "add-bed", "add-host"] {
-      for name in ["A{unseen}B", "Åsa von{unseen}Berg"] {
-        expect refusal("{command} '{name}'").contains("retype")
-        reason = refusal("batch", "add-bed cot\n{command} '{name}'")
-        expect reason.starts_with("line 2: ") and reason.contains("retype")
-      }
-
-      // Other look-alikes are two names.
-      for name in ["A B C", "A-B", "O'Neil", "O’Neil"] { _ = output("{command} \"{name}\"") }
-    }
-  })
-}
-
-test "a name that has a comma is quoted in each list, and not in a column of its own"
-    with scenarios {
-  with_camp([], () => {
-    batch = """
-      add-bed attic
-      add-bed barn
-      add-bed cot
-      add-bed 'Storgatan 4, loft'
-      add-bed tent
-      add-guest Ada attic barn
-      add-guest bo barn attic
-      add-guest Cleo cot tent
-      add-guest Dag 'Storgatan 4, loft'
-      confirm dag 'storgatan 4, loft'
-      add-guest Eva attic 'Storgatan 4, loft'
-      """
-    group = """
-      3 guests compete for 2 beds.
-        Waiting: Eva
-        Housed: Ada, bo
-        Beds: attic, barn
-        Confirmed for others: 'Storgatan 4, loft'
-
-      """
-    expect output("batch", batch)
-      == "Dag gets Storgatan 4, loft.\nAda gets attic.\nbo gets barn.\nCleo gets cot.\n{group}"
-    expect output("guests").lines() == [
-      "Ada\tplaced\tattic\tattic, barn",
-      "bo\tplaced\tbarn\tbarn, attic",
-      "Cleo\tplaced\tcot\tcot, tent",
-      "Dag\tconfirmed\tStorgatan 4, loft\t'Storgatan 4, loft'",
-      "Eva\twaiting\t\tattic, 'Storgatan 4, loft'",
-    ]
-    expect output("beds").lines() == [
-      "attic\tplaced\tAda\tAda, bo, Eva",
-      "barn\tplaced\tbo\tAda, bo",
-      "cot\tplaced\tCleo\tCleo",
-      "Storgatan 4, loft\tconfirmed\tDag\tDag, Eva",
-      "tent\tfree\t\tCleo",
-    ]
-    expect output("waiting") == group
-
-    later = "move Cleo tent\nmove Bo attic\nremove-guest Cleo\nallow Eva cot\n"
-    expect output("batch", later).lines() == [
-      "Cleo leaves cot.",
-      "bo moves from barn to attic.",
-      "Ada moves from attic to barn.",
-      "Eva gets cot.",
-      "Nobody is waiting.",
-    ]
-    expect output("check").lines() == [
-      "The camp is sound.",
-      "  Guests: 4, with 4 housed and 1 confirmed",
-      "  Beds: 5",
-      "  Pairings: 8",
-    ]
-  })
-}
-
-test "a no-break space at either end of a name exits with 2" with scenarios {
-  with_camp(["add-bed tent"], () => {
-    for name in ["Anna\u{a0}", "\u{a0}Anna"] {
-      expect refusal("add-guest '{name}' tent", exit_code: 2).contains("either end")
-    }
-  })
-}
-
 // Runs a batch where A to E are in a to e, and each accepts those beds and the free v to z. Expects
 // its lines to be about these guests, in this order.
 fn expect_order(batch: Str, guests: Str) {
@@ -974,12 +753,4 @@ test "a guest who's added in place of a removed trader is ordered as that trader
   batch = "move A b\nmove C v\nmove D w\nremove-guest A\nadd-guest F x\n"
   (last_line, guests) = each(("confirm F x", "A D F C B"), ("# A chain houses F.", "A D B C F"))
   expect_order(batch + last_line, guests)
-}
-
-test "forbidding a guest's own bed in a batch can move them, though it's allowed again"
-    with scenarios {
-  with_camp(two_housed, () => {
-    expect output("batch", "forbid Bo barn\nallow Bo barn")
-      == "Bo moves from barn to cabin.\nNobody is waiting.\n"
-  })
 }
