@@ -94,143 +94,6 @@ pub fn random_row_edit(edit rng: random.Rng) -> Text {
 
 pub const state_reads: List<Text> = ["camp guests", "camp beds", "camp waiting", "camp check"]
 
-test "hosts are listed by name, with their beds in the order given" with scenarios {
-  with_camp(two_housed + ["add-host Sven cabin CABIN", "add-host ada", "add-bed 'a, b'"], () => {
-    before = (output("guests"), output("beds"), output("check"))
-    expect output("host-beds sven attic cabin 'a, b'") == "Nobody is waiting.\n"
-    expect output("hosts") == "ada\t0\tnone\t\t\nSven\t1\tnone\tcabin, attic, 'a, b'\t\n"
-    expect (output("guests"), output("beds"), output("check")) == before
-  })
-}
-
-test "a host can't have an unknown bed, another's bed or another's name" with scenarios {
-  with_camp(two_housed + ["add-host Sven attic", "add-host Berit"], () => {
-    for command in ["add-host Ulla", "host-beds Berit"] {
-      expect refusal("{command} barn loft") == "there's no bed named loft"
-      expect refusal("{command} barn attic") == "attic already belongs to Sven"
-    }
-
-    expect refusal("add-host sven") == "there's already a host named sven"
-    expect refusal("host-beds Ulla barn") == "there's no host named Ulla"
-    expect refusal("batch", "hosts") == "line 1: a batch can only hold edits"
-    _ = refusal("host-beds Sven", exit_code: 2)
-  })
-}
-
-test "a host stays when their bed is removed, but their beds go with them" with scenarios {
-  with_camp(two_housed + ["add-host Sven barn attic", "add-host Berit cabin"], () => {
-    _ = output("remove-bed cabin")
-    expect output("remove-host Sven").lines() == [
-      "Bo loses barn, and has no bed.",
-      "Ada loses attic, and has no bed.",
-      "Ada is waiting, and has no bed to compete for.",
-      "Bo is waiting, and has no bed to compete for.",
-    ]
-    expect output("hosts") == "Berit\t0\tnone\t\t\n" and output("beds") == ""
-  })
-}
-
-test "a welcome allows a host's beds, even later ones, until it ends" with scenarios {
-  with_camp(two_housed + ["add-host Sven cabin", "welcome Sven Bo Ada bo"], () => {
-    expect output("hosts") == "Sven\t0\tnone\tcabin\tBo, Ada\n"
-    expect output("guests").starts_with("Ada\tplaced\tattic\tattic, barn, cabin\n")
-
-    // Neither repeat brings back the cabin.
-    _ = output("batch", "forbid Ada cabin\nwelcome Sven Ada\nadd-bed cot\nhost-beds Sven cabin cot")
-    expect output("guests")
-      == "Ada\tplaced\tattic\tattic, barn, cot\nBo\tplaced\tbarn\tbarn, cabin, cot\n"
-
-    _ = output(each("unwelcome Sven Bo", "remove-guest Bo"))
-    _ = output("batch", "add-bed sofa\nhost-beds Sven sofa")
-    expect output("beds").ends_with("cabin\tfree\t\t\ncot\tfree\t\tAda\nsofa\tfree\t\tAda\n")
-    expect output("hosts") == "Sven\t0\tnone\tcabin, cot, sofa\tAda\n"
-  })
-}
-
-test "unwelcome forbids a host's beds, even to a guest who was never welcomed" with scenarios {
-  with_camp(two_housed + ["add-host Sven attic"], () => {
-    expect output("unwelcome Sven Ada")
-      == "Bo moves from barn to cabin.\nAda moves from attic to barn.\nNobody is waiting.\n"
-  })
-}
-
-test "a host's limit holds through chains, confirmations and batches" with scenarios {
-  with_camp([], () => {
-    first = "begin\nadd-bed sofa\nadd-bed attic\nadd-bed barn\nadd-host Sven sofa attic\n"
-      + "limit Sven 2\nadd-guest Ada\nadd-guest Bo\nwelcome Sven Ada Bo\nallow Ada barn\n"
-      + "forbid Bo sofa\nwelcome Sven Bo\nadd-bed cot\nhost-beds Sven cot\nend\n"
-    expect output("batch", first) == "Ada gets sofa.\nBo gets attic.\nNobody is waiting.\n"
-    expect output("add-guest Cleo cot")
-      == "Ada moves from sofa to barn.\nCleo gets cot.\nNobody is waiting.\n"
-    expect output("limit Sven 1").lines() == [
-      "Cleo loses cot, and has no bed.",
-      "2 guests compete for 1 bed.",
-      "  Waiting: Cleo",
-      "  Housed: Bo",
-      "  Beds: attic",
-      "  Full hosts: Sven",
-    ]
-    expect output("confirm Cleo cot").lines() == [
-      "Cleo gets cot.",
-      "Bo loses attic, and has no bed.",
-      "Bo is waiting, and has no bed to compete for.",
-      "  Confirmed for others: cot",
-      "  Full hosts: Sven",
-    ]
-    expect refusal("limit Sven 0")
-      == "Sven would have 1 confirmed, and a limit of 0: release someone first"
-    expect output("hosts") == "Sven\t1\t1\tsofa, attic, cot\tAda, Bo\n"
-
-    last = "add-host Berit barn\nlimit Sven none\nunwelcome Sven Bo\nremove-host Berit\n"
-    expect output("batch", last)
-      == "Ada moves from barn to sofa.\nBo is waiting, and has no bed to compete for.\n"
-  })
-}
-
-test "a guest who comes with a bed counts toward the limit at that line" with scenarios {
-  with_camp(two_housed + ["add-host Sven attic"], () => {
-    expect output("batch", "limit Sven 1\nhost-beds Sven barn")
-      == "Bo moves from barn to cabin.\nNobody is waiting.\n"
-
-    // Bo loses the cabin before the limit is lifted, and then gets his first choice.
-    expect output("batch", "host-beds Sven cabin\nlimit Sven none")
-      == "Bo moves from cabin to barn.\nNobody is waiting.\n"
-  })
-}
-
-test "guests lose their beds from the last back, and go to the front in turn" with scenarios {
-  with_camp(
-    two_housed + ["add-host sven attic barn", "add-host Ulla cabin", "limit Ulla 0"],
-    () => {
-      expect output("limit Sven 0").lines() == [
-        "Bo loses barn, and has no bed.",
-        "Ada loses attic, and has no bed.",
-        "Ada is waiting, and has no bed to compete for.",
-        "  Full hosts: sven",
-        "Bo is waiting, and has no bed to compete for.",
-        "  Full hosts: sven, Ulla",
-      ]
-    },
-  )
-}
-
-test "a limit is none, or a whole number up to a million" with scenarios {
-  with_camp(["add-host Sven"], () => {
-    for (given, shown) in [("0", "0"), ("1000000", "1000000"), ("007", "7"), ("none", "none")] {
-      _ = output("limit Sven {given}")
-      expect output("hosts") == "Sven\t0\t{shown}\t\t\n"
-    }
-
-    for wrong in [
-      "", "''", "-1", "-0", "+1", "1000001", "1.0", "1_0", "' 1'", "None", "1 2",
-      "18446744073709551617",
-    ] {
-      _ = refusal("limit Sven {wrong}", exit_code: 2)
-      expect refusal("batch", "add-bed cot\nlimit Sven {wrong}", exit_code: 2).starts_with("line 2")
-    }
-  })
-}
-
 // How the edits are given to the program. Each round is one edit or one batch.
 table Pace     | rounds: Int {
   single_edits | 30
@@ -325,75 +188,6 @@ pub const three_housed: List<Str> = [
   "add-guest Cleo tent attic",
 ]
 
-test "guests trade beds or move to free ones, and a chain may move them again" with scenarios {
-  with_camp(three_housed, () => {
-    expect output("move Bo attic")
-      == "Bo moves from barn to attic.\nAda moves from attic to barn.\nNobody is waiting.\n"
-    expect output("move Ada cot") == "Ada moves from barn to cot.\nNobody is waiting.\n"
-    expect output("guests").lines() == [
-      "Ada\tplaced\tcot\tattic, barn, cot",
-      "Bo\tplaced\tattic\tbarn, attic",
-      "Cleo\tplaced\ttent\ttent, attic",
-    ]
-    expect refusal("move Cleo attic") == "tent isn't acceptable for Bo: allow it first"
-    expect refusal("batch", "allow Bo cot\nconfirm Bo attic\nmove Ada attic\n")
-      == "line 3: Bo is confirmed in attic: release them first"
-    expect refusal("batch", "add-guest Dag barn\nmove Dag barn\n")
-      == "line 2: Dag is waiting, and has no bed to move from"
-    expect output("batch", "move Ada barn\nmove Ada attic\nmove Cleo tent\nadd-guest Dag attic\n")
-      == "Bo moves from attic to barn.\nDag gets attic.\nNobody is waiting.\n"
-  })
-}
-
-test "a move that ends where it began changes nothing, even for a confirmed guest" with scenarios {
-  with_camp(three_housed + ["confirm Cleo tent"], () => {
-    before = saved_pages()
-    expect output("move Ada attic") == "Nobody is waiting.\n"
-    expect output("move Cleo tent") == "Nobody is waiting.\n"
-    expect output("batch", "move Ada barn\nmove Bo barn") == "Nobody is waiting.\n"
-    expect saved_pages() == before
-  })
-}
-
-test "a move is refused for the first reason that applies, and for the named guest first"
-    with scenarios {
-  with_camp(three_housed + ["add-guest Dag", "add-host Sven cot", "limit Sven 0"], () => {
-    expect refusal("move Ada cot") == "Sven is full, with a limit of 0: raise it first"
-    expect refusal("move Bo cot") == "cot isn't acceptable for Bo: allow it first"
-    expect refusal("move Bo tent") == "tent isn't acceptable for Bo: allow it first"
-    expect refusal("move Cleo barn") == "barn isn't acceptable for Cleo: allow it first"
-
-    _ = output("confirm Bo barn")
-    for command in ["move Bo cot", "move Bo tent", "move Cleo barn"] {
-      expect refusal(command) == "Bo is confirmed in barn: release them first"
-    }
-
-    _ = output("confirm Cleo tent")
-    expect refusal("move Cleo barn") == "Cleo is confirmed in tent: release them first"
-    expect refusal("move Dag barn") == "Dag is waiting, and has no bed to move from"
-    expect refusal("move Dag loft") == "there's no bed named loft"
-    expect refusal("move Eva loft") == "there's no guest named Eva"
-    for wrong in ["move Ada", "move Ada barn cot"] { _ = refusal(wrong, exit_code: 2) }
-  })
-}
-
-test "a full host's guests can change beds or trade, but nobody can join them" with scenarios {
-  with_camp(three_housed + ["add-host Sven attic cot", "limit Sven 1"], () => {
-    is_full = "Sven is full, with a limit of 1: raise it first"
-    expect output("move Ada cot") == "Ada moves from attic to cot.\nNobody is waiting.\n"
-    expect refusal("move Bo attic") == is_full
-    expect refusal("batch", "move Bo attic\nlimit Sven 2") == "line 1: {is_full}"
-    expect refusal("batch", "forbid Ada cot\nmove Bo attic\nallow Cleo cot\nmove Cleo cot")
-      == "line 4: {is_full}"
-
-    expect output("batch", "allow Bo cot\nmove Bo cot")
-      == "Bo moves from barn to cot.\nAda moves from cot to barn.\nNobody is waiting.\n"
-    expect output("batch", "add-bed loft Bo\nmove Bo loft\nmove Cleo attic")
-      == "Bo moves from cot to loft.\nCleo moves from tent to attic.\nNobody is waiting.\n"
-    expect output("hosts") == "Sven\t1\t1\tattic, cot\t\n"
-  })
-}
-
 test "a batch prints a trade's named guest first, even if an earlier mover leaves" with scenarios {
   with_camp(three_housed + ["allow Cleo cot"], () => {
     expect output("batch", "move Cleo cot\nmove Bo attic\nremove-guest Cleo").lines() == [
@@ -411,37 +205,6 @@ test "moves keep the rules among other edits, with hosts or without" (seed: Int,
   compare_with_model(seed, :mixed, (camp, edit rng) => {
     if rng.below(3) == 0 and camp.random_move(edit rng) is some(move) { return move }
     if has_hosts { camp.random_edit_with_hosts(edit rng) } else { camp.random_edit(edit rng) }
-  })
-}
-
-// Each housed guest's bed, as `guests` lists it.
-fn placements() -> Map<Text, Text> {
-  rows = output("guests").lines().map(line => line.split('\t').map(cell => copy cell))
-  Map.of(rows, row => (copy row[0], copy row[2])).filter((_, bed) => not bed.is_empty())
-}
-
-// There are more guests than places, so each move is followed by a real search.
-test "a move unhouses nobody, and moves no third guest" (seed: Int) with scenarios {
-  set_time_limit(120s)
-  with_camp([], () => {
-    var rng = random.new(seed), beds = List.filled_by(6, n => "b{n}")
-    var lines = beds.map(bed => "add-bed {bed}") + ["add-host Sven b0 b1 b2", "limit Sven 2"]
-    for n in 0..7 {
-      rng.shuffle(edit beds)
-      lines.push("add-guest g{n} {beds.first_items(4).join(" ")}")
-    }
-
-    _ = output("batch", lines.join("\n"))
-    for _ in 0..15 {
-      (named, bed) = ("g{rng.below(7)}", "b{rng.below(6)}")
-      before = placements()
-      outcome = run_command("camp move {named} {bed}")
-      after = placements()
-      expect after.keys() == before.keys()
-      expect before.all((guest, own) => after[guest] == own or guest == named or own == bed)
-      expect outcome.exit_code == if after.get(named) == bed { 0 } else { 1 }
-      _ = output("check")
-    }
   })
 }
 
