@@ -42,6 +42,9 @@ pub fn saved_pages() -> List<u8> { read_file_bytes("camp/pages") else panic("ini
 
 pub fn saved_log() -> List<u8>? { read_file_bytes("camp/log") }
 
+// The commands whose answers show whether an edit has happened.
+pub const state_reads: List<Text> = ["camp guests", "camp beds", "camp waiting", "camp check"]
+
 // Ada is in the attic and Bo in the barn, and each could move one bed along.
 pub const two_housed: List<Str> = [
   "add-bed attic",
@@ -53,6 +56,17 @@ pub const two_housed: List<Str> = [
 
 pub const chain_for_cleo =
   "Bo moves from barn to cabin.\nAda moves from attic to barn.\nCleo gets attic.\n"
+
+// Ada is in the attic, Bo in the barn and Cleo in the tent, and the cot is free.
+pub const three_housed: List<Str> = [
+  "add-bed attic",
+  "add-bed barn",
+  "add-bed cot",
+  "add-bed tent",
+  "add-guest Ada attic barn cot",
+  "add-guest Bo barn attic",
+  "add-guest Cleo tent attic",
+]
 
 // Makes a camp where g0 to g23 are in b0 to b23, each could move one bed along, and b24 is free.
 // The names of the extra beds spread those records over three pages.
@@ -81,21 +95,8 @@ pub fn random_row_edit(edit rng: random.Rng) -> Text {
   }
 }
 
-pub const state_reads: List<Text> = ["camp guests", "camp beds", "camp waiting", "camp check"]
-
-// Sven is full, with g0 in b0, and has a free cot.
+// A batch for the long row. Sven is full, with g0 in b0, and has a free cot.
 pub const full_host = "add-bed cot\nadd-host Sven b0 cot\nlimit Sven 1"
 
-// Ada is in the attic, Bo in the barn and Cleo in the tent, and the cot is free.
-pub const three_housed: List<Str> = [
-  "add-bed attic",
-  "add-bed barn",
-  "add-bed cot",
-  "add-bed tent",
-  "add-guest Ada attic barn cot",
-  "add-guest Bo barn attic",
-  "add-guest Cleo tent attic",
-]
-
-// These two are on different pages, and each accepts the other's bed.
+// A batch for the long row. These two are on different pages, and each accepts the other's bed.
 pub const far_traders = "allow g0 b23\nallow g23 b0"
