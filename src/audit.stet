@@ -50,14 +50,14 @@ fn Camp.audit_names(edit self, index: Index, name_field: records.Field) -> List<
 fn Camp.audit_pairings(edit self, guests: [Guest], beds: [Bed]) -> List<Id> {
   var of_guests = List<Id>(), of_beds = List<Id>()
   for guest in guests {
-    ring = Ring.of_guest.members(edit @records, Id(guest))
+    ring = Ring.guest_pairings.members(edit @records, Id(guest))
     insist(ring.all(id => @paired_guest(id) == guest), "a guest has another's pairing")
     insist(Set.of(@beds_for(guest)).size == ring.size, "a pairing is there twice")
     of_guests.append(ring)
   }
 
   for bed in beds {
-    ring = Ring.of_bed.members(edit @records, Id(bed))
+    ring = Ring.bed_pairings.members(edit @records, Id(bed))
     insist(ring.all(id => @paired_bed(id) == bed), "a bed has another's pairing")
     of_beds.append(ring)
   }
@@ -70,13 +70,13 @@ fn Camp.audit_pairings(edit self, guests: [Guest], beds: [Bed]) -> List<Id> {
 fn Camp.audit_welcomes(edit self, guests: [Guest], hosts: [Host]) -> List<Id> {
   var for_guests = List<Id>(), by_hosts = List<Id>()
   for guest in guests {
-    ring = Ring.for_guest.members(edit @records, Id(guest))
+    ring = Ring.guest_welcomes.members(edit @records, Id(guest))
     insist(ring.all(id => @welcomed_guest(id) == guest), "a guest has another's welcome")
     for_guests.append(ring)
   }
 
   for host in hosts {
-    ring = Ring.by_host.members(edit @records, Id(host))
+    ring = Ring.host_welcomes.members(edit @records, Id(host))
     insist(ring.all(id => @welcoming_host(id) == host), "a host has another's welcome")
     insist(Set.of(@welcome_guests(host)).size == ring.size, "a welcome is there twice")
     by_hosts.append(ring)

@@ -76,12 +76,12 @@ pub fn Camp.beds_for(edit self, guest: Guest) -> List<Bed> {
   claim if succeeds { has_pairings(@records, guest, result) }
   claim only_read(old @records, @records)
 
-  pairings = Ring.of_guest.members(edit @records, Id(guest))
+  pairings = Ring.guest_pairings.members(edit @records, Id(guest))
   var beds = List<Bed>()
   beds.reserve(pairings.size)
   for at, pairing in pairings {
     invariant only_read(old @records, @records)
-      and Ring.of_guest.lists(@records, Id(guest), pairings)
+      and Ring.guest_pairings.lists(@records, Id(guest), pairings)
     invariant beds.size == at and every done in 0..at {
       @records.known(pairings[done], :pairing_bed) == Id(beds[done])
     }
@@ -100,7 +100,7 @@ spec fn has_pairings(stored: Records, guest: Guest, beds: [Bed]) -> Bool {
 }
 
 spec fn are_pairings(stored: Records, guest: Guest, pairings: [Id], beds: [Bed]) -> Bool {
-  Ring.of_guest.lists(stored, Id(guest), pairings)
+  Ring.guest_pairings.lists(stored, Id(guest), pairings)
     and pairings.size == beds.size
     and every at, pairing in pairings { stored.known(pairing, :pairing_bed) == Id(beds[at]) }
 }
@@ -108,7 +108,7 @@ spec fn are_pairings(stored: Records, guest: Guest, pairings: [Id], beds: [Bed])
 pub fn Camp.guests_for(edit self, bed: Bed) -> List<Guest> {
   claim only_read(old @records, @records)
 
-  Ring.of_bed.members(edit @records, Id(bed)).map(pairing => @paired_guest(pairing))
+  Ring.bed_pairings.members(edit @records, Id(bed)).map(pairing => @paired_guest(pairing))
 }
 
 // A new guest joins the end of the waiting list.
@@ -144,7 +144,7 @@ pub fn Camp.forbid(edit self, guest: Guest, beds: [Bed]) {
   claim if succeeds { keeps_confirmed(old self, self) }
 
   unwanted = Set.of(beds)
-  for pairing in Ring.of_guest.members(edit @records, Id(guest)) {
+  for pairing in Ring.guest_pairings.members(edit @records, Id(guest)) {
     if unwanted.has(@paired_bed(pairing)) { @remove_pairing(pairing) }
   }
 }
@@ -153,13 +153,13 @@ pub fn Camp.remove_guest(edit self, guest: Guest) {
   claim if succeeds { keeps_confirmed(old self, self) }
 
   id = Id(guest)
-  for pairing in Ring.of_guest.members(edit @records, id) { @remove_pairing(pairing) }
+  for pairing in Ring.guest_pairings.members(edit @records, id) { @remove_pairing(pairing) }
   if @origins.swap_remove(guest) is some(some(from)) {
     @departures.push(Move { guest: @guest_name(guest), from: from.name, to: :gone })
   }
 
   prove keeps_confirmed(old self, self)
-  for welcome in Ring.for_guest.members(edit @records, id) { @remove_welcome(welcome) }
+  for welcome in Ring.guest_welcomes.members(edit @records, id) { @remove_welcome(welcome) }
   prove keeps_confirmed(old self, self)
   Ring.waiting_list.remove(edit @records, root, id)
   Index.guests.remove(edit @records, @records.get(id, :guest_name))
@@ -171,8 +171,8 @@ pub fn Camp.remove_bed(edit self, bed: Bed) {
   claim if succeeds { keeps_confirmed(old self, self) }
 
   id = Id(bed)
-  for pairing in Ring.of_bed.members(edit @records, id) { @remove_pairing(pairing) }
-  if @host_of(bed) is some(host) { Ring.of_host.remove(edit @records, Id(host), id) }
+  for pairing in Ring.bed_pairings.members(edit @records, id) { @remove_pairing(pairing) }
+  if @host_of(bed) is some(host) { Ring.host_beds.remove(edit @records, Id(host), id) }
   Index.beds.remove(edit @records, @records.get(id, :bed_name))
   if @holder_of(bed) is not none {
     fail Damaged { what: "record {bed} has a guest, and no pairing with them" }
@@ -193,8 +193,8 @@ fn Camp.add_pairing(edit self, guest: Guest, bed: Bed) {
   pairing = @records.add(:pairing)
   @records.set_link(pairing, :pairing_guest, Id(guest))
   @records.set_link(pairing, :pairing_bed, Id(bed))
-  Ring.of_guest.push_back(edit @records, Id(guest), pairing)
-  Ring.of_bed.push_back(edit @records, Id(bed), pairing)
+  Ring.guest_pairings.push_back(edit @records, Id(guest), pairing)
+  Ring.bed_pairings.push_back(edit @records, Id(bed), pairing)
 }
 
 // Every placement rests on a pairing, so this is where any removal ends one.
@@ -206,8 +206,8 @@ fn Camp.remove_pairing(edit self, pairing: Id) {
   if @bed_of(guest) == bed { @displace(guest) }
 
   prove keeps_confirmed(old self, self)
-  Ring.of_guest.remove(edit @records, Id(guest), pairing)
-  Ring.of_bed.remove(edit @records, Id(bed), pairing)
+  Ring.guest_pairings.remove(edit @records, Id(guest), pairing)
+  Ring.bed_pairings.remove(edit @records, Id(bed), pairing)
   @records.free(pairing, :pairing)
 }
 

@@ -57,10 +57,10 @@ test "the audit finds each broken rule" {
     :repeat_a_pairing => camp.add_pairing(cleo, attic)
     :half_a_pairing => {
       pairing = camp.records.get(Id(cleo), :guest_pairings)
-      Ring.of_bed.remove(edit camp.records, Id(attic), pairing)
+      Ring.bed_pairings.remove(edit camp.records, Id(attic), pairing)
     }
     :leak_a_record => _ = camp.records.add(:pairing)
-    :drop_from_host => Ring.of_host.remove(edit camp.records, Id(sven), Id(cabin))
+    :drop_from_host => Ring.host_beds.remove(edit camp.records, Id(sven), Id(cabin))
     :keep_the_old_mark => camp.records.set(root, :format, "PLC1".bytes.load_le32(0))
     :repeat_a_welcome => camp.add_welcome(sven, camp.find_guest("Bo"))
     :half_a_welcome => camp.records.set_link(Id(sven), :host_welcomes, none)

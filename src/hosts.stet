@@ -1,5 +1,5 @@
-// The hosts. Each has a ring of beds, which link back to them. A welcome is in two rings: those for
-// its guest, and those by its host.
+// The hosts. Each has a ring of beds, which link back to them. Each welcome is in two rings, its
+// guest's and its host's.
 part of camp
 
 const max_limit = 1_000_000
@@ -20,7 +20,7 @@ spec fn has_limit(stored: Records, host: Host, limit: Int) -> Bool {
 }
 
 spec fn has_beds(stored: Records, host: Host, beds: [Bed]) -> Bool {
-  Ring.of_host.lists(stored, Id(host), beds.map(bed => Id(bed)))
+  Ring.host_beds.lists(stored, Id(host), beds.map(bed => Id(bed)))
     and every bed in beds { stored.known(Id(bed), :bed_host) == Id(host) }
 }
 
@@ -64,7 +64,7 @@ pub fn Camp.beds_at(edit self, host: Host) -> List<Bed> {
   claim if succeeds { has_beds(@records, host, result) }
   claim only_read(old @records, @records)
 
-  beds = Ring.of_host.members(edit @records, Id(host)).map(id => Bed(id))
+  beds = Ring.host_beds.members(edit @records, Id(host)).map(id => Bed(id))
   for bed in beds {
     if @host_of(bed) != host {
       fail Damaged { what: "record {bed} doesn't link back to record {host}" }
@@ -105,7 +105,7 @@ fn Camp.home_of(edit self, bed: Bed) -> Home? {
 pub fn Camp.welcome_guests(edit self, host: Host) -> List<Guest> {
   claim only_read(old @records, @records)
 
-  Ring.by_host.members(edit @records, Id(host)).map(welcome => @welcomed_guest(welcome))
+  Ring.host_welcomes.members(edit @records, Id(host)).map(welcome => @welcomed_guest(welcome))
 }
 
 pub fn Camp.guest_count(edit self, host: Host) -> Int {
@@ -154,7 +154,7 @@ pub fn Camp.remove_host(edit self, host: Host) {
   id = Id(host)
   for bed in @beds_at(host) { @remove_bed(bed) }
   prove keeps_confirmed(old self, self)
-  for welcome in Ring.by_host.members(edit @records, id) { @remove_welcome(welcome) }
+  for welcome in Ring.host_welcomes.members(edit @records, id) { @remove_welcome(welcome) }
   Index.hosts.remove(edit @records, @records.get(id, :host_name))
   _ = @guest_counts.swap_remove(host)
   prove keeps_confirmed(old self, self)
@@ -224,7 +224,7 @@ fn Camp.give_bed(edit self, host: Host, bed: Bed) {
   claim if succeeds { keeps_confirmed(old self, self) }
 
   @records.set_link(Id(bed), :bed_host, Id(host))
-  Ring.of_host.push_back(edit @records, Id(host), Id(bed))
+  Ring.host_beds.push_back(edit @records, Id(host), Id(bed))
   if @holder_of(bed) is not none { @adjust_guest_count(bed, 1) }
 
   paired = Set.of(@guests_for(bed))
@@ -236,7 +236,7 @@ fn Camp.give_bed(edit self, host: Host, bed: Bed) {
 fn Camp.find_welcome(edit self, host: Host, guest: Guest) -> Id? {
   claim only_read(old @records, @records)
 
-  for welcome in Ring.for_guest.members(edit @records, Id(guest)) {
+  for welcome in Ring.guest_welcomes.members(edit @records, Id(guest)) {
     if @welcoming_host(welcome) == host { return welcome }
   }
 
@@ -249,15 +249,15 @@ fn Camp.add_welcome(edit self, host: Host, guest: Guest) {
   welcome = @records.add(:welcome)
   @records.set_link(welcome, :welcome_guest, Id(guest))
   @records.set_link(welcome, :welcome_host, Id(host))
-  Ring.for_guest.push_back(edit @records, Id(guest), welcome)
-  Ring.by_host.push_back(edit @records, Id(host), welcome)
+  Ring.guest_welcomes.push_back(edit @records, Id(guest), welcome)
+  Ring.host_welcomes.push_back(edit @records, Id(host), welcome)
 }
 
 fn Camp.remove_welcome(edit self, welcome: Id) {
   claim if succeeds { keeps_confirmed(old self, self) }
 
-  Ring.for_guest.remove(edit @records, Id(@welcomed_guest(welcome)), welcome)
-  Ring.by_host.remove(edit @records, Id(@welcoming_host(welcome)), welcome)
+  Ring.guest_welcomes.remove(edit @records, Id(@welcomed_guest(welcome)), welcome)
+  Ring.host_welcomes.remove(edit @records, Id(@welcoming_host(welcome)), welcome)
   prove keeps_confirmed(old self, self)
   @records.free(welcome, :welcome)
 }

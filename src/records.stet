@@ -23,51 +23,51 @@ pub type Kind = free | root | name | text | guest | bed | pairing | host | welco
 
 type Position = Int where 1 <= it < words_per_record
 
-pub table Field      | kind: Kind | position: Position {
-  next_free          | :free      | 1
-  format             | :root      | 1
-  record_count       | :root      | 2
-  first_free         | :root      | 3
-  first_waiting      | :root      | 4
-  guest_index        | :root      | 5
-  bed_index          | :root      | 6
-  host_index         | :root      | 7
-  name_hash          | :name      | 1
-  name_owner         | :name      | 2
-  name_text          | :name      | 3
-  zero_branch        | :name      | 4
-  one_branch         | :name      | 5
-  more_text          | :text      | 1
-  guest_pairings     | :guest     | 1
-  next_waiting       | :guest     | 2
-  previous_waiting   | :guest     | 3
-  guest_name         | :guest     | 4
-  guest_bed          | :guest     | 5
-  guest_welcomes     | :guest     | 6
-  bed_pairings       | :bed       | 1
-  bed_name           | :bed       | 2
-  bed_guest          | :bed       | 3
-  bed_is_confirmed   | :bed       | 4
-  bed_host           | :bed       | 5
-  next_of_host       | :bed       | 6
-  previous_of_host   | :bed       | 7
-  next_of_guest      | :pairing   | 1
-  previous_of_guest  | :pairing   | 2
-  next_of_bed        | :pairing   | 3
-  previous_of_bed    | :pairing   | 4
-  pairing_guest      | :pairing   | 5
-  pairing_bed        | :pairing   | 6
-  host_name          | :host      | 1
-  host_beds          | :host      | 2
-  host_welcomes      | :host      | 3
-  host_has_limit     | :host      | 4
-  host_limit         | :host      | 5
-  next_for_guest     | :welcome   | 1
-  previous_for_guest | :welcome   | 2
-  next_by_host       | :welcome   | 3
-  previous_by_host   | :welcome   | 4
-  welcome_guest      | :welcome   | 5
-  welcome_host       | :welcome   | 6
+pub table Field          | kind: Kind | position: Position {
+  next_free              | :free      | 1
+  format                 | :root      | 1
+  record_count           | :root      | 2
+  first_free             | :root      | 3
+  first_waiting          | :root      | 4
+  guest_index            | :root      | 5
+  bed_index              | :root      | 6
+  host_index             | :root      | 7
+  name_hash              | :name      | 1
+  name_owner             | :name      | 2
+  name_text              | :name      | 3
+  zero_branch            | :name      | 4
+  one_branch             | :name      | 5
+  more_text              | :text      | 1
+  guest_pairings         | :guest     | 1
+  next_waiting           | :guest     | 2
+  previous_waiting       | :guest     | 3
+  guest_name             | :guest     | 4
+  guest_bed              | :guest     | 5
+  guest_welcomes         | :guest     | 6
+  bed_pairings           | :bed       | 1
+  bed_name               | :bed       | 2
+  bed_guest              | :bed       | 3
+  bed_is_confirmed       | :bed       | 4
+  bed_host               | :bed       | 5
+  next_host_bed          | :bed       | 6
+  previous_host_bed      | :bed       | 7
+  next_guest_pairing     | :pairing   | 1
+  previous_guest_pairing | :pairing   | 2
+  next_bed_pairing       | :pairing   | 3
+  previous_bed_pairing   | :pairing   | 4
+  pairing_guest          | :pairing   | 5
+  pairing_bed            | :pairing   | 6
+  host_name              | :host      | 1
+  host_beds              | :host      | 2
+  host_welcomes          | :host      | 3
+  host_has_limit         | :host      | 4
+  host_limit             | :host      | 5
+  next_guest_welcome     | :welcome   | 1
+  previous_guest_welcome | :welcome   | 2
+  next_host_welcome      | :welcome   | 3
+  previous_host_welcome  | :welcome   | 4
+  welcome_guest          | :welcome   | 5
+  welcome_host           | :welcome   | 6
 }
 
 // No two fields of a record overlap.

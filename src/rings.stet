@@ -3,13 +3,14 @@
 import ./pages { Damaged }
 import ./records { Field, Id, Records, is_kept, keeps_beds, only_read, root }
 
-pub table Ring | first: Field    | next: Field     | previous: Field {
-  waiting_list | :first_waiting  | :next_waiting   | :previous_waiting
-  of_guest     | :guest_pairings | :next_of_guest  | :previous_of_guest
-  of_bed       | :bed_pairings   | :next_of_bed    | :previous_of_bed
-  of_host      | :host_beds      | :next_of_host   | :previous_of_host
-  for_guest    | :guest_welcomes | :next_for_guest | :previous_for_guest
-  by_host      | :host_welcomes  | :next_by_host   | :previous_by_host
+// The root owns the waiting list. Each other ring is named for its owner, and then its members.
+pub table Ring   | first: Field    | next: Field         | previous: Field {
+  waiting_list   | :first_waiting  | :next_waiting       | :previous_waiting
+  guest_pairings | :guest_pairings | :next_guest_pairing | :previous_guest_pairing
+  bed_pairings   | :bed_pairings   | :next_bed_pairing   | :previous_bed_pairing
+  host_beds      | :host_beds      | :next_host_bed      | :previous_host_bed
+  guest_welcomes | :guest_welcomes | :next_guest_welcome | :previous_guest_welcome
+  host_welcomes  | :host_welcomes  | :next_host_welcome  | :previous_host_welcome
 }
 
 // Whether these are all the members that the links lead through, in order.
