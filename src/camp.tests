@@ -34,11 +34,15 @@ table Sabotage           | finding: Str {
   skip_a_chain           | "a chain of moves would house another guest"
   repeat_a_pairing       | "a pairing is there twice"
   half_a_pairing         | "the guests and the beds have different pairings"
+  pair_another_guest     | "a guest has another's pairing"
+  pair_another_bed       | "a bed has another's pairing"
   leak_a_record          | "some records are lost, or are used twice"
   drop_from_host         | "a bed's host doesn't have it"
   keep_the_old_mark      | "the format's mark doesn't say whether there are hosts"
   repeat_a_welcome       | "a welcome is there twice"
   half_a_welcome         | "the guests and hosts have different welcomes"
+  welcome_another_guest  | "a guest has another's welcome"
+  welcome_by_nobody      | "a host has another's welcome"
   overfill_a_host        | "Sven has more guests than their limit"
 }
 
@@ -47,6 +51,8 @@ test "the audit finds each broken rule" {
   cleo = camp.find_guest("Cleo")
   (attic, cabin) = (camp.find_bed("attic"), camp.find_bed("cabin"))
   sven = camp.find_host("Sven")
+  pairing = camp.records.get(Id(cleo), :guest_pairings)
+  welcome = camp.records.get(Id(sven), :host_welcomes)
   sabotage = each(Sabotage.all)
   match sabotage {
     :share_a_bed => camp.records.set_link(Id(cleo), :guest_bed, Id(attic))
@@ -55,15 +61,16 @@ test "the audit finds each broken rule" {
     :drop_from_waiting_list => camp.pick_up(cleo)
     :skip_a_chain => camp.allow(cleo, [cabin])
     :repeat_a_pairing => camp.add_pairing(cleo, attic)
-    :half_a_pairing => {
-      pairing = camp.records.get(Id(cleo), :guest_pairings)
-      Ring.bed_pairings.remove(edit camp.records, Id(attic), pairing)
-    }
+    :half_a_pairing => Ring.bed_pairings.remove(edit camp.records, Id(attic), pairing)
+    :pair_another_guest => camp.records.set_link(pairing, :pairing_guest, Id(camp.find_guest("Bo")))
+    :pair_another_bed => camp.records.set_link(pairing, :pairing_bed, Id(cabin))
     :leak_a_record => _ = camp.records.add(:pairing)
     :drop_from_host => Ring.host_beds.remove(edit camp.records, Id(sven), Id(cabin))
     :keep_the_old_mark => camp.records.set(root, :format, "PLC1".bytes.load_le32(0))
     :repeat_a_welcome => camp.add_welcome(sven, camp.find_guest("Bo"))
     :half_a_welcome => camp.records.set_link(Id(sven), :host_welcomes, none)
+    :welcome_another_guest => camp.records.set_link(welcome, :welcome_guest, Id(cleo))
+    :welcome_by_nobody => camp.records.set_link(welcome, :welcome_host, none)
     :overfill_a_host => camp.records.set(Id(sven), :host_has_limit, 1)
   }
 
