@@ -8,12 +8,16 @@ pub fn Camp.audit(edit self) -> Census {
   guests = @guests()
   beds = @beds()
   hosts = @hosts()
-  var used: List<Id> = [root] + guests.map(guest => Id(guest)) + beds.map(bed => Id(bed))
+  guest_ids = guests.map(guest => Id(guest))
+  bed_ids = beds.map(bed => Id(bed))
+  host_ids = hosts.map(host => Id(host))
+
+  var used: List<Id> = [root] + guest_ids + bed_ids + host_ids
   used.append(@audit_names(:guests, :guest_name))
   used.append(@audit_names(:beds, :bed_name))
-  used.append(hosts.map(host => Id(host)) + @audit_names(:hosts, :host_name))
-  pairings = @audit_pairings(guests, beds)
-  @records.audit(used + pairings + @audit_welcomes(guests, hosts))
+  used.append(@audit_names(:hosts, :host_name))
+  pairings = @audit_pairings(guest_ids, bed_ids)
+  @records.audit(used + pairings + @audit_welcomes(guest_ids, host_ids))
 
   @audit_placements(guests, beds)
   @audit_hosts(hosts, beds)
@@ -47,43 +51,45 @@ fn Camp.audit_names(edit self, index: Index, name_field: records.Field) -> List<
 }
 
 // Returns the pairings' records.
-fn Camp.audit_pairings(edit self, guests: [Guest], beds: [Bed]) -> List<Id> {
-  var of_guests = List<Id>(), of_beds = List<Id>()
-  for guest in guests {
-    ring = Ring.guest_pairings.members(edit @records, Id(guest))
-    insist(ring.all(id => @paired_guest(id) == guest), "a guest has another's pairing")
-    insist(Set.of(@beds_for(guest)).size == ring.size, "a pairing is there twice")
-    of_guests.append(ring)
-  }
-
-  for bed in beds {
-    ring = Ring.bed_pairings.members(edit @records, Id(bed))
-    insist(ring.all(id => @paired_bed(id) == bed), "a bed has another's pairing")
-    of_beds.append(ring)
-  }
-
-  insist(of_guests.sorted() == of_beds.sorted(), "the guests and the beds have different pairings")
+fn Camp.audit_pairings(edit self, guests: [Id], beds: [Id]) -> List<Id> {
+  of_guests = @audit_rings(:guest_pairings, guests, back: :pairing_guest, key: :pairing_bed)
+  of_beds = @audit_rings(:bed_pairings, beds, back: :pairing_bed)
+  insist(of_guests == of_beds, "the guests and the beds have different pairings")
   of_guests
 }
 
 // Returns the welcomes' records.
-fn Camp.audit_welcomes(edit self, guests: [Guest], hosts: [Host]) -> List<Id> {
-  var for_guests = List<Id>(), by_hosts = List<Id>()
-  for guest in guests {
-    ring = Ring.guest_welcomes.members(edit @records, Id(guest))
-    insist(ring.all(id => @welcomed_guest(id) == guest), "a guest has another's welcome")
-    for_guests.append(ring)
+fn Camp.audit_welcomes(edit self, guests: [Id], hosts: [Id]) -> List<Id> {
+  of_guests = @audit_rings(:guest_welcomes, guests, back: :welcome_guest)
+  of_hosts = @audit_rings(:host_welcomes, hosts, back: :welcome_host, key: :welcome_guest)
+  insist(of_guests == of_hosts, "the guests and hosts have different welcomes")
+  of_guests
+}
+
+// Checks that the members of each owner's ring link `back` to that owner, and that no two in a ring
+// have the same `key`, if one is given. Returns the members of all the rings, sorted.
+fn Camp.audit_rings(
+  edit self,
+  ring: Ring,
+  owners: [Id],
+  back: Field,
+  key: Field? = none,
+) -> List<Id> {
+  stray = "a {ring.first.kind.name} has another's {back.kind.name}"
+  repeated = "a {back.kind.name} is there twice"
+  var found = List<Id>()
+  for owner in owners {
+    members = ring.members(edit @records, owner)
+    insist(members.all(id => @records.get(id, back) == owner), stray)
+    if key is some(field) {
+      insist(Set.of(members.map(id => @records.get(id, field))).size == members.size, repeated)
+    }
+
+    found.append(members)
   }
 
-  for host in hosts {
-    ring = Ring.host_welcomes.members(edit @records, Id(host))
-    insist(ring.all(id => @welcoming_host(id) == host), "a host has another's welcome")
-    insist(Set.of(@welcome_guests(host)).size == ring.size, "a welcome is there twice")
-    by_hosts.append(ring)
-  }
-
-  insist(for_guests.sorted() == by_hosts.sorted(), "the guests and hosts have different welcomes")
-  for_guests
+  found.sort()
+  found
 }
 
 // This reads the links itself, so that it can name whoever has one that goes only one way.
