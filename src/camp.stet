@@ -1,6 +1,6 @@
 // Guests, beds and acceptable pairings, as linked records. Each pairing is in two rings, its
 // guest's and its bed's, and each guest who has no bed is in the waiting list.
-part audit, chains, hosts, placing
+part audit, chains, hosts, movers, placing
 
 import io
 import ./names { Index, Name }
@@ -25,14 +25,7 @@ pub type Refusal =
 
 pub type Camp {
   records: Records,
-  // The bed that each guest had, if this edit has taken it away.
-  origins: Map<Guest, Origin?> = Map(),
-  // A new bed may have the record of one of these, and its name too.
-  removed_beds: Set<Bed> = Set(),
-  // The trades between guests who hadn't moved yet in this edit, so nobody is in two of them.
-  trades: List<Trade> = [],
-  // The removed guests who had a bed.
-  departures: List<Move> = [],
+  movers: Movers = Movers {},
   // How many guests a host has, once they've been counted. `link`, `unlink` and `give_bed` keep
   // this up to date, so that a batch doesn't read all of a large host's beds for each line.
   guest_counts: Map<Host, Int> = Map(),
@@ -154,9 +147,7 @@ pub fn Camp.remove_guest(edit self, guest: Guest) {
 
   id = Id(guest)
   for pairing in Ring.guest_pairings.members(edit @records, id) { @remove_pairing(pairing) }
-  if @origins.swap_remove(guest) is some(some(from)) {
-    @departures.push(Move { guest: @guest_name(guest), from: from.name, to: :gone })
-  }
+  @note_departure(guest)
 
   prove keeps_confirmed(old self, self)
   for welcome in Ring.guest_welcomes.members(edit @records, id) { @remove_welcome(welcome) }
@@ -179,7 +170,7 @@ pub fn Camp.remove_bed(edit self, bed: Bed) {
   }
 
   @records.free(id, :bed)
-  @removed_beds.add(bed)
+  @movers.note_removed_bed(bed)
 }
 
 fn Camp.add_name(edit self, index: Index, name: Name, owner: Id) -> Id {

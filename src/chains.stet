@@ -34,21 +34,10 @@ pub fn Camp.carry_out(edit self, chains: Plan) -> List<Move> {
   claim if succeeds { has_placements_of(@records, chains) }
   claim only_moved(old @records, @records, chains)
 
-  displaced = @picked_up().filter(guest => not chains.moved.has(guest))
+  turns = @movers.turns(chains.moved)
   @flip_links(chains)
-
-  var moves = replace(edit @departures, [])
-  for guest in displaced + chains.moved.keys() {
-    invariant has_placements_of(@records, chains) and only_moved(old @records, @records, chains)
-
-    if @move_of(guest) is some(move) { moves.push(move) }
-  }
-
-  @origins.clear()
-  @removed_beds.clear()
-  @trades.clear()
   @records.stamp()
-  order.followable(moves)
+  @take_moves(turns)
 }
 
 fn Camp.flip_links(edit self, chains: Plan) {

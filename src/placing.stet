@@ -2,20 +2,6 @@
 // change those links.
 part of camp
 
-// A guest whose bed isn't the one that they had before the edit.
-pub data Move { guest: Name, from: Name?, to: Destination }
-
-pub type Destination =
-  | bed(Name)
-  | namesake(bed: Name, old_host: Name?, new_host: Name?)  // a new bed with the old one's name
-  | waiting_list
-  | gone
-
-// A bed as it was when its guest last left it. The names are kept, since the records may be gone.
-data Origin { bed: Bed, name: Name, host: Name? }
-
-data Trade { named: Guest, other: Guest }
-
 spec fn has_holder(stored: Records, bed: Bed, held: Holder?) -> Bool {
   if held is some(holder) {
     Id(holder.guest) != root
@@ -201,7 +187,7 @@ fn Camp.trade(edit self, named: Guest, from: Bed, other: Guest, to: Bed) {
   claim if succeeds { keeps_confirmed(old self, self) }
   claim if succeeds { only_traded(old @records, @records, named, from, other, to) }
 
-  if not @origins.has(named) and not @origins.has(other) { @trades.push(Trade { named, other }) }
+  @movers.note_trade(named, other)
   @pick_up(named)
   prove are_linked(@records, other, to)
   @pick_up(other)
@@ -244,47 +230,6 @@ fn Camp.check_unconfirmed(edit self, guest: Guest, bed: Bed) {
   if @is_confirmed(bed) { fail Refusal.confirmed(@guest_name(guest), @bed_name(bed)) }
 }
 
-// The guests whom the edit itself has picked up, in the order to report them. Removing a guest
-// reorders `origins`, so each trade's named guest is put back ahead of the other.
-fn Camp.picked_up(self) -> List<Guest> {
-  var guests = @origins.keys()
-  for trade in @trades {
-    named = @origins.position(trade.named) else continue
-    other = @origins.position(trade.other) else continue
-    if other < named { guests.swap(other, named) }
-  }
-
-  guests
-}
-
-// Returns none if the guest has ended up where they began, or in a new bed that has the same name
-// and host.
-fn Camp.move_of(edit self, guest: Guest) -> Move? {
-  claim only_read(old @records, @records)
-
-  origin = copy @origins[guest]
-  now = @bed_of(guest)
-  if @is_back(guest, now) { return none }
-
-  var to = Destination.waiting_list
-  if now is some(bed) {
-    name = @bed_name(bed)
-    to = :bed(name)
-    if origin is some(left) and names.are_same(left.name, name) {
-      host = @host_name_of(bed)
-      if names.are_same(left.host, host) { return none }
-      to = :namesake(name, left.host, host)
-    }
-  }
-
-  Move { guest: @guest_name(guest), from: origin?.name, to }
-}
-
-// Whether this is the very bed that a guest had before they were picked up, or they had none.
-fn Camp.is_back(self, guest: Guest, bed: Bed?) -> Bool {
-  @origins[guest]?.bed == bed and not (bed is some(same) and @removed_beds.has(same))
-}
-
 // A guest who loses a bed goes to the front of the waiting list.
 fn Camp.displace(edit self, guest: Guest) {
   claim if succeeds { keeps_confirmed(old self, self) }
@@ -318,19 +263,12 @@ fn Camp.pick_up(edit self, guest: Guest) {
   }
 
   bed = @bed_of(guest)
-  @note_origin(guest, bed)
+  @note_pick_up(guest, bed)
   if bed is some(had) {
     @unlink(guest, had)
   } else {
     Ring.waiting_list.remove(edit @records, root, Id(guest))
   }
-}
-
-fn Camp.note_origin(edit self, guest: Guest, had: Bed?) {
-  claim only_read(old @records, @records)
-
-  if @origins.has(guest) and not @is_back(guest, had) { return }
-  @origins[guest] = had.map(bed => Origin { bed, name: @bed_name(bed), host: @host_name_of(bed) })
 }
 
 fn Camp.link(edit self, guest: Guest, bed: Bed) {
