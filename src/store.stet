@@ -27,8 +27,14 @@ type Held { path: Path, folder: io.Folder, lock: io.Lock, found: io.Stat }
 
 const log_name = "log"
 
+// An open folder's name for itself. Syncing that makes the names in it durable.
+const folder_itself = ""
+
 fn pages_path(folder: Path) -> Path { "{folder}/pages" }
 fn log_path(folder: Path) -> Path { "{folder}/{log_name}" }
+
+// There's one lock, and it's on the folder. `create` takes it by this path, whose slash says that
+// it isn't a file, and `hold` takes it through the folder that it has open.
 fn lock_path(folder: Path) -> Path { "{folder}/" }
 
 pub fn create(folder: Path, first_page: Body) {
@@ -84,7 +90,7 @@ fn commit<E>(edit held: Held, entry: Entry, origin: Origin, tell: fn(Origin, Str
         name == log_name and is_durable and log == encode(entry)
       }
       :interrupted_run => any io.Folder.sync_all(_, names) returned _ {
-        names.has(log_name) and names.has("")
+        names.has(log_name) and names.has(folder_itself)
       }
     }
   } except [tell]
@@ -127,16 +133,18 @@ fn commit<E>(edit held: Held, entry: Entry, origin: Origin, tell: fn(Origin, Str
 
   // Opening the file first means that nobody logs an edit who isn't allowed to finish it.
   file = io.open_to_write(pages_path(held.path), create: false)
-  if not held.is_in_place(file.stat()) { fail Replaced {} }
+  held.check_in_place(file.stat())
 
   {
     match origin {
       :this_run => save_log(held, entry)
-      :interrupted_run => held.folder.sync_all([log_name, ""])  // Its own run may not have.
+      // Its own run may not have.
+      :interrupted_run => held.folder.sync_all([log_name, folder_itself])
     }
 
     // That may have taken a while. The contents show a copy that the disk's clock didn't.
-    if not (entry.changes.belong_to(file) and held.is_in_place(file.stat())) { fail Replaced {} }
+    if not entry.changes.belong_to(file) { fail Replaced {} }
+    held.check_in_place(file.stat())
     pages.write_in_place(file, edit held.found, entry.changes)
   } catch failure {
     match failure {
@@ -153,7 +161,7 @@ fn commit<E>(edit held: Held, entry: Entry, origin: Origin, tell: fn(Origin, Str
   tell(origin, entry.report)
 
   // A backup may have this very log, and still need it.
-  if origin is :interrupted_run and not held.is_in_place(file.stat()) { fail Replaced {} }
+  if origin is :interrupted_run { held.check_in_place(file.stat()) }
 
   // A power cut may bring this log back, but not once the next has replaced it. Until then it's
   // harmless to apply it again.
@@ -192,6 +200,10 @@ spec fn has_locked(folder: Path, shared: Bool) -> Bool {
   }
 }
 
+fn Held.check_in_place(self, opened: io.Stat) {
+  if not @is_in_place(opened) { fail Replaced {} }
+}
+
 // Whether a file that was opened by name is the camp's pages, which nobody else has written to, and
 // whether the camp's name still leads to them.
 fn Held.is_in_place(self, opened: io.Stat) -> Bool {
@@ -206,7 +218,7 @@ fn Held.is_in_place(self, opened: io.Stat) -> Bool {
 fn open_pages(held: Held, take logged: Changes?) -> Pages {
   file = io.open(pages_path(held.path))
   opened = if logged is some(changes) { Pages.open_with(file, changes) } else { Pages.open(file) }
-  if not held.is_in_place(opened.found) { fail Replaced {} }
+  held.check_in_place(opened.found)
   opened
 }
 
@@ -230,7 +242,7 @@ fn read_log(held: Held) -> Entry? {
   entry = decode(try log_bytes(held)) else fail Damaged { what: "the log can't be read" }
   file = io.open(pages_path(held.path))
   if not entry.changes.belong_to(file) {
-    if not held.is_in_place(file.stat()) { fail Replaced {} }
+    held.check_in_place(file.stat())
     fail Damaged { what: "the log belongs to another copy of the pages" }
   }
 
