@@ -12,29 +12,32 @@ import ./report
 import ./shortage
 import ./store
 
-// Once a camp has been made, its files are only changed by a commit, which logs the edit first.
+// Once a camp has been made, its files are only changed to save an edit or to finish one.
 claim never uses files except [
   files.read,
   io.Folder.open_to_edit,
   io.Folder.lock,
   io.Folder.sync,
   store.create,
-  store.commit,
+  store.save_edit,
+  store.finish_edit,
 ]
 
 // The files are only opened by the three functions that take the lock. `read_page` reads a file
 // that one of them has opened.
 claim never uses files except [store.create, store.view, store.change, pages.read_page]
 
-// Every edit is followed by a search. A commit either finishes a log that was found, or saves the
-// camp just as `carry_out` left it, with the report of its moves.
-claim before store.commit(_, entry, origin, _) {
-  match origin {
-    :interrupted_run => any store.read_log(_) returned some(logged) { identical(entry, logged) }
-    :this_run => any Camp.carry_out(settled, _) returned moves {
-      identical(entry.changes, settled.changes()) and entry.report == report.moves_text(moves)
-    }
+// Every edit is followed by a search. What's saved is the camp just as `carry_out` left it, with
+// the report of its moves.
+claim before store.save_edit(_, entry, _) {
+  any Camp.carry_out(settled, _) returned moves {
+    identical(entry.changes, settled.changes()) and entry.report == report.moves_text(moves)
   }
+}
+
+// What's finished is a log that was found.
+claim before store.finish_edit(_, entry, _) {
+  any store.read_log(_) returned some(logged) { identical(entry, logged) }
 }
 
 // No input is read once the lock has been asked for, so a slow writer holds nobody up.
@@ -109,8 +112,8 @@ fn edit_camp<E>(folder: Path, make_edit: fn(edit Camp) fails E) {
 // For listings and groups, which may be left open in a pager.
 fn print_unlocked(text: Str) { print(text) }
 
-fn print_report(origin: store.Origin, text: Str) {
-  match origin {
+fn print_report(made_by: store.MadeBy, text: Str) {
+  match made_by {
     :this_run => print(text)
     :interrupted_run => print("Finished an earlier edit that was interrupted.\n{text}\n")
   }

@@ -20,7 +20,7 @@ pub type FolderProblem = has_no_camp | already_has_camp
 pub data Unfinished { cause: io.Error }
 
 // Says whether a report is of this run's edit, or of one that an earlier run didn't finish.
-pub type Origin = this_run | interrupted_run
+pub type MadeBy = this_run | interrupted_run
 
 // A camp that this command has locked. `found` describes its pages, as it found them or left them.
 type Held { path: Path, folder: io.Folder, lock: io.Lock, found: io.Stat }
@@ -62,54 +62,42 @@ pub fn view<T: Owned, E>(folder: Path, look: fn(take Pages) -> T fails E) -> T {
   look(open_pages(held, interrupted?.changes))
 }
 
-// Finishes any interrupted edit, and then commits the one that `make` returns. If `make` fails,
-// its edit leaves no trace.
+// Finishes any interrupted edit, and then saves the one that `make` returns. If `make` fails, its
+// edit leaves no trace.
 pub fn change<E>(
   folder: Path,
-  tell: fn(Origin, Str) fails E,
+  tell: fn(MadeBy, Str) fails E,
   make: fn(take Pages) -> Entry fails E,
 ) {
   // Nothing is read or written before the lock is taken, and it's one that keeps everyone out.
   claim before io.open(_) { has_locked(folder, shared: false) }
   claim before read_log(_) { has_locked(folder, shared: false) }
-  claim before commit(_, _, _, _) { has_locked(folder, shared: false) }
+  claim before save_edit(_, _, _) { has_locked(folder, shared: false) }
+  claim before finish_edit(_, _, _) { has_locked(folder, shared: false) }
 
   var held = hold(folder, shared: false)
-  if read_log(held) is some(interrupted) { commit(edit held, interrupted, :interrupted_run, tell) }
+  if read_log(held) is some(interrupted) { finish_edit(edit held, interrupted, tell) }
 
   entry = make(open_pages(held, none))
-  if not entry.changes.bodies.is_empty() { commit(edit held, entry, :this_run, tell) }
+  if not entry.changes.bodies.is_empty() { save_edit(edit held, entry, tell) }
 }
 
-fn commit<E>(edit held: Held, entry: Entry, origin: Origin, tell: fn(Origin, Str) fails E) {
-  // No page is written until the log of those very changes has been saved, or synced if an earlier
-  // run saved it.
+// Logs this run's edit, writes its pages, reports it and removes the log.
+fn save_edit<E>(edit held: Held, entry: Entry, tell: fn(MadeBy, Str) fails E) {
+  // No page is written until the log of those very changes has been saved.
   claim before pages.write_in_place(_, _, changes) {
-    identical(changes, entry.changes) and match origin {
-      :this_run => any io.Folder.save_new(_, name, log, _, is_durable) returned _ {
+    identical(changes, entry.changes)
+      and any io.Folder.save_new(_, name, log, _, is_durable) returned _ {
         name == log_name and is_durable and log == encode(entry)
       }
-      :interrupted_run => any io.Folder.sync_all(_, names) returned _ {
-        names.has(log_name) and names.has(folder_itself)
-      }
-    }
   } except [tell]
 
-  // Nor unless the file has just been found to be the one that they were made from.
-  claim before pages.write_in_place(file, _, changes) {
-    last Held.is_in_place(_, _) returned true
-      and any Changes.belong_to(asked, compared) returned true {
-        identical(asked, changes) and identical(compared, file)
-      }
-  } except [tell]
-
-  // The log isn't removed until the pages have been written and synced, unless it's this run's and
-  // either none of them has been, or their file is gone.
+  // The log isn't removed until the pages have been written and synced, unless none of them has
+  // been, or their file is gone.
   claim before io.Folder.remove(_, _, _) {
-    (pages.write_in_place returned _ and io.File.sync returned _)
-      or (origin is :this_run
-        and (not pages.write_in_place called
-          or io.File.sync failed io.Error { reason: :missing, .. }))
+    are_pages_saved()
+      or not pages.write_in_place called
+      or io.File.sync failed io.Error { reason: :missing, .. }
   } except [tell]
 
   // There's no other way to change the files, and each call has the right one.
@@ -117,54 +105,106 @@ fn commit<E>(edit held: Held, entry: Entry, origin: Origin, tell: fn(Origin, Str
     files.read,
     io.open_to_write,
     io.Folder.save_new,
-    io.Folder.sync_all,
-    pages.write_in_place,
+    write_pages,
     io.Folder.remove,
     tell,
   ]
   claim before io.open_to_write(path, _, _) { path == pages_path(old held.path) } except [tell]
-  claim before io.Folder.save_new(folder, name, _, _, _) {
-    identical(folder, old held.folder) and name == log_name
-  } except [tell]
-
-  claim before io.Folder.remove(folder, name, _) {
-    identical(folder, old held.folder) and name == log_name
-  } except [tell]
+  claim before io.Folder.save_new(folder, name, _, _, _) { is_log(old held, folder, name) } except [
+    tell,
+  ]
+  claim before io.Folder.remove(folder, name, _) { is_log(old held, folder, name) } except [tell]
 
   // Opening the file first means that nobody logs an edit who isn't allowed to finish it.
-  file = io.open_to_write(pages_path(held.path), create: false)
-  held.check_in_place(file.stat())
-
+  file = open_pages_to_write(held)
   {
-    match origin {
-      :this_run => save_log(held, entry)
-      // Its own run may not have.
-      :interrupted_run => held.folder.sync_all([log_name, folder_itself])
-    }
-
-    // That may have taken a while. The contents show a copy that the disk's clock didn't.
-    if not entry.changes.belong_to(file) { fail Replaced {} }
-    held.check_in_place(file.stat())
-    pages.write_in_place(file, edit held.found, entry.changes)
+    save_log(held, entry)
+    write_pages(edit held, file, entry.changes)
   } catch failure {
     match failure {
       io.Error(cause) => fail Unfinished { cause }
       Damaged(damage) => fail damage
       Replaced(replaced) => {
-        if origin is :this_run { remove_log(held, entry, durable: true) }
+        remove_log(held, entry, durable: true)  // The pages that it was made from are gone.
         fail replaced
       }
     }
   }
 
-  // The log stays until the report is out, so that a kill can't hide who moved.
-  tell(origin, entry.report)
+  tell(:this_run, entry.report)
+  remove_finished_log(held, entry)
+}
+
+// Does what's left of an edit whose log an earlier run saved.
+fn finish_edit<E>(edit held: Held, entry: Entry, tell: fn(MadeBy, Str) fails E) {
+  // No page is written but the log's, nor until that and its folder ("") have been synced.
+  claim before pages.write_in_place(_, _, changes) {
+    identical(changes, entry.changes)
+      and any io.Folder.sync_all(_, names) returned _ { names.has(log_name) and names.has("") }
+  } except [tell]
+
+  // The log isn't removed until the pages have been written and synced.
+  claim before io.Folder.remove(_, _, _) { are_pages_saved() } except [tell]
+
+  // There's no other way to change the files, and each call has the right one.
+  claim never uses files except [
+    files.read,
+    io.open_to_write,
+    io.Folder.sync_all,
+    write_pages,
+    io.Folder.remove,
+    tell,
+  ]
+  claim before io.open_to_write(path, _, _) { path == pages_path(old held.path) } except [tell]
+  claim before io.Folder.remove(folder, name, _) { is_log(old held, folder, name) } except [tell]
+
+  file = open_pages_to_write(held)
+  {
+    held.folder.sync_all([log_name, folder_itself])  // Its own run may not have.
+    write_pages(edit held, file, entry.changes)
+  } catch io.Error(cause) {
+    fail Unfinished { cause }
+  }
+
+  tell(:interrupted_run, entry.report)
 
   // A backup may have this very log, and still need it.
-  if origin is :interrupted_run { held.check_in_place(file.stat()) }
+  held.check_in_place(file.stat())
+  remove_finished_log(held, entry)
+}
 
-  // A power cut may bring this log back, but not once the next has replaced it. Until then it's
-  // harmless to apply it again.
+spec fn are_pages_saved() -> Bool { pages.write_in_place returned _ and io.File.sync returned _ }
+
+spec fn is_log(held: Held, folder: io.Folder, name: Str) -> Bool {
+  identical(folder, held.folder) and name == log_name
+}
+
+fn open_pages_to_write(held: Held) -> io.File {
+  file = io.open_to_write(pages_path(held.path), create: false)
+  held.check_in_place(file.stat())
+  file
+}
+
+fn write_pages(edit held: Held, file: io.File, logged: Changes) {
+  // No page is written unless the file has just been found to be the one that it was made from.
+  claim before pages.write_in_place(written, _, changes) {
+    last Held.is_in_place(_, _) returned true
+      and any Changes.belong_to(asked, compared) returned true {
+        identical(asked, changes) and identical(compared, written)
+      }
+  }
+
+  claim never uses files except [files.read, pages.write_in_place]
+
+  // Syncing the log may have taken a while. The contents show a copy that the disk's clock didn't.
+  if not logged.belong_to(file) { fail Replaced {} }
+  held.check_in_place(file.stat())
+  pages.write_in_place(file, edit held.found, logged)
+}
+
+// Call this once the report is out, so that a kill can't hide who moved. A power cut may bring the
+// log back, but not once the next has replaced it. Until then it's harmless to apply it again.
+fn remove_finished_log(held: Held, entry: Entry) {
   remove_log(held, entry, durable: false) catch cause { fail Unfinished { cause } }
 }
 

@@ -6,11 +6,11 @@ with Fs, Disk, FileInfo, FileControl = FakeDisk.new()
 const camp: Path = "camp"
 
 // Grows the file to `count` pages, and writes `count` at both ends of each. Returns the reports.
-fn stamp(count: u32) -> List<(Origin, Text)> {
-  var told = List<(Origin, Text)>()
+fn stamp(count: u32) -> List<(MadeBy, Text)> {
+  var told = List<(MadeBy, Text)>()
   change(
     camp,
-    (origin, report) => told.push((origin, report)),
+    (made_by, report) => told.push((made_by, report)),
     (take opened) => {
       var file = opened
       while file.count < count { _ = file.add() }
