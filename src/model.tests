@@ -116,85 +116,145 @@ pub fn Model.random_move(self, edit rng: random.Rng) -> Edit? {
   :move(try rng.choice(@guests.keys()), try rng.choice(@beds.keys()))
 }
 
-// Returns false if the edit has to be refused.
+// Returns false if the edit has to be refused, and the model is then of no more use.
 pub fn Model.apply(edit self, change: Edit) -> Bool {
-  @note_hosts()
+  @note_hosts()  // The edit may take a guest out of their bed.
+  if not @do_as_asked(change) { return false }
+  @note_hosts()  // Or it may have given their bed to a host, who has no room for them.
+
+  @empty_unacceptable_beds()
+  @empty_beds_over_limits()
+  @waiting = @waiting.filter(guest => @guests.has(guest) and not @expected.has(guest))
+  @confirmed_can_stay()
+}
+
+// Makes just the change that the edit names, and leaves what follows from it to `apply`.
+fn Model.do_as_asked(edit self, change: Edit) -> Bool {
   match change {
-    :add_guest(guest, beds) => {
-      @guests.add(guest)
-      @waiting.push(guest)
-      for bed in beds { @pairings.push((guest, bed)) }
-    }
-    :add_bed(bed, guests) => {
-      @beds.add(bed)
-      for guest in guests { @pairings.push((guest, bed)) }
-    }
-    :allow(guest, beds) => for bed in beds { _ = @pairings.push_unique((guest, bed)) }
+    :add_guest(guest, beds) => @add_guest(guest, beds)
+    :add_bed(bed, guests) => @add_bed(bed, guests)
+    :allow(guest, beds) => @allow(guest, beds)
     :forbid(guest, beds) => @pairings.retain(((g, b)) => g != guest or not beds.has(b))
-    :remove_guest(guest) => {
-      @guests.retain(g => g != guest)
-      @removed.add(guest)
-      for host in @hosts.keys() { @hosts[host].welcome.retain(g => g != guest) }
-      @pairings.retain(((g, _)) => g != guest)
-    }
-    :remove_bed(bed) => {
-      @beds.retain(b => b != bed)
-      @removed.add(bed)
-      @pairings.retain(((_, b)) => b != bed)
-      if @host_of(bed) is some(host) { @hosts[host].beds.retain(b => b != bed) }
-    }
-    :confirm(guest, bed) => {
-      if @confirmed.any((g, b) => (g == guest) != (b == bed)) { return false }
-      @confirmed[guest] = bed
-      if @sleeper_in(bed) is some(other) and other != guest { @send_to_front(other) }
-      @expected[guest] = bed
-      @displaced.extend(@placed.filter((g, b) => g == guest or b == bed).keys())
-    }
+    :remove_guest(guest) => @remove_guest(guest)
+    :remove_bed(bed) => @remove_bed(bed)
+    :confirm(guest, bed) => return @confirm(guest, bed)
     :release(guest) => @confirmed.retain((g, _) => g != guest)
-    :move(guest, bed) => {
-      from = copy (@expected.get(guest) else return false)
-      if from == bed { return true }
-      var arrivals: List<(Text, Text)> = [(guest, bed)]
-      if @sleeper_in(bed) is some(other) { arrivals.push((other, from)) }
-      for (mover, to) in arrivals {
-        if @confirmed.has(mover) or not @pairings.has((mover, to)) { return false }
-        @expected[mover] = to
-        @asked_to_move.add(mover)
-      }
-
-      return @keeps_limits(@expected.values())
-    }
-    :add_host(host, beds) => {
-      @hosts[host] = Host {}
-      return @apply(:host_beds(host, beds))
-    }
-    :host_beds(host, beds) => for bed in beds {
-      if @host_of(bed) == host { continue }
-      if @host_of(bed) is not none { return false }
-      @hosts[host].beds.push(bed)
-      for guest in @hosts[host].welcome { _ = @pairings.push_unique((guest, bed)) }
-    }
-    :remove_host(host) => {
-      for bed in copy @hosts[host].beds {
-        if not @apply(:remove_bed(bed)) { return false }
-      }
-
-      _ = @hosts.swap_remove(host)
-    }
-    :welcome(host, guests) => for guest in guests {
-      if @hosts[host].welcome.has(guest) { continue }
-      @hosts[host].welcome.push(guest)
-      for bed in @hosts[host].beds { _ = @pairings.push_unique((guest, bed)) }
-    }
-    :unwelcome(host, guests) => for guest in guests {
-      @hosts[host].welcome.retain(g => g != guest)
-      if not @apply(:forbid(guest, @hosts[host].beds)) { return false }
-    }
+    :move(guest, bed) => return @move(guest, bed)
+    :add_host(host, beds) => return @add_host(host, beds)
+    :host_beds(host, beds) => return @host_beds(host, beds)
+    :remove_host(host) => return @remove_host(host)
+    :welcome(host, guests) => @welcome(host, guests)
+    :unwelcome(host, guests) => return @unwelcome(host, guests)
     :limit(host, limit) => @hosts[host].limit = limit
   }
 
-  @note_hosts()
+  true
+}
+
+fn Model.add_guest(edit self, guest: Text, beds: [Text]) {
+  @guests.add(guest)
+  @waiting.push(guest)
+  for bed in beds { @pairings.push((guest, bed)) }
+}
+
+fn Model.add_bed(edit self, bed: Text, guests: [Text]) {
+  @beds.add(bed)
+  for guest in guests { @pairings.push((guest, bed)) }
+}
+
+fn Model.allow(edit self, guest: Text, beds: [Text]) {
+  for bed in beds { _ = @pairings.push_unique((guest, bed)) }
+}
+
+fn Model.remove_guest(edit self, guest: Text) {
+  @guests.retain(g => g != guest)
+  @removed.add(guest)
+  for host in @hosts.keys() { @hosts[host].welcome.retain(g => g != guest) }
+  @pairings.retain(((g, _)) => g != guest)
+}
+
+fn Model.remove_bed(edit self, bed: Text) {
+  @beds.retain(b => b != bed)
+  @removed.add(bed)
+  @pairings.retain(((_, b)) => b != bed)
+  if @host_of(bed) is some(host) { @hosts[host].beds.retain(b => b != bed) }
+}
+
+fn Model.confirm(edit self, guest: Text, bed: Text) -> Bool {
+  if @confirmed.any((g, b) => (g == guest) != (b == bed)) { return false }
+  @confirmed[guest] = bed
+  if @sleeper_in(bed) is some(other) and other != guest { @send_to_front(other) }
+  @expected[guest] = bed
+  @displaced.extend(@placed.filter((g, b) => g == guest or b == bed).keys())
+  true
+}
+
+// This is refused at a full host, where any other edit would turn someone out.
+fn Model.move(edit self, guest: Text, bed: Text) -> Bool {
+  from = copy (@expected.get(guest) else return false)
+  if from == bed { return true }
+  var arrivals: List<(Text, Text)> = [(guest, bed)]
+  if @sleeper_in(bed) is some(other) { arrivals.push((other, from)) }
+  for (mover, to) in arrivals {
+    if @confirmed.has(mover) or not @pairings.has((mover, to)) { return false }
+    @expected[mover] = to
+    @asked_to_move.add(mover)
+  }
+
+  @keeps_limits(@expected.values())
+}
+
+fn Model.add_host(edit self, host: Text, beds: [Text]) -> Bool {
+  @hosts[host] = Host {}
+  @host_beds(host, beds)
+}
+
+fn Model.host_beds(edit self, host: Text, beds: [Text]) -> Bool {
+  for bed in beds {
+    if @host_of(bed) == host { continue }
+    if @host_of(bed) is not none { return false }
+    @hosts[host].beds.push(bed)
+    for guest in @hosts[host].welcome { _ = @pairings.push_unique((guest, bed)) }
+  }
+
+  true
+}
+
+// Each bed is an edit of its own, so that their guests go to the front of the waiting list in turn.
+fn Model.remove_host(edit self, host: Text) -> Bool {
+  for bed in copy @hosts[host].beds {
+    if not @apply(:remove_bed(bed)) { return false }
+  }
+
+  _ = @hosts.swap_remove(host)
+  true
+}
+
+fn Model.welcome(edit self, host: Text, guests: [Text]) {
+  for guest in guests {
+    if @hosts[host].welcome.has(guest) { continue }
+    @hosts[host].welcome.push(guest)
+    @allow(guest, @hosts[host].beds)
+  }
+}
+
+// Each guest is an edit of their own, so that they go to the front of the waiting list in turn.
+fn Model.unwelcome(edit self, host: Text, guests: [Text]) -> Bool {
+  for guest in guests {
+    @hosts[host].welcome.retain(g => g != guest)
+    if not @apply(:forbid(guest, @hosts[host].beds)) { return false }
+  }
+
+  true
+}
+
+fn Model.empty_unacceptable_beds(edit self) {
   for guest, _ in @expected.filter((g, b) => not @pairings.has((g, b))) { @send_to_front(guest) }
+  @displaced.extend(@placed.filter((g, b) => not @pairings.has((g, b))).keys())
+}
+
+// A host who's over their limit loses unconfirmed guests, from the last bed back.
+fn Model.empty_beds_over_limits(edit self) {
   for _, host in copy @hosts {
     for bed in reverse host.beds {
       if not host.takes(@expected.values())
@@ -205,12 +265,13 @@ pub fn Model.apply(edit self, change: Edit) -> Bool {
       }
     }
   }
+}
 
-  @waiting = @waiting.filter(guest => @guests.has(guest) and not @expected.has(guest))
-  @displaced.extend(@placed.filter((g, b) => not @pairings.has((g, b))).keys())
+fn Model.confirmed_can_stay(self) -> Bool {
   @confirmed.all((g, b) => @pairings.has((g, b))) and @keeps_limits(@confirmed.values())
 }
 
+// Notes the host of each guest who's still in the bed that they were last reported in.
 fn Model.note_hosts(edit self) {
   for guest, bed in @placed {
     if @expected.get(guest) == bed and not @removed.has(bed) { @last_hosts[guest] = @house_of(bed) }
