@@ -361,15 +361,86 @@ fn Model.house_waiting(edit self) -> List<Text> {
   movers
 }
 
+// What an edit's output says, apart from the placements.
+data Report {
+  // The guests who were said to move, in order, apart from those who left the camp.
+  movers: List<Text> = [],
+  // The lines that name the hosts as well as the beds.
+  host_changes: List<Text> = [],
+  // The lines that aren't moves.
+  groups: List<Text> = [],
+}
+
 // Follows the moves in an edit's output, and checks every rule on the result.
 pub fn Model.follow(edit self, output: Str) {
   before = copy @placed
-  lines = output.lines()
-  reported = @follow_moves(lines)
+  report = @follow_moves(output.lines())
   in_chains = @house_waiting()
-  expect @placed == @expected
 
-  // A new bed with the old one's name is reported just if its host is another.
+  @check_placements(before)
+  @check_most_housed()
+  @check_host_changes(report.host_changes, before)
+  @check_order(report.movers, in_chains, before)
+  @check_groups(report.groups.map(line => line[..]))
+
+  @displaced.clear()
+  @asked_to_move.clear()
+  @last_hosts.clear()
+  @removed.clear()
+}
+
+// Puts each guest in `placed` where the lines say.
+fn Model.follow_moves(edit self, lines: [Str]) -> Report {
+  var report = Report {}
+  for line in lines {
+    words = line.trim_suffix(".").words().list()
+    match words {
+      [guest, "gets", to] => expect @placed.put(guest, to) is none
+      [guest, "moves", "from", from, "to", to] =>
+        expect @placed.put(guest, to) == from and from != to
+      [guest, "moves", "from", from, ..] => {
+        expect @placed.get(guest) == from
+        report.host_changes.push(line)
+      }
+      [guest, "loses", from, "and", "has", "no", "bed"] =>
+        expect @placed.swap_remove(guest) == from.trim_suffix(",")
+      [guest, "leaves", from] => {
+        expect @placed.swap_remove(guest) == from and report.movers.is_empty()
+        continue
+      }
+      else => {
+        report.groups.push(line)
+        continue
+      }
+    }
+
+    expect not report.movers.has(words[0])
+    report.movers.push(words[0])
+  }
+
+  report
+}
+
+fn Model.check_placements(self, before: Map<Text, Text>) {
+  expect @placed == @expected
+  expect Set.of(@placed.values()).size == @placed.size
+  expect @placed.all((guest, bed) => @pairings.has((guest, bed)))
+  expect @confirmed.all((guest, bed) => @placed.get(guest) == bed)
+  expect before.all((guest, _) => @placed.has(guest) or @displaced.has(guest))
+
+  // Nobody is moved for nothing.
+  if @displaced.is_empty() and @placed.size == before.size {
+    expect before.all((guest, bed) => @placed.get(guest) == bed or @asked_to_move.has(guest))
+  }
+}
+
+fn Model.check_most_housed(self) {
+  free_to_move = @guests.keys().filter(guest => not @confirmed.has(guest))
+  expect @placed.size == @confirmed.size + @most_housed(free_to_move, @confirmed.values())
+}
+
+// A new bed with the old one's name is reported just if its host is another.
+fn Model.check_host_changes(self, lines: [Text], before: Map<Text, Text>) {
   var other_houses = List<Text>()
   for guest, was in @last_hosts {
     bed = before[guest]
@@ -379,9 +450,10 @@ pub fn Model.follow(edit self, output: Str) {
     }
   }
 
-  expect lines.filter(line => line.contains("(")).map(line => copy line).sorted()
-    == other_houses.sorted()
+  expect lines.sorted() == other_houses.sorted()
+}
 
+fn Model.check_order(self, reported: [Text], in_chains: [Text], before: Map<Text, Text>) {
   // Made as they're printed, the moves never put two guests in one bed, except in a ring.
   for at, guest in reported {
     if @follows(guest, before) is some(earlier) and not @is_in_ring(guest, before) {
@@ -394,24 +466,6 @@ pub fn Model.follow(edit self, output: Str) {
   chain_lines = in_chains.filter(guest => reported.has(guest))
   direct_lines = reported.filter(guest => not in_chains.has(guest))
   expect reported == @held_back(direct_lines + chain_lines, before)
-
-  expect Set.of(@placed.values()).size == @placed.size
-  expect @placed.all((guest, bed) => @pairings.has((guest, bed)))
-  expect @confirmed.all((guest, bed) => @placed.get(guest) == bed)
-  expect before.all((guest, _) => @placed.has(guest) or @displaced.has(guest))
-  free_to_move = @guests.keys().filter(guest => not @confirmed.has(guest))
-  expect @placed.size == @confirmed.size + @most_housed(free_to_move, @confirmed.values())
-
-  // Nobody is moved for nothing.
-  if @displaced.is_empty() and @placed.size == before.size {
-    expect before.all((guest, bed) => @placed.get(guest) == bed or @asked_to_move.has(guest))
-  }
-
-  @displaced.clear()
-  @asked_to_move.clear()
-  @last_hosts.clear()
-  @removed.clear()
-  @check_groups(lines)
 }
 
 // Whoever had this guest's bed before, unless they've left the camp, which is always printed first.
@@ -452,31 +506,6 @@ fn Model.held_back(self, guests: [Text], before: Map<Text, Text>) -> List<Text> 
   printed
 }
 
-// Returns the guests who were said to move, in order, apart from those who left the camp.
-fn Model.follow_moves(edit self, lines: [Str]) -> List<Text> {
-  var reported = List<Text>()
-  for line in lines {
-    words = line.trim_suffix(".").words().list()
-    match words {
-      [guest, "gets", to] => expect @placed.put(guest, to) is none
-      [guest, "moves", "from", from, "to", to] =>
-        expect @placed.put(guest, to) == from and from != to
-      [guest, "moves", "from", from, ..] => expect @placed.get(guest) == from
-      [guest, "loses", from, ..] => expect @placed.swap_remove(guest) == from.trim_suffix(",")
-      [guest, "leaves", from] => {
-        expect @placed.swap_remove(guest) == from and reported.is_empty()
-        continue
-      }
-      else => continue
-    }
-
-    expect not reported.has(words[0])
-    reported.push(words[0])
-  }
-
-  reported
-}
-
 // Tries every way to give these guests beds that aren't taken, within the limits.
 fn Model.most_housed(self, guests: [Text], taken: [Text]) -> Int {
   first = guests.first() else return 0
@@ -500,13 +529,14 @@ fn Model.check_groups(self, lines: [Str]) {
   var explained = List<Text>(), leaders = List<Text>()
   for at, line in lines {
     match line.words().list() {
-      [guest, "is", "waiting,", ..] if guest != "Nobody" => {
+      [guest, "is", "waiting,", ..] => {
+        expect line == "{guest} is waiting, and has no bed to compete for."
         expect @open_beds([copy guest]).is_empty()
         @check_last_lines([copy guest], lines[at + 1..])
         explained.push(guest)
         leaders.push(guest)
       }
-      [guest_count, "guests", "compete", "for", bed_count, _] => {
+      [guest_count, "guests", "compete", "for", bed_count, "bed." | "beds."] => {
         waiting = names_after("Waiting", lines[at + 1])
         housed = names_after("Housed", lines[at + 2])
         group = waiting + housed
@@ -520,7 +550,8 @@ fn Model.check_groups(self, lines: [Str]) {
         leaders.push(waiting[0])
         explained.append(waiting)
       }
-      else => {}
+      // An indented line has been checked with its group.
+      else => expect (at > 0 and line.starts_with(" ")) or lines == ["Nobody is waiting."]
     }
   }
 
