@@ -1,33 +1,15 @@
 #!/usr/bin/env python3
 """Runs 20,000 guests and 9,001 hosts through the built program, and checks them from outside."""
-import os
 import random
-import subprocess
 
-PROGRAM = os.environ["PROGRAM"]
+from helpers import checked_placements, rows, run
+
 GUESTS, HOMES, HALL_BEDS = 20_000, 9_000, 2_000
-
-
-def run(*words, lines=()):
-    return subprocess.run(
-        [PROGRAM, "camp", *words],
-        input="\n".join(lines), text=True, stdout=subprocess.PIPE, check=True,
-    ).stdout
-
-
-def rows(command):
-    return [line.split("\t") for line in run(command).splitlines()]
 
 
 def check(confirmed):
     """Returns the placements, if they keep the rules."""
-    guests = rows("guests")
-    assert {row[0]: row[3].split(", ") if row[3] else [] for row in guests} == accepts
-    bed_of = {row[0]: row[2] for row in guests if row[2]}
-    guest_in = {bed: guest for guest, bed in bed_of.items()}
-    assert len(guest_in) == len(bed_of)
-    assert all(bed in accepts[guest] for guest, bed in bed_of.items())
-    assert all(bed_of[guest] == bed for guest, bed in confirmed.items())
+    bed_of, guest_in = checked_placements(accepts, confirmed)
 
     staying = {host: [guest_in[bed] for bed in beds_at[host] if bed in guest_in] for host in limits}
     assert all(len(staying[host]) <= limit for host, limit in limits.items())

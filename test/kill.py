@@ -4,14 +4,9 @@ import os
 import subprocess
 import time
 
-PROGRAM = os.environ["PROGRAM"]
+from helpers import CAMP, rows, run
+
 LENGTH = 10_000
-
-
-def run(*words, text=""):
-    return subprocess.run(
-        [PROGRAM, "camp", *words], input=text, text=True, stdout=subprocess.PIPE, check=True
-    ).stdout
 
 
 def bed(n):
@@ -20,15 +15,14 @@ def bed(n):
 
 
 def placements():
-    rows = (line.split("\t") for line in run("guests").splitlines())
-    return {row[0]: row[2] for row in rows}
+    return {guest: own for guest, _, own, _ in rows("guests")}
 
 
 # Each guest could move one bed along, and only the last bed is free.
 run("init")
-run("batch", text="".join(
-    [f"add-bed {bed(n)}\n" for n in range(LENGTH + 1)]
-    + [f"add-guest g{n} {bed(n)} {bed(n + 1)}\n" for n in range(LENGTH)]
+run("batch", lines=(
+    [f"add-bed {bed(n)}" for n in range(LENGTH + 1)]
+    + [f"add-guest g{n} {bed(n)} {bed(n + 1)}" for n in range(LENGTH)]
 ))
 with open("camp/pages", "rb") as file:
     original = file.read()
@@ -43,7 +37,7 @@ for waits_for_log in [False, True]:
 
         # Nobody reads the long report, so the program can't get as far as removing its log.
         with subprocess.Popen(
-            [PROGRAM, "camp", "add-guest", "Cleo", bed(0)], stdout=subprocess.PIPE
+            [*CAMP, "add-guest", "Cleo", bed(0)], stdout=subprocess.PIPE
         ) as process:
             while waits_for_log and not os.path.exists("camp/log"):
                 assert process.poll() is None

@@ -2,27 +2,15 @@
 """Runs a camp of 20,000 guests through the built program, and checks the placements from outside."""
 import os
 import random
-import subprocess
 
-PROGRAM = os.environ["PROGRAM"]
+from helpers import checked_placements, run
+
 GUESTS, BEDS, CHOICES = 20_000, 19_500, 4
-
-
-def run(*words, text=""):
-    return subprocess.run(
-        [PROGRAM, "camp", *words], input=text, text=True, stdout=subprocess.PIPE, check=True
-    ).stdout
 
 
 def check(accepts, confirmed):
     """Returns the placements, if they keep the rules."""
-    rows = [line.split("\t") for line in run("guests").splitlines()]
-    assert {row[0]: row[3].split(", ") if row[3] else [] for row in rows} == accepts
-    bed_of = {row[0]: row[2] for row in rows if row[2]}
-    guest_in = {bed: guest for guest, bed in bed_of.items()}
-    assert len(guest_in) == len(bed_of)
-    assert all(bed in accepts[guest] for guest, bed in bed_of.items())
-    assert all(bed_of[guest] == bed for guest, bed in confirmed.items())
+    bed_of, guest_in = checked_placements(accepts, confirmed)
 
     # By Berge's lemma, the most guests are housed if no chain leads from a waiting one to a free bed.
     reached = [guest for guest in accepts if guest not in bed_of]
@@ -43,9 +31,9 @@ rng = random.Random(1)
 beds = [f"b{n}" for n in range(BEDS)]
 accepts = {f"g{n}": rng.sample(beds, CHOICES) for n in range(GUESTS)}
 run("init")
-run("batch", text="".join(
-    [f"add-bed {bed}\n" for bed in beds]
-    + [f"add-guest {guest} {' '.join(choices)}\n" for guest, choices in accepts.items()]
+run("batch", lines=(
+    [f"add-bed {bed}" for bed in beds]
+    + [f"add-guest {guest} {' '.join(choices)}" for guest, choices in accepts.items()]
 ))
 bed_of = check(accepts, {})
 
@@ -53,10 +41,10 @@ bed_of = check(accepts, {})
 confirmed = dict(rng.sample(sorted(bed_of.items()), GUESTS // 10))
 leaving = set(rng.sample(sorted(accepts.keys() - confirmed.keys()), GUESTS // 20))
 closing = set(rng.sample(sorted(set(beds) - set(confirmed.values())), BEDS // 20))
-run("batch", text="".join(
-    [f"confirm {guest} {bed}\n" for guest, bed in confirmed.items()]
-    + [f"remove-guest {guest}\n" for guest in sorted(leaving)]
-    + [f"remove-bed {bed}\n" for bed in sorted(closing)]
+run("batch", lines=(
+    [f"confirm {guest} {bed}" for guest, bed in confirmed.items()]
+    + [f"remove-guest {guest}" for guest in sorted(leaving)]
+    + [f"remove-bed {bed}" for bed in sorted(closing)]
 ))
 accepts = {
     guest: [bed for bed in choices if bed not in closing]

@@ -1,31 +1,27 @@
 #!/usr/bin/env python3
 """Leaves each long output unread in a real pipe, as a pager does, while another command edits."""
-import os
+import functools
 import re
 import select
 import subprocess
 
-PROGRAM = os.environ["PROGRAM"]
+import helpers
+
 GUESTS = 2_000
 PATIENCE_SECONDS = 30
 
-
-def run(*words, text=""):
-    return subprocess.run(
-        [PROGRAM, "camp", *words],
-        input=text, text=True, stdout=subprocess.PIPE, check=True, timeout=PATIENCE_SECONDS,
-    ).stdout
-
+# A command that's held up fails the test, and doesn't hang it.
+run = functools.partial(helpers.run, timeout=PATIENCE_SECONDS)
 
 # Everyone wants the attic, so each listing and the one group name them all. That's 2 MB, which
 # can't fit in a pipe.
 run("init")
 run("add-bed", "attic")
-run("batch", text="".join(f"add-guest visitor{n:01000} attic\n" for n in range(GUESTS)))
+run("batch", lines=(f"add-guest visitor{n:01000} attic" for n in range(GUESTS)))
 
 for command in ["guests", "beds", "waiting", "batch", "add-bed loft", "add-guest Cleo loft"]:
     with subprocess.Popen(
-        [PROGRAM, "camp", *command.split()],
+        [*helpers.CAMP, *command.split()],
         stdin=subprocess.DEVNULL, stdout=subprocess.PIPE, text=True,
     ) as paged:
         has_begun, _, _ = select.select([paged.stdout], [], [], PATIENCE_SECONDS)

@@ -1,12 +1,12 @@
 #!/usr/bin/env python3
 """Replaces the camp, in each way, while the built program is in a batch of 100,000 guests."""
-import os
 import pathlib
 import signal
 import subprocess
 import time
 
-PROGRAM = os.environ["PROGRAM"]
+from helpers import CAMP
+
 GUESTS = 100_000
 
 
@@ -42,7 +42,7 @@ for setup, restore in [
 ]:
     shell(f"rm -rf camp first; placements first init; {setup}")
     with open("list") as lines, subprocess.Popen(
-        [PROGRAM, "camp", "batch"],
+        [*CAMP, "batch"],
         stdin=lines, stdout=subprocess.DEVNULL, stderr=subprocess.PIPE, text=True,
     ) as batch:
         while not is_locked():
