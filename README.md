@@ -1,10 +1,24 @@
 # Guest Placements on Disk
 
-`placements` keeps a camp's guests, beds and acceptable pairings as linked records in a file of
-pages. After each edit it looks for a chain of moves that houses another guest, logs the chain and
-flips its links in place. It prints who moved, and each group that competes for too few beds.
+`placements` is a command for the organizers of a dance camp, whose visitors sleep in volunteers'
+spare beds. You tell it about the guests and the beds, and which beds are acceptable for each guest.
+A guest and a bed that's acceptable for them are a *pairing*. As the lists change from day to day,
+it houses as many guests as the pairings allow, and tells you who has to move.
 
-Build it with `stet build -o out/placements`, and put out/ on your PATH.
+When all of a guest's beds are taken, it looks for a *chain* of moves: one guest moves to a free
+bed, a second takes the bed that the first has left, and so on, until there's room for the guest who
+had none. Once you *confirm* a guest in a bed, no chain moves them. Each edit is saved together with
+its chains, so a crash can't leave two guests in one bed.
+
+## Placing guests
+Build the program, and put it on your PATH.
+
+    stet build -o out/placements
+    export PATH="$PWD/out:$PATH"
+
+Start a camp, which is kept in a folder that you name, and give it some beds and guests. Each
+guest's name is followed by the beds that they accept. The examples on this page follow on from each
+other.
 
     $ placements camp init
     $ placements camp batch <<'END'
@@ -19,11 +33,18 @@ Build it with `stet build -o out/placements`, and put out/ on your PATH.
     Ada gets attic.
     Bo gets barn.
     Nobody is waiting.
+
+Cleo can only sleep in the attic, so a chain makes room for her.
+
     $ placements camp add-guest Cleo attic
     Bo moves from barn to Åke's sofa.
     Ada moves from attic to barn.
     Cleo gets attic.
     Nobody is waiting.
+
+A guest for whom there's no chain has to wait. After its moves, every edit prints each group of
+guests who compete for too few beds, so that you know whom to find another bed for.
+
     $ placements camp confirm Ada barn
     Nobody is waiting.
     $ placements camp add-guest Dag attic barn
@@ -33,8 +54,33 @@ Build it with `stet build -o out/placements`, and put out/ on your PATH.
       Beds: attic
       Confirmed for others: barn
 
+## Backing up and restoring
+To back up a camp, copy its whole folder while no edit is running. If the folder has a file named
+`log`, that's part of the data.
+
+    $ cp -r camp backup
+
+To restore it, move the camp's folder out of the way, and copy the backup to its place. Don't copy
+the files into a folder that already holds a camp.
+
+    $ mv camp old-camp
+    $ cp -r backup camp
+    $ placements camp check
+    The camp is sound.
+      Guests: 4, with 3 housed and 1 confirmed
+      Beds: 3
+      Pairings: 7
+
+A log beside a `pages` file that it wasn't made from is reported as damage, and nothing is written.
+If you copied a whole `pages` file in on purpose, remove that log.
+
+If the camp is replaced while a command runs, by moving its folder, pointing a link elsewhere or
+copying files in, the new camp is left as it is, except as [Limits](#limits) says. An edit is either
+saved in the camp that it read, or fails and says that the camp was replaced. That exits with 3, or
+with 4 if its pages were half written. Its log then stays, so restore the backup again, as above.
+
 ## Commands
-Each follows `placements FOLDER`.
+Each command follows `placements FOLDER`. Commands that run at once take turns.
 
 | Command | What it does |
 |-|-|
@@ -106,6 +152,8 @@ batch, that happens at that line. If the confirmed guests alone are too many, th
 guest ends their welcomes, and removing a bed takes it from its host.
 
 ## Moves and trades
+`move` gives a housed guest another bed. If someone is in it, the two of them trade beds.
+
     $ placements camp batch <<'END'
     allow Eva tent
     move Eva tent
@@ -128,8 +176,8 @@ the named one.
 4. Either guest would get a bed that isn't acceptable for them.
 5. The bed is free, but its host is full, and the guest isn't staying there already.
 
-In a batch, `move` goes by the placements at its line, so a guest who was only just added has no bed
-yet. A guest who ends where they began isn't reported.
+In a batch, `move` goes by the placements and the limits at its line, so a guest who was only just
+added has no bed yet. A guest who ends where they began isn't reported.
 
 ## Batches
 A batch makes many edits as one change, and one bad line refuses all of it. It searches for chains
@@ -151,31 +199,26 @@ reported only if the hosts' names differ: `Cleo moves from sofa (Sven) to sofa (
 has none is shown with `(no host)`. The old host is the one that the bed had when the guest left it.
 
 ## The files
-FOLDER/pages has 4,096-byte pages, each with 127 records and a checksum. The table `Field` in
-src/records.stet gives the records' layout. A command reads only the pages that it needs.
+The guests, beds, pairings and hosts are linked records in FOLDER/pages. That file has 4,096-byte
+pages, each with 127 records and a checksum. The table `Field` in src/records.stet gives the records'
+layout. A command reads only the pages that it needs.
 
 An edit first saves FOLDER/log, which holds its moves and the pages that they change. It then writes
-those pages in place, prints the moves and removes the log. A log that's left behind is part of the
-data, so back up the whole folder while no edit runs, and restore it to an empty one. A log beside
-pages that it wasn't made from is reported as damage, and nothing is written. To tell, each edit
-stamps the first page with a hash of all the edits so far. If you copied whole pages in on purpose,
-remove that log. Commands that run at once take turns.
+those pages in place, prints the moves and removes the log. Each edit also stamps the first page with
+a hash of all the edits so far, so that a leftover log can tell its own pages from any others.
 
-If the camp is replaced while a command runs, by moving its folder, pointing a link elsewhere or
-copying files in, the new camp is left as it is. An edit is either saved in the camp that it read,
-or fails and says that the camp was replaced. That exits with 3, or with 4 if its pages were half
-written. Its log then stays, so restore the backup again, to an empty folder.
+A camp with no hosts has the same format as in the versions before hosts, which refuse one that has
+any.
 
+## Speed
 With 5,000 guests and 100,000 pairings, the file is 4 MB and loading it takes 0.4 s. An edit takes
 about 4 ms, or 50 ms if the whole camp is one group that's short of beds. With 100,000 guests and a
 million pairings, those are 50 MB, 10 s, 10 ms and 2 s. Each `allow`, `forbid`, `welcome` or
 `unwelcome` reads all of its guests' pairings, so in a large batch, put a guest's beds on one line.
 
-A camp with no hosts has the same format as before. Earlier versions refuse one that has hosts.
-
 ## Limits
-- An edit holds the camp until its moves are printed. If there are more of them than a pipe holds
-  and their reader stalls, every other command waits.
+- An edit holds the camp until its moves are printed, so that they come out in the edits' order. If
+  there are more of them than a pipe holds and their reader stalls, every other command waits.
 - A page that's whole but out of date may go unnoticed. A lost log, or a write that the disk drops,
   leaves one. Commands notice it only where a link that they follow breaks, and `check` where any
   does, so one that only lacks a confirmation passes both. The same goes for a whole page that's
@@ -193,7 +236,7 @@ A camp with no hosts has the same format as before. Earlier versions refuse one 
   that turns a guest away there. Placing as many guests at once as one such host has beds takes 6 s
   for 20,000, and 3 minutes for 100,000. With 49,000 hosts of three beds each, 100,000 take 10 s.
 - Welcoming everyone at many hosts is slow: it takes over a minute for 2,000 guests at 500 hosts.
-  The advice to put a guest's beds on one line can't be followed with `welcome`, which names one host.
+  The advice to put a guest's beds on one line can't be followed with `welcome`.
 - A leftover log doesn't take the pages' permissions, so it's the folder that has to be private.
 - In a batch, forbidding a guest's own bed and then allowing it again can move them.
 

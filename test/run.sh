@@ -40,7 +40,18 @@ code=0
 placements camp remove-bed barn 2> err || code=$?
 [ "$code" = 1 ]
 echo "placements: Ada is confirmed in barn: release them first" | diff - err
-placements camp check > /dev/null
+
+cp -r camp backup
+mv camp old-camp
+cp -r backup camp
+placements camp check > out
+
+diff - out <<'END'
+The camp is sound.
+  Guests: 4, with 3 housed and 1 confirmed
+  Beds: 3
+  Pairings: 7
+END
 
 {
   placements camp batch <<'END'
