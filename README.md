@@ -241,7 +241,10 @@ million pairings, those are 50 MB, 10 s, 10 ms and 2 s. Each `allow`, `forbid`, 
 - In a batch, forbidding a guest's own bed and then allowing it again can move them.
 
 ## What's proved
-The search for chains, whenever it finishes:
+A proof covers every input, where a test covers the ones that it tries. `stet prove` proves the rules
+in this section, and [What's only tested](#whats-only-tested) says where those proofs stop.
+
+These hold of the search for chains, whenever it finishes:
 - It starts from the whole waiting list, and goes by the pairings, placements and limits that the
   records hold.
 - It gives no bed two guests and no guest two beds, and only moves a guest to an acceptable bed.
@@ -249,14 +252,14 @@ The search for chains, whenever it finishes:
 - No other placement that keeps to the pairings, confirmations and limits leaves fewer guests
   without a bed.
 
-Making a search's moves:
+These hold when a search's moves are made:
 - The records haven't changed since the search.
 - Each guest who moves is linked both ways with their new bed. Each bed that the search looked at
   has the guest that it chose, or is free if it chose none.
 - Each host to whom a guest moves is within their limit.
 - No pairing, confirmation, host or welcome changes, and nobody else's placement.
 
-Each edit, up to the search that follows it:
+These hold of each edit, up to the search that follows it:
 - No edit but `release` takes a confirmed bed from its guest, or unconfirms it. That covers every
   host command.
 - `release` unconfirms its guest, and changes nothing else.
@@ -264,7 +267,7 @@ Each edit, up to the search that follows it:
   is free. Nothing else changes, and everyone who had a bed still has one.
 - A record that's in use is never given out for a new one.
 
-Saving:
+These hold of how edits are saved:
 - After `init`, the files only change to save an edit or to finish an interrupted one. No edit is
   saved until a search has run and its moves are made.
 - No page is written until the log of those changes is saved, or synced if an earlier run left it.
@@ -272,32 +275,16 @@ Saving:
   that saved it gives up before it writes any, or because their file has been deleted.
 - An edit only saves or removes a log in the folder that it has open.
 - Saving cuts off no page that it wrote, and never cuts the file below the length that the log says
-  it had before the edit. That the log has that length right is only tested.
+  it had before the edit.
 - A record's field reads back as it was set, and setting it changes no other. A page in memory that
   changes is among those to be saved. A page or a log decodes to what was encoded.
 
-Taking turns:
+These hold of how commands take turns:
 - Each command but `init` takes the folder's lock before it opens the pages or reads the log, and an
-  edit takes the kind that keeps everyone else out. That `init` takes its turn is only tested.
+  edit takes the kind that keeps everyone else out.
 - No command takes the lock twice, or reads its input after asking for it. So a batch that's still
   being typed holds nobody up.
-- Listings and groups aren't printed until the code that holds the lock has returned. That the lock
-  is free by then, so that a listing left open in a pager holds nobody up, is only tested.
-
-These parts of the rules above are only tested:
-- **Pages that aren't in memory yet.** Where a proof says that something is kept or unchanged, it
-  covers the pages that had been read before that step began. For an edit that's run alone, that's
-  just the file's first page.
-- **Names and batches.** The proofs are about the guest and the bed that are found for a name, and
-  about one edit at a time. They don't say that the right ones are found, or that a batch makes just
-  the edits on its lines.
-- **The rest of an edit.** They don't say that any edit but `release` and `move` does what it was
-  asked, which edits are refused, or that an edit is saved at all. Nor do they say that `limit`,
-  `host-beds`, `confirm` and `move` keep the limits, or that the search after a lone `move` moves
-  nobody.
-- **Sound records.** The search relies on the edits to keep these true: the waiting list is just the
-  guests with no bed, each placement is linked both ways and is acceptable, and each host lists all
-  of their beds.
+- Listings and groups aren't printed until the code that holds the lock has returned.
 
 ## What's checked as it runs
 Each page and log that's read has its checksum tested, and each record its kind. Each placement
@@ -307,34 +294,48 @@ limit reports damage, and nothing is saved.
 
 A log has to match the first page's stamp, and the pages that its edit read or added. It's proved
 that no page is written until its edit has passed that check, and a check that the camp hasn't been
-replaced. That those two checks are right is only tested.
+replaced.
 
 `check` tests that the records are sound. It looks for a chain by a walk of its own, from the free
 beds, so it doesn't rely on the search.
 
 ## What's only tested
-- The edits, keeping the waiting list, reusing records, the name index and all that's printed.
-  That includes welcomes, and who loses a bed to a limit.
-  Random edits and batches are compared with a model that tries every placement and every chain. It
-  says who is housed, by which chain, and what each group's lines hold. Camps of 20,000 guests, with
-  hosts and without, are checked by separate scripts.
-- The order of the moves, and the line for a change of host. The model makes the moves one at a time
-  as printed, and knows each guest's house.
-- Which names have to be retyped.
-- Reading a batch. Random lines are tried with any mix of line ends, and random batches with `begin`
-  and `end` are cut at every byte.
-- That the search ends, that it accepts every sound store, that it tries the waiting guests in order,
-  that its chains are the shortest, and how it breaks ties.
-- That the changed pages get from memory to a commit, and that the next command reads them back,
-  even from a file that an earlier version wrote.
-- That a camp with hosts has a new format's mark. That the version before hosts refuses it was tried
-  by hand.
-- Recovery. A simulated disk tries kills, power cuts and failures at each file operation, of a
-  trade too, and the built program is killed during a chain of 10,000 moves.
-- That the lock is held to the end, so that commands which run at once take turns and none sees half
-  of a chain.
-- That an edit's log stays until its moves are printed, and that a power cut doesn't undo an edit
-  that a reader has shown.
-- Noticing damage, lost writes and a log from another copy of the pages.
-- Leaving a restored camp alone. The camp is replaced before each file operation of an edit and of a
-  listing, and while the built program is in a batch of 100,000 guests.
+Everything else is only tested, by `stet test --scripts`. The proofs leave four gaps:
+- **They only cover the pages in memory.** Where a proof says that something is kept or unchanged,
+  it covers the pages that had been read before that step began. For an edit that's run alone,
+  that's just the file's first page.
+- **They take the records to be sound.** The search relies on the edits to keep these true: the
+  waiting list is just the guests with no bed, each placement is linked both ways and is acceptable,
+  and each host lists all of their beds.
+- **They're about one edit at a time,** and about the guest and the bed that are found for a name.
+  They don't say that the right ones are found, or that a batch makes just the edits on its lines.
+- **They don't say all that an edit does.** They don't say that any edit but `release` and `move`
+  does what it was asked, which edits are refused, or that an edit is saved at all. Nor do they say
+  that `limit`, `host-beds`, `confirm` and `move` keep the limits, or that the search after a lone
+  `move` moves nobody.
+
+The tests cover those gaps, and the following:
+- **Edits and all that's printed are compared with a slow model,** which tries every placement and
+  every chain after random edits and batches. It says who is housed and by which chain, who is
+  welcome, who loses a bed to a limit, who changes host and what each group's lines hold. It makes
+  the moves one at a time as printed. Separate scripts check camps of 20,000 guests, with hosts and
+  without.
+- **The search ends,** accepts every sound store, tries the waiting guests in order, finds the
+  shortest chains and breaks ties as NOTES.md says.
+- **Names are found in their index,** and those that have to be retyped are refused.
+- **A batch is read correctly.** Random lines are tried with any mix of line ends, and random
+  batches with `begin` and `end` are cut at every byte.
+- **The changed pages get from memory to the log,** along with the file's old length, and the next
+  command reads them back, even from a file that an earlier version wrote. Removed records are used
+  again. A camp with hosts has a new format's mark, but that the version before hosts refuses it was
+  only tried by hand.
+- **An interrupted edit happens completely or not at all.** A simulated disk tries kills, power cuts
+  and failures at each file operation, of a trade too, and the built program is killed during a
+  chain of 10,000 moves. An edit's log stays until its moves are printed, and a power cut doesn't
+  undo an edit that a reader has shown.
+- **Commands take turns, even `init`.** The lock is held to the end, so none sees half of a chain.
+  It's free before a listing is printed, so one that's left open in a pager holds nobody up.
+- **Damage is noticed,** as are lost writes and a log from another copy of the pages, within the
+  limits above.
+- **A restored camp is noticed and left alone.** The camp is replaced before each file operation of
+  an edit and of a listing, and while the built program is in a batch of 100,000 guests.
