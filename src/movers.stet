@@ -59,11 +59,11 @@ fn Movers.is_back(self, guest: Guest, bed: Bed?) -> Bool {
   @old_beds[guest]?.bed == bed and not (bed is some(same) and @removed_beds.has(same))
 }
 
-// The order in which guests are reported, before any line is held back. Ask for it before the
-// chains pick up their guests.
+// The order in which guests are reported, before any line is held back.
 // - The edit's own guests take turns as they were picked up, and the chains' guests come last.
 // - When a guest is removed, whoever is last by then takes their turn (`swap_remove` does that).
-// - Of a trade's two turns, the named guest has the earlier one.
+// - Of a trade's two turns, the named guest has the earlier one. A new guest who has a removed
+//   trader's record counts as that trader, so ask for this before a chain can pick them up.
 fn Movers.turns(self, in_chains: Set<Guest>) -> List<Guest> {
   var guests = @old_beds.keys()
   for trade in @trades {

@@ -56,6 +56,7 @@ test "when a batch removes a guest who had moved, the latest mover takes their t
   expect_order("move A v\nmove B w\nmove C x\nmove D y\nremove-guest A\nmove E z", "A D B C E")
 }
 
+// F is given the record that A had. No rule asks for this order, but it's the one that's printed.
 test "a guest who's added in place of a removed trader is ordered as that trader was"
     with scenarios {
   batch = "move A b\nmove C v\nmove D w\nremove-guest A\nadd-guest F x\n"
