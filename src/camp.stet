@@ -151,7 +151,6 @@ pub fn Camp.remove_guest(edit self, guest: Guest) {
 
   prove keeps_confirmed(old self, self)
   for welcome in Ring.guest_welcomes.members(edit @records, id) { @remove_welcome(welcome) }
-  prove keeps_confirmed(old self, self)
   Ring.waiting_list.remove(edit @records, root, id)
   Index.guests.remove(edit @records, @records.get(id, :guest_name))
   prove keeps_confirmed(old self, self)

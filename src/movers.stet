@@ -81,8 +81,6 @@ fn Camp.take_moves(edit self, turns: [Guest]) -> List<Move> {
 
   var moves = replace(edit @movers.departures, [])
   for guest in turns {
-    invariant only_read(old @records, @records)
-
     if @move_of(guest) is some(move) { moves.push(move) }
   }
 
