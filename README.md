@@ -200,12 +200,12 @@ has none is shown with `(no host)`. The old host is the one that the bed had whe
 
 ## The files
 The guests, beds, pairings and hosts are linked records in FOLDER/pages. That file has 4,096-byte
-pages, each with 127 records and a checksum. The table `Field` in src/records.stet gives the records'
-layout. A command reads only the pages that it needs.
+pages, each with 127 records and a checksum. The table `Field` in src/records.stet gives the
+records' layout. A command reads only the pages that it needs.
 
 An edit first saves FOLDER/log, which holds its moves and the pages that they change. It then writes
-those pages in place, prints the moves and removes the log. Each edit also stamps the first page with
-a hash of all the edits so far, so that a leftover log can tell its own pages from any others.
+those pages in place, prints the moves and removes the log. Each edit also stamps the first page
+with a hash of all the edits so far, so that a leftover log can tell its own pages from any others.
 
 A camp with no hosts has the same format as in the versions before hosts, which refuse one that has
 any.
@@ -241,8 +241,8 @@ million pairings, those are 50 MB, 10 s, 10 ms and 2 s. Each `allow`, `forbid`, 
 - In a batch, forbidding a guest's own bed and then allowing it again can move them.
 
 ## What's proved
-A proof covers every input, where a test covers the ones that it tries. `stet prove` proves the rules
-in this section, and [What's only tested](#whats-only-tested) says where those proofs stop.
+A proof covers every input, where a test covers the ones that it tries. `stet prove` proves the
+rules in this section, and [What's only tested](#whats-only-tested) says where those proofs stop.
 
 These hold of the search for chains, whenever it finishes:
 - It starts from the whole waiting list, and goes by the pairings, placements and limits that the
